@@ -1,0 +1,20 @@
+// What a crew writes down at one stake.
+
+pub type Cm = Decimal(1)
+
+// No stake is a kilometer long. The bound is only there so that arithmetic can't overflow.
+pub type Length = Cm where 0 <= it <= 100_000
+
+// An extension holds the length that was exposed right after it, unless nobody measured that.
+pub type Work = untouched | extended(Length?)
+
+// One row of a sheet. `found` is the exposed length as the crew found it, before any work.
+pub data Stop { time: Moment, found: Length?, work: Work, sheet: Text, line: Int }
+
+// The exposed length as the crew left it, which the next interval's melt is measured from.
+pub fn Stop.baseline(self) -> Length? {
+  match @work {
+    :untouched => @found
+    :extended(after) => after
+  }
+}

@@ -1,17 +1,21 @@
 // One stake's history: its stops in the order of time, and the melt from each one to the next.
+import time { Date }
 import ./stops { Cm, Stop }
 
 // Why an interval's melt isn't known.
-pub type Gap = not_measured
+pub type Gap =
+  | not_measured  // The length at one of its ends wasn't written down.
+  | conflict      // Two rows disagree about one of its ends.
+  | unreadable    // Something that can't be read may note an extension during it.
 
-// What happened between a stop and the one before it.
-pub type Step = first | melted(Cm) | uncounted(Gap)
+// What happened between a stop and the one before it. A `repeat` says the same of the same time.
+pub type Step = first | repeat | melted(Cm) | uncounted(Gap)
 
 // What a step adds to the stake's cumulative melt.
 pub fn Step.melt(self) -> Cm {
   match self {
     :melted(melt) => melt
-    :first | :uncounted(_) => 0
+    :first | :repeat | :uncounted(_) => 0
   }
 }
 
@@ -26,19 +30,27 @@ pub type History { pub readonly entries: List<Entry> }
     entry.cumulative.units == @entries[..i + 1].sum(each => each.step.melt().units)
   }
 
-pub fn History.new(stops: [Stop]) -> History {
+// `unread_days` are the days for which something about this stake may be written, but can't be
+// read.
+pub fn History.new(stops: [Stop], unread_days: [Date] = []) -> History {
   // Every stop is there once, and each interval runs from one stop to the next.
   claim is_permutation(result.entries.map(entry => entry.stop), stops)
   claim every i, entry in result.entries {
-    entry.step == if i == 0 { :first } else { step_between(result.entries[i - 1].stop, entry.stop) }
+    entry.step
+      == if i == 0 {
+        :first
+      } else {
+        step_to(entry.stop, result.entries[i - 1].stop, conflicts_in(stops), unread_days)
+      }
   }
 
   ordered = in_order(stops)
+  conflicts = conflicts_in(stops)
   var entries = List<Entry>(), cumulative: Cm = 0
   for i, stop in ordered {
     invariant entries.map(entry => entry.stop) == ordered[..i]
 
-    step: Step = if i == 0 { :first } else { step_between(ordered[i - 1], stop) }
+    step: Step = if i == 0 { :first } else { step_to(stop, ordered[i - 1], conflicts, unread_days) }
     cumulative += step.melt()
     entries.push(Entry { stop, step, cumulative })
   }
@@ -51,7 +63,52 @@ fn in_order(stops: [Stop]) -> List<Stop> {
   stops.sorted_by(stop => (stop.time, stop.sheet[..], stop.line))
 }
 
-fn step_between(earlier: Stop, later: Stop) -> Step {
+// The times at which two stops disagree. One of those may have been read right after an extension
+// that the other notes, and nothing says which came first.
+fn conflicts_in(stops: [Stop]) -> Set<Moment> {
+  claim every a in stops {
+    result.has(a.time) == any b in stops { b.time == a.time and not a.agrees_with(b) }
+  }
+
+  var first_at = Map<Moment, Size>(), conflicts = Set<Moment>()
+  for i, stop in stops {
+    invariant every at, first in first_at { first < i and stops[first].time == at }
+    invariant every at in conflicts {
+      first_at.has(at)
+        and any b in stops { b.time == at and not b.agrees_with(stops[first_at[at]]) }
+    }
+
+    invariant every b in stops[..i] {
+      first_at.has(b.time) and (conflicts.has(b.time) or b.agrees_with(stops[first_at[b.time]]))
+    }
+
+    first = first_at.get_or_insert(stop.time, i)
+    if not stop.agrees_with(stops[first]) { conflicts.add(stop.time) }
+  }
+
+  conflicts
+}
+
+fn step_to(later: Stop, earlier: Stop, conflicts: Set<Moment>, unread_days: [Date]) -> Step {
+  // An interval is measured exactly when it has a length and nothing casts doubt on it.
+  spec is_in_doubt = conflicts.has(earlier.time)
+    or conflicts.has(later.time)
+    or any day in unread_days { time.date(earlier.time) <= day <= time.date(later.time) }
+  claim if is_in_doubt or earlier.time == later.time {
+    result is not :melted(_)
+  } else {
+    result == measure(earlier, later)
+  }
+
+  if conflicts.has(earlier.time) or conflicts.has(later.time) { return :uncounted(:conflict) }
+  if earlier.time == later.time { return :repeat }
+  first_day = time.date(earlier.time)
+  last_day = time.date(later.time)
+  if unread_days.any(day => first_day <= day <= last_day) { return :uncounted(:unreadable) }
+  measure(earlier, later)
+}
+
+fn measure(earlier: Stop, later: Stop) -> Step {
   // Melt runs from the length after any extension at one stop, to the length before any at the
   // next.
   claim match (earlier.found, earlier.work, later.found) {
@@ -73,5 +130,5 @@ pub proof fn only_ice_counts(earlier: Stop, later: Stop, top: Cm, ice_then: Cm, 
   require if earlier.work is :untouched and earlier.found is some(found) { found == top - ice_then }
   require if later.found is some(found) { found == top - ice_now }
 
-  claim if step_between(earlier, later) is :melted(melt) { melt == ice_then - ice_now }
+  claim if measure(earlier, later) is :melted(melt) { melt == ice_then - ice_now }
 }

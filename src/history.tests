@@ -1,8 +1,10 @@
 import ./stops { Length, Work }
 
-fn stop_on(day: Int, found: Length?, work: Work = :untouched) -> Stop {
-  Stop { time: Moment.epoch() + day * 24h, found, work, sheet: "sheet", line: day }
+fn stop_on(days: Int, found: Length?, work: Work = :untouched) -> Stop {
+  Stop { time: Moment.epoch() + days * 24h, found, work, sheet: "sheet", line: days }
 }
+
+fn day(number: Int) -> Date { time.date(Moment.epoch() + number * 24h) }
 
 fn History.steps(self) -> List<Step> { @entries.map(entry => entry.step) }
 fn History.totals(self) -> List<Cm> { @entries.map(entry => entry.cumulative) }
@@ -30,6 +32,28 @@ test "with no reading after an extension, the next one is the baseline" {
     History([stop_on(1, 100), stop_on(5, 120, :extended(none)), stop_on(6, 225), stop_on(9, 235)])
   expect history.steps() == [:first, :melted(20), :uncounted(:not_measured), :melted(10)]
   expect history.totals() == [0, 20, 20, 30]
+}
+
+test "a row that's written twice counts once, even if it notes an extension" {
+  extension = stop_on(5, 120, :extended(220))
+  history = History([stop_on(1, 100), extension, Stop { ..extension, line: 6 }, stop_on(9, 235)])
+  expect history.steps() == [:first, :melted(20), :repeat, :melted(15)]
+}
+
+test "a reading at the same time as an extension on another row is never melt" {
+  reading = Stop { ..stop_on(5, 220), line: each(4, 6) }
+  extension = stop_on(5, 120, :extended(220))
+  history = History([stop_on(1, 100), reading, extension, stop_on(9, 235), stop_on(10, 240)])
+  conflict = Step.uncounted(:conflict)
+  expect history.steps() == [:first, conflict, conflict, conflict, :melted(5)]
+}
+
+test "no melt is counted across a day that can't be read" {
+  stops = [stop_on(1, 100), stop_on(5, 220), stop_on(9, 235)]
+  unreadable = Step.uncounted(:unreadable)
+  expect History(stops, [day(3)]).steps() == [:first, unreadable, :melted(15)]
+  expect History(stops, [day(5)]).steps() == [:first, unreadable, unreadable]
+  expect History(stops, [day(0), day(10)]).steps() == [:first, :melted(120), :melted(15)]
 }
 
 expect History([]).entries.is_empty()

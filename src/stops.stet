@@ -18,3 +18,5 @@ pub fn Stop.baseline(self) -> Length? {
     :extended(after) => after
   }
 }
+
+pub fn Stop.agrees_with(self, other: Stop) -> Bool { @found == other.found and @work == other.work }

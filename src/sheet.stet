@@ -1,0 +1,103 @@
+// Reads one visit sheet, which is a CSV file with a row for each stop at a stake.
+import csv
+import time { Date, TimeOfDay }
+import unicode
+import ./stops { Cm, Length, Stop, Work }
+
+pub data Row { stake: Text, stop: Stop }
+
+// Something that couldn't be read. With no `stake`, it may have been about any of them.
+pub data Fault { reason: Text, line: Int? = none, stake: Text? = none }
+
+pub data Sheet { rows: List<Row> = [], faults: List<Fault> = [] }
+
+pub fn Sheet.unreadable(take reason: Text, line: Int? = none) -> Sheet {
+  Sheet { faults: [Fault { reason, line }] }
+}
+
+// A bad cell spoils only its own row. If the table itself is broken, no row can be trusted.
+pub fn parse(name: Str, day: Date, contents: [u8]) -> Sheet {
+  // An old tablet's encoding shouldn't spoil a sheet, when it's only the notes that have accents.
+  read_table(name, day, contents.utf8_lossy()) catch e {
+    match e {
+      csv.ParseError(error) => Sheet.unreadable("{error.kind.message()}", error.line)
+      MissingColumn(missing) => Sheet.unreadable("there's no {missing.column.name} column")
+    }
+  }
+}
+
+// All are required, or a misspelled heading would hide every extension on the sheet.
+type Column = stake | time | exposed_cm | extended_to_cm
+
+type MissingColumn { column: Column }
+type BadCell { reason: Text }
+
+fn read_table(name: Str, day: Date, text: Str) -> Sheet {
+  var reader = csv.named_reader(text, ',')
+  reader.rename_columns(heading => unicode.name_key(heading))
+  for column in Column.all {
+    if not reader.names.any(heading => heading == column.name) { fail MissingColumn { column } }
+  }
+
+  var sheet = Sheet {}
+  while reader.next() {
+    // A prepared sheet lists stakes that the crew may never have reached.
+    if cell(reader, :exposed_cm).is_empty() and cell(reader, :extended_to_cm).is_empty() {
+      continue
+    }
+
+    stake = read_stake(cell(reader, :stake)) else {
+      sheet.faults.push(Fault { reason: "stake is blank or garbled", line: reader.line })
+      continue
+    }
+
+    stop = read_stop(reader, name, day) catch bad {
+      sheet.faults.push(Fault { reason: bad.reason, line: reader.line, stake })
+      continue
+    }
+
+    sheet.rows.push(Row { stake, stop })
+  }
+
+  sheet
+}
+
+fn cell(reader: csv.Reader, column: Column) -> Str {
+  unicode.trim(reader.get(column.name) else panic("the header has every column"))
+}
+
+// One crew's s1 is another's S1. U+FFFD stands for bytes that weren't UTF-8.
+fn read_stake(text: Str) -> Text? {
+  if text.is_empty() or text.chars.any(c => c.is_unsafe_to_print() or c == '\u{fffd}') {
+    return none
+  }
+
+  unicode.upper(unicode.name_key(text))
+}
+
+fn read_stop(reader: csv.Reader, sheet: Str, day: Date) -> Stop {
+  time_of_day = read_time(cell(reader, :time))
+  found = read_length(reader, :exposed_cm)
+  work: Work = match cell(reader, :extended_to_cm) {
+    "" => :untouched
+    "?" => :extended(none)
+    else => :extended(read_length(reader, :extended_to_cm))
+  }
+
+  Stop { time: day.at(time_of_day), found, work, sheet, line: reader.line }
+}
+
+// A spreadsheet writes 9:30 for 09:30.
+fn read_time(text: Str) -> TimeOfDay {
+  TimeOfDay.parse(text)
+    else TimeOfDay.parse("0{text}")
+    else fail BadCell { reason: "time isn't a time of day, such as 09:30" }
+}
+
+// Returns none for a blank cell.
+fn read_length(reader: csv.Reader, column: Column) -> Length? {
+  text = cell(reader, column)
+  if text.is_empty() { return none }
+  if Cm.read(text) is some(number) and Length.of(number) is some(length) { return length }
+  fail BadCell { reason: "{column.name} isn't a length from 0 to 100000, to one decimal place" }
+}

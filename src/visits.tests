@@ -1,0 +1,55 @@
+const july_14 = Date { year: 2026, month: 7, day: 14 }
+
+fn version_of(name: Str) -> Version {
+  :sheet(version) = classify(name) else panic("that's a sheet's name")
+  version
+}
+
+fn newest_names(names: [Str]) -> List<Text> {
+  newest(names.map(name => version_of(name))).values().map(version => version.name).sorted()
+}
+
+test "a name gives the day, the party and the revision" {
+  (name, party, revision) = each(
+    ("2026-07-14_north.csv", "north", 1),
+    ("2026-07-14_North_R12.CSV", "north", 12),
+    ("2026-07-14_süd2_r02.csv", "süd2", 2),
+  )
+  expect version_of(name) == Version { name, visit: Visit { day: july_14, party }, revision }
+}
+
+test "a copy of a sheet doesn't pass for another party's" {
+  rest = each(
+    "_north (1)",
+    "_north-TABLET2",
+    "_north_fixed",
+    "_north_r",
+    "_north_r2_r3",
+    "_",
+    "",
+    "x_north",
+  )
+  expect classify("2026-07-14{rest}.csv") == :misnamed(july_14)
+}
+
+expect classify("2026-07-14_north_r99999999999999999999.csv") == :misnamed(july_14)
+expect classify(each("2026-07-14_north.xlsx", "2026-02-30_north.csv", "stakes.csv")) == :other
+
+expect classify(each(".2026-07-14_north.csv.x7Gq", "2026-07-14_north.csv~", "~$a.csv"))
+  == :temporary
+
+test "the highest revision of each visit is kept, in any order" {
+  var names: List<Str> = [
+    "2026-07-14_north_r10.csv",
+    "2026-07-14_north.csv",
+    "2026-07-14_North_r9.csv",
+    "2026-07-14_south.csv",
+    "2026-07-14_South.csv",
+    "2026-07-15_north.csv",
+  ]
+
+  if each(false, true) { names.reverse() }
+  names.rotate_left(each(0..6))
+  expect newest_names(names)
+    == ["2026-07-14_north_r10.csv", "2026-07-14_south.csv", "2026-07-15_north.csv"]
+}

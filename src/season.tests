@@ -1,0 +1,74 @@
+import ./history { Step }
+
+// Each file is a name and its rows.
+fn season_of(files: [(Text, Text)]) -> Season {
+  rows = Map.of_pairs(files)
+  derive(rows.keys(), version => {
+    contents = "stake,time,exposed_cm,extended_to_cm\n{rows[version.name]}"
+    sheet.parse(version.name, version.visit.day, contents)
+  })
+}
+
+fn Season.steps(self, name: Str) -> List<Step> {
+  stake = @stakes.first_where(stake => stake.name == name) else return []
+  stake.history.entries.map(entry => entry.step)
+}
+
+// A season that has these files, between two visits to stakes A and B.
+fn with_visits_around(files: [(Text, Text)]) -> Season {
+  around: List<(Text, Text)> = [
+    ("2026-07-09_south.csv", "B,10:00,90,\nA,11:00,240,"),
+    ("2026-07-01_north.csv", "A,10:00,100,\nB,11:00,50,"),
+  ]
+
+  season_of(around + files)
+}
+
+const unreadable = Step.uncounted(:unreadable)
+
+test "a correction replaces the whole of its visit, and no other party's" {
+  season = with_visits_around([
+    ("2026-07-05_north.csv", "A,10:00,210,\nC,11:00,70,\nB,12:00,oops,"),
+    ("2026-07-05_north_r2.csv", "A,10:30,120,220"),
+    ("2026-07-05_south.csv", "B,10:00,75,"),
+  ])
+  expect season.stakes.map(stake => stake.name) == ["A", "B"] and season.warnings == []
+  expect season.steps("A") == [:first, :melted(20), :melted(20)]
+  expect season.steps("B") == [:first, :melted(25), :melted(15)]
+}
+
+test "an unreadable row holds back its own stake's interval" {
+  season = with_visits_around([("2026-07-05_north.csv", "A,10:00,12O,220\nB,11:00,70,")])
+  expect season.steps("A") == [:first, unreadable]
+  expect season.steps("B") == [:first, :melted(20), :melted(20)]
+  expect season.warnings is [:unreadable("2026-07-05_north.csv", Fault { line: some(2), .. })]
+}
+
+test "an unreadable correction doesn't bring back the readings that it replaced" {
+  season = with_visits_around([
+    ("2026-07-05_north.csv", "A,10:00,120,220"),
+    ("2026-07-05_north_r2.csv", "A,10:00,12"),
+  ])
+  expect season.steps("A") == [:first, unreadable] and season.steps("B") == [:first, unreadable]
+}
+
+test "a misnamed sheet is unreadable, since it may note an extension" {
+  season = with_visits_around([("2026-07-05_north (1).csv", "A,10:00,120,220")])
+  expect season.steps("A") == [:first, unreadable]
+  expect season.warnings == [:unreadable("2026-07-05_north (1).csv", Fault { reason: misnamed })]
+}
+
+test "other files change nothing, and only those that aren't temporary are reported" {
+  season = with_visits_around([("2026-07-05_north.jpg", ""), (".2026-07-05_north.csv", "")])
+  expect season.steps("B") == [:first, :melted(40)]
+  expect season.warnings == [:not_a_sheet("2026-07-05_north.jpg")]
+}
+
+test "of two files with the same revision, one is used and the other is reported" {
+  season = with_visits_around([
+    ("2026-07-05_north_r1.csv", "B,10:00,70,"),
+    ("2026-07-05_north.csv", "B,11:00,75,"),
+  ])
+  expect season.steps("B") == [:first, :melted(20), :melted(20)]
+  expect season.warnings == [:same_revision("2026-07-05_north.csv", "2026-07-05_north_r1.csv")]
+}

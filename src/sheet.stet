@@ -47,7 +47,7 @@ fn read_table(name: Str, day: Date, text: Str) -> Sheet {
     }
 
     stake = read_stake(cell(reader, :stake)) else {
-      sheet.faults.push(Fault { reason: "stake is blank or garbled", line: reader.line })
+      sheet.faults.push(Fault { reason: "stake isn't a name", line: reader.line })
       continue
     }
 
@@ -68,10 +68,9 @@ fn cell(reader: csv.Reader, column: Column) -> Str {
 
 // One crew's s1 is another's S1. U+FFFD stands for bytes that weren't UTF-8.
 fn read_stake(text: Str) -> Text? {
-  if text.is_empty() or text.chars.any(c => c.is_unsafe_to_print() or c == '\u{fffd}') {
-    return none
-  }
-
+  first = try text.chars.first()
+  if not (unicode.is_letter(first) or first.is_digit()) { return none }
+  if text.chars.any(c => c.is_unsafe_to_print() or c == '\u{fffd}') { return none }
   unicode.upper(unicode.name_key(text))
 }
 

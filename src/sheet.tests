@@ -47,9 +47,8 @@ test "a bad cell spoils only its row, and names its stake" {
 }
 
 test "a row whose stake can't be read may be about any stake" {
-  stake = each("", "A\u{1b}", "A\u{fffd}")
-  expect parse_text("{header}{stake},09:30,120,220\n")
-    == Sheet.unreadable("stake is blank or garbled", 2)
+  stake = each("", "=A1", "A\u{1b}", "A\u{fffd}")
+  expect parse_text("{header}{stake},09:30,120,220\n") == Sheet.unreadable("stake isn't a name", 2)
 }
 
 test "a broken table gives no rows" {

@@ -1,0 +1,30 @@
+// The folder that the tablets sync into, and the folder that gets the melt table.
+import io
+import ./season { Season }
+import ./sheet { Sheet }
+import ./visits { Version }
+
+pub data Folders { sheets: Path, output: Path }
+
+// A sheet that can't be read is only a warning. But this fails if the machine is at fault, as when
+// a share is down, so that the last good table is kept.
+pub fn Folders.read_season(self) -> Season {
+  // Others fill this folder, so it's opened in the way that follows no link.
+  folder = io.Folder.open_to_read(@sheets)
+  names = folder.list().filter(entry => entry.stat.kind != :folder).map(entry => entry.name)
+  season.derive(names, version => read_sheet(folder, version))
+}
+
+fn read_sheet(folder: io.Folder, version: Version) -> Sheet {
+  contents = folder.read(version.name) catch e {
+    if e.reason is :denied | :link | :not_file { return Sheet.unreadable("{e.reason}") }
+    fail e
+  }
+
+  sheet.parse(version.name, version.visit.day, contents)
+}
+
+pub fn Folders.save_table(self, contents: Str) {
+  io.make_folders(@output)
+  io.save("{@output}/melt.csv", contents)
+}

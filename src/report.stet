@@ -1,0 +1,84 @@
+// The melt table. It has a row for each stop at a stake, with the interval that ends there.
+import csv
+import time
+import ./history { Entry }
+import ./season { Season }
+import ./stops { Cm, Length }
+
+type Hundredths = Decimal(2)
+
+// The fields are the columns. `gaps` counts the intervals that `cumulative_cm` leaves out.
+data Row {
+  stake: Text,
+  time: Text,
+  exposed_cm: Length?,
+  extended_to_cm: Text,
+  since: Text? = none,
+  days: Hundredths? = none,
+  melt_cm: Cm? = none,
+  cm_per_day: Hundredths? = none,
+  cumulative_cm: Cm,
+  gaps: Int,
+  flag: Text = "",
+  sheet: Text,
+  line: Int,
+}
+
+Row is csv.Csv
+
+pub fn melt_table(season: Season) -> Text {
+  // No cell can be taken for a formula, since names of stakes and sheets begin with a letter or
+  // digit.
+  var writer = csv.Writer.for_programs(',', line_ending: :lf)
+  writer.write_header<Row>()
+  for stake in season.stakes {
+    var gaps = 0
+    for i, entry in stake.history.entries {
+      if entry.step is :uncounted(_) { gaps += 1 }
+      var row = stop_row(stake.name, entry, gaps)
+      if i > 0 {
+        row.add_interval(stake.history.entries[i - 1].stop.time, entry)
+      }
+
+      writer.write_record(row) catch e { panic("a Row fits its own header: {e}") }
+    }
+  }
+
+  writer.take_text()
+}
+
+fn stop_row(stake: Str, entry: Entry, gaps: Int) -> Row {
+  Row {
+    stake,
+    time: time_text(entry.stop.time),
+    exposed_cm: entry.stop.found,
+    extended_to_cm: match entry.stop.work {
+      :untouched => ""
+      :extended(none) => "?"
+      :extended(some(length)) => "{length}"
+    },
+    cumulative_cm: entry.cumulative,
+    gaps,
+    sheet: entry.stop.sheet,
+    line: entry.stop.line,
+  }
+}
+
+fn Row.add_interval(edit self, since: Moment, entry: Entry) {
+  elapsed = entry.stop.time - since
+  @since = time_text(since)
+  @days = Hundredths.from_ratio(elapsed.ms(), 24h.ms(), :half_even) else panic("a day isn't 0 ms")
+  match entry.step {
+    :first => {}
+    :repeat => @flag = "repeat"
+    :uncounted(gap) => @flag = gap.name
+    :melted(melt) => {
+      @melt_cm = melt
+      @cm_per_day = Hundredths.from_ratio(melt.units * 24h.ms(), 10 * elapsed.ms(), :half_even)
+        else panic("stops with melt between them are at least a millisecond apart")
+    }
+  }
+}
+
+// Sheets have no time zone, so neither does this.
+fn time_text(moment: Moment) -> Text { "{time.date(moment)} {time.time_of_day(moment)}" }

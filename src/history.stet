@@ -19,11 +19,17 @@ pub fn Step.melt(self) -> Cm {
   }
 }
 
-pub data Entry { stop: Stop, step: Step, cumulative: Cm }
+type Elapsed = Duration where it >= 0s
+
+// `elapsed` is the time since the stop before, or 0s for the first.
+pub data Entry { stop: Stop, elapsed: Elapsed, step: Step, cumulative: Cm }
 
 pub type History { pub readonly entries: List<Entry> }
   // The entries are in the order of time.
   claim every i in 1..@entries.size { @entries[i - 1].stop.time <= @entries[i].stop.time }
+  claim every i in 1..@entries.size {
+    @entries[i].elapsed == @entries[i].stop.time - @entries[i - 1].stop.time
+  }
 
   // Cumulative melt is the sum of the interval melts so far.
   claim every i, entry in @entries {
@@ -51,8 +57,9 @@ pub fn History.new(stops: [Stop], unread_days: [Date] = []) -> History {
     invariant entries.map(entry => entry.stop) == ordered[..i]
 
     step: Step = if i == 0 { :first } else { step_to(stop, ordered[i - 1], conflicts, unread_days) }
+    elapsed = if i == 0 { 0s } else { stop.time - ordered[i - 1].time }
     cumulative += step.melt()
-    entries.push(Entry { stop, step, cumulative })
+    entries.push(Entry { stop, elapsed, step, cumulative })
   }
 
   History { entries }

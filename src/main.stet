@@ -1,18 +1,29 @@
-// stakewatch SHEETS OUT
+// stakewatch [OPTIONS] SHEETS OUT
 //
 // Writes each stake's melt, from the visit sheets in SHEETS, to OUT/melt.csv.
 import cli
 import io
 import ./folders { Folders }
+import ./rates { Limits }
 import ./report
+import ./stops { Length }
 
 // Writes each stake's melt, from a folder of visit sheets.
 data Options {
-  sheets: cli.File,  // the folder that the tablets sync into
-  output: cli.File,  // the folder to write melt.csv in
+  sheets: cli.File,       // the folder that the tablets sync into
+  output: cli.File,       // the folder to write melt.csv in
+  max_melt: Length = 20,  // flag melt of more than this a day
+  max_gain: Length = 5,   // flag a surface that rises more than this a day
+  tolerance: Length = 2,  // allow this much more, for error in the readings
 }
 
-Options is cli.Cli { sheets as "SHEETS", output as "OUT" }
+Options is cli.Cli {
+  sheets as "SHEETS"
+  output as "OUT"
+  max_melt as "--max-melt CM"
+  max_gain as "--max-gain CM"
+  tolerance as "--tolerance CM"
+}
 
 fn run(options: Options) -> u8 {
   folders = Folders { sheets: options.sheets.path(), output: options.output.path() }
@@ -20,7 +31,13 @@ fn run(options: Options) -> u8 {
     return cli.report(cli.invalid("stakewatch", "SHEETS and OUT are the same folder"))
   }
 
-  folders.save_table(report.melt_table(folders.read_season()))
+  limits = Limits {
+    max_melt: options.max_melt,
+    max_gain: options.max_gain,
+    tolerance: options.tolerance,
+  }
+
+  folders.save_table(report.melt_table(folders.read_season(), limits))
   0
 }
 

@@ -30,6 +30,19 @@ test "the table has each stop, and the interval that ends there" with scenarios 
   })
 }
 
+test "an impossible rate is flagged and still counted, by limits that can be set" with scenarios {
+  with_first_visit(() => {
+    sync("2026-07-02_north.csv", "A,12:00,130,")
+    sync("2026-07-03_north.csv", "A,12:00,110,")
+    expect run_command("sheets out").exit_code == 0
+    expect melt_table().contains(",30.0,30.00,30.0,0,melt_too_fast,")
+    expect melt_table().contains(",-20.0,-20.00,10.0,0,gain_too_fast,")
+    expect run_command("sheets out --max-melt 25.5 --max-gain 15.5 --tolerance 4.5").exit_code == 0
+    expect not melt_table().contains("too_fast")
+    expect run_command("sheets out --max-melt=-1").exit_code == 2
+  })
+}
+
 test "folders that won't do are refused" with scenarios {
   with_first_visit(() => {
     expect run_command("nowhere out")

@@ -2,6 +2,7 @@
 import csv
 import time
 import ./history { Entry }
+import ./rates { Limits }
 import ./season { Season }
 import ./stops { Cm, Length }
 
@@ -26,19 +27,17 @@ data Row {
 
 Row is csv.Csv
 
-pub fn melt_table(season: Season) -> Text {
+pub fn melt_table(season: Season, limits: Limits) -> Text {
   // No cell can be taken for a formula, since names of stakes and sheets begin with a letter or
   // digit.
   var writer = csv.Writer.for_programs(',', line_ending: :lf)
   writer.write_header<Row>()
   for stake in season.stakes {
     var gaps = 0
-    for i, entry in stake.history.entries {
+    for entry in stake.history.entries {
       if entry.step is :uncounted(_) { gaps += 1 }
       var row = stop_row(stake.name, entry, gaps)
-      if i > 0 {
-        row.add_interval(stake.history.entries[i - 1].stop.time, entry)
-      }
+      if entry.step is not :first { row.add_interval(entry, limits) }
 
       writer.write_record(row) catch e { panic("a Row fits its own header: {e}") }
     }
@@ -64,15 +63,16 @@ fn stop_row(stake: Str, entry: Entry, gaps: Int) -> Row {
   }
 }
 
-fn Row.add_interval(edit self, since: Moment, entry: Entry) {
-  elapsed = entry.stop.time - since
-  @since = time_text(since)
+fn Row.add_interval(edit self, entry: Entry, limits: Limits) {
+  elapsed = entry.elapsed
+  @since = time_text(entry.stop.time - elapsed)
   @days = Hundredths.from_ratio(elapsed.ms(), 24h.ms(), :half_even) else panic("a day isn't 0 ms")
   match entry.step {
     :first => {}
     :repeat => @flag = "repeat"
     :uncounted(gap) => @flag = gap.name
     :melted(melt) => {
+      if limits.excess(entry) is some(excess) { @flag = excess.name }
       @melt_cm = melt
       @cm_per_day = Hundredths.from_ratio(melt.units * 24h.ms(), 10 * elapsed.ms(), :half_even)
         else panic("stops with melt between them are at least a millisecond apart")

@@ -1,8 +1,10 @@
 // stakewatch [OPTIONS] SHEETS OUT
 //
-// Writes each stake's melt, from the visit sheets in SHEETS, to OUT/melt.csv.
+// Writes each stake's melt, from the visit sheets in SHEETS, to OUT/melt.csv. Exits with 3 if it
+// wrote the table, but couldn't read all of a sheet.
 import cli
 import io
+import ./alerts
 import ./folders { Folders }
 import ./rates { Limits }
 import ./report
@@ -37,8 +39,10 @@ fn run(options: Options) -> u8 {
     tolerance: options.tolerance,
   }
 
-  folders.save_table(report.melt_table(folders.read_season(), limits))
-  0
+  season = folders.read_season()
+  for alert in alerts.list(season, limits) { alert.log() }
+  folders.save_table(report.melt_table(season, limits))
+  if season.warnings.any(warning => warning is :unreadable(_, _)) { 3 } else { 0 }
 }
 
 fn main() -> u8 {

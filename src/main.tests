@@ -43,6 +43,27 @@ test "an impossible rate is flagged and still counted, by limits that can be set
   })
 }
 
+test "the log says what's wrong and where, and the rest of the season is written" with scenarios {
+  with_first_visit(() => {
+    sync("2026-07-02_north.csv", "A,12:00,130,\nB,12:00,50,\nB,12:00,150,\nC,noon,70,")
+    write_file("sheets/2026-07-03_north.csv", [0xff, 0])
+    sync("2026-07-04_North.csv", "")
+    sync("2026-07-04_north.csv", "")
+    write_file("sheets/map.pdf", "")
+    result = run_command("sheets out")
+    expect result.exit_code == 3 and melt_table().lines().size == 5
+    expect result.stderr == """
+      warn: ignoring a file that isn't named DAY_PARTY.csv file="map.pdf"
+      warn: ignoring a sheet with the same revision as another sheet="2026-07-04_North.csv" used="2026-07-04_north.csv"
+      warn: unreadable row sheet="2026-07-02_north.csv" line=5 stake="C" reason="time isn't a time of day, such as 09:30"
+      warn: unreadable sheet sheet="2026-07-03_north.csv" reason="there's no stake column"
+      warn: implausible melt rate stake="A" from="2026-07-01_north.csv:2" to="2026-07-02_north.csv:2" flag="melt_too_fast" melt_cm=30.0 cm_per_day=30.00
+      warn: conflicting rows stake="B" from="2026-07-02_north.csv:3" to="2026-07-02_north.csv:4"
+
+      """
+  })
+}
+
 test "folders that won't do are refused" with scenarios {
   with_first_visit(() => {
     expect run_command("nowhere out")

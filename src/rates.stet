@@ -9,6 +9,14 @@ pub data Limits { max_melt: Length, max_gain: Length, tolerance: Length }
 // The ice gains when less of the stake is exposed than before.
 pub type Excess = melt_too_fast | gain_too_fast
 
+pub type Hundredths = Decimal(2)
+
+// Returns an interval's melt in cm a day, rounded for showing.
+pub fn per_day(melt: Cm, elapsed: Duration) -> Hundredths {
+  Hundredths.from_ratio(melt.units * 24h.ms(), 10 * elapsed.ms(), :half_even)
+    else panic("stops with melt between them are at least a millisecond apart")
+}
+
 pub fn Limits.excess(self, entry: Entry) -> Excess? {
   // An interval is flagged exactly when it goes past a rate by more than the tolerance.
   claim (result == :melt_too_fast)
@@ -26,10 +34,10 @@ pub fn Limits.excess(self, entry: Entry) -> Excess? {
 }
 
 // This multiplies out, so that no rounding decides a close case.
-fn Limits.is_too_fast(self, change: Cm, per_day: Length, elapsed: Duration) -> Bool {
-  i128((change - @tolerance).units) * 24h.micros() > i128(per_day.units) * elapsed.micros()
+fn Limits.is_too_fast(self, change: Cm, rate: Length, elapsed: Duration) -> Bool {
+  i128((change - @tolerance).units) * 24h.micros() > i128(rate.units) * elapsed.micros()
 }
 
-spec fn is_past(change_mm: Int, per_day: Length, tolerance: Length, elapsed: Duration) -> Bool {
-  change_mm > tolerance.units + (per_day.units * elapsed.micros()).floor_div(86_400_000_000)
+spec fn is_past(change_mm: Int, rate: Length, tolerance: Length, elapsed: Duration) -> Bool {
+  change_mm > tolerance.units + (rate.units * elapsed.micros()).floor_div(86_400_000_000)
 }

@@ -2,11 +2,9 @@
 import csv
 import time
 import ./history { Entry }
-import ./rates { Limits }
+import ./rates { Hundredths, Limits }
 import ./season { Season }
 import ./stops { Cm, Length }
-
-type Hundredths = Decimal(2)
 
 // The fields are the columns. `gaps` counts the intervals that `cumulative_cm` leaves out.
 data Row {
@@ -74,8 +72,7 @@ fn Row.add_interval(edit self, entry: Entry, limits: Limits) {
     :melted(melt) => {
       if limits.excess(entry) is some(excess) { @flag = excess.name }
       @melt_cm = melt
-      @cm_per_day = Hundredths.from_ratio(melt.units * 24h.ms(), 10 * elapsed.ms(), :half_even)
-        else panic("stops with melt between them are at least a millisecond apart")
+      @cm_per_day = rates.per_day(melt, elapsed)
     }
   }
 }

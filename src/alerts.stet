@@ -1,0 +1,69 @@
+// What the log says about a season.
+import logging
+import ./history { Entry }
+import ./rates { Limits }
+import ./season { Season, Warning }
+import ./stops { Stop }
+
+type Fields = List<(LogLine, LogLine)>
+
+pub type Alert { message: LogLine, fields: Fields }
+
+pub fn Alert.log(self) { logging.warn(@message, @fields) }
+
+pub fn list(season: Season, limits: Limits) -> List<Alert> {
+  var alerts = season.warnings.map(warning => file_alert(warning))
+  for stake in season.stakes {
+    entries = stake.history.entries
+    for i in 1..entries.size {
+      if interval_alert(stake.name, entries[i - 1].stop, entries[i], limits) is some(alert) {
+        alerts.push(alert)
+      }
+    }
+  }
+
+  alerts
+}
+
+fn file_alert(warning: Warning) -> Alert {
+  match warning {
+    :unreadable(file, fault) => {
+      var fields: Fields = [("sheet", "{file}")]
+      if fault.line is some(line) { fields.push(("line", "{line}")) }
+      if fault.stake is some(stake) { fields.push(("stake", "{stake}")) }
+      fields.push(("reason", "{fault.reason}"))
+      Alert {
+        message: if fault.stake is none { "unreadable sheet" } else { "unreadable row" },
+        fields,
+      }
+    }
+    :not_a_sheet(file) => Alert {
+      message: "ignoring a file that isn't named DAY_PARTY.csv",
+      fields: [("file", "{file}")],
+    }
+    :same_revision(file, used) => Alert {
+      message: "ignoring a sheet with the same revision as another",
+      fields: [("sheet", "{file}"), ("used", "{used}")],
+    }
+  }
+}
+
+// Either end of the interval may be the wrong one, so this names both.
+fn interval_alert(stake: Str, earlier: Stop, entry: Entry, limits: Limits) -> Alert? {
+  if entry.elapsed == 0s and not entry.stop.agrees_with(earlier) {
+    return Alert { message: "conflicting rows", fields: ends(stake, earlier, entry.stop) }
+  }
+
+  excess = try limits.excess(entry)
+  var fields = ends(stake, earlier, entry.stop)
+  fields.push(("flag", "{excess.name}"))
+  fields.push(("melt_cm", "{entry.step.melt()}"))
+  fields.push(("cm_per_day", "{rates.per_day(entry.step.melt(), entry.elapsed)}"))
+  Alert { message: "implausible melt rate", fields }
+}
+
+fn ends(stake: Str, earlier: Stop, later: Stop) -> Fields {
+  [("stake", "{stake}"), ("from", "{place(earlier)}"), ("to", "{place(later)}")]
+}
+
+fn place(stop: Stop) -> Text { "{stop.sheet}:{stop.line}" }

@@ -24,7 +24,11 @@ fn read_sheet(folder: io.Folder, version: Version) -> Sheet {
   sheet.parse(version.name, version.visit.day, contents)
 }
 
+fn Folders.table_path(self) -> Path { "{@output}/melt.csv" }
+
+pub fn Folders.has_table(self) -> Bool { io.exists(@table_path()) }
+
 pub fn Folders.save_table(self, contents: Str) {
   io.make_folders(@output)
-  io.save("{@output}/melt.csv", contents)
+  io.save(@table_path(), contents)
 }

@@ -1,19 +1,19 @@
 // stakewatch [OPTIONS] SHEETS OUT
 //
-// Writes each stake's melt, from the visit sheets in SHEETS, to OUT/melt.csv. Exits with 3 if it
-// wrote the table, but couldn't read all of a sheet.
+// Watches the visit sheets in SHEETS, and keeps each stake's melt in OUT/melt.csv. With --once, it
+// exits with 3 if it wrote the table but couldn't read all of a sheet.
 import cli
 import io
-import ./alerts
 import ./folders { Folders }
 import ./rates { Limits }
-import ./report
 import ./stops { Length }
+import ./watcher { Watcher }
 
-// Writes each stake's melt, from a folder of visit sheets.
+// Watches a folder of visit sheets, and keeps a table of each stake's melt.
 data Options {
   sheets: cli.File,       // the folder that the tablets sync into
   output: cli.File,       // the folder to write melt.csv in
+  once: Bool,             // write the table and exit
   max_melt: Length = 20,  // flag melt of more than this a day
   max_gain: Length = 5,   // flag a surface that rises more than this a day
   tolerance: Length = 2,  // allow this much more, for error in the readings
@@ -39,10 +39,15 @@ fn run(options: Options) -> u8 {
     tolerance: options.tolerance,
   }
 
-  season = folders.read_season()
-  for alert in alerts.list(season, limits) { alert.log() }
-  folders.save_table(report.melt_table(season, limits))
-  if season.warnings.any(warning => warning is :unreadable(_, _)) { 3 } else { 0 }
+  var watcher = Watcher(folders, limits)
+  if options.once {
+    season = watcher.rebuild()
+    return if season.warnings.any(warning => warning is :unreadable(_, _)) { 3 } else { 0 }
+  }
+
+  // A signal may end this at any point, since the table is replaced in one step.
+  watcher.run()
+  0
 }
 
 fn main() -> u8 {

@@ -1,5 +1,8 @@
 // These tests run the real main on a simulated machine.
-import server/scenarios { CommandResult, check_all_or_nothing, read_file, run_command, write_file }
+import server/scenarios {
+  CommandResult, HostProcess, check_all_or_nothing, main_host, read_file, remove_file, run_command,
+  set_disk_fault, start_command, wait,
+}
 
 const header = "stake,time,exposed_cm,extended_to_cm\n"
 
@@ -9,14 +12,15 @@ fn with_first_visit(scene: fn()) {
   scenarios.run(main, autostart: false, files: [("sheets/2026-07-01_north.csv", first)], scene)
 }
 
-fn sync(name: Str, rows: Str) { write_file("sheets/{name}", "{header}{rows}\n") }
+fn sync(name: Str, rows: Str) { main_host().write_file("sheets/{name}", "{header}{rows}\n") }
 fn melt_table() -> Text { read_file("out/melt.csv") else "" }
 
 test "the table has each stop, and the interval that ends there" with scenarios {
   with_first_visit(() => {
     sync("2026-07-05_north.csv", "a,00:00,120.5,220\nB,09:30,50,?\nA,00:00,120.5,220")
     sync("2026-07-08_south.csv", "B,09:30,150,\nA,00:00,219,")
-    expect run_command("sheets out") == CommandResult {}
+    expect run_command("--once sheets out")
+      == CommandResult { stderr: "info: wrote the melt table stakes=2\n" }
     expect melt_table() == """
       stake,time,exposed_cm,extended_to_cm,since,days,melt_cm,cm_per_day,cumulative_cm,gaps,flag,sheet,line
       A,2026-07-01 12:00:00,100.0,,,,,,0.0,0,,2026-07-01_north.csv,2
@@ -34,23 +38,25 @@ test "an impossible rate is flagged and still counted, by limits that can be set
   with_first_visit(() => {
     sync("2026-07-02_north.csv", "A,12:00,130,")
     sync("2026-07-03_north.csv", "A,12:00,110,")
-    expect run_command("sheets out").exit_code == 0
+    expect run_command("--once sheets out").exit_code == 0
     expect melt_table().contains(",30.0,30.00,30.0,0,melt_too_fast,")
     expect melt_table().contains(",-20.0,-20.00,10.0,0,gain_too_fast,")
-    expect run_command("sheets out --max-melt 25.5 --max-gain 15.5 --tolerance 4.5").exit_code == 0
+    expect run_command(
+      "--once sheets out --max-melt 25.5 --max-gain 15.5 --tolerance 4.5"
+    ).exit_code == 0
     expect not melt_table().contains("too_fast")
-    expect run_command("sheets out --max-melt=-1").exit_code == 2
+    expect run_command("--once sheets out --max-melt=-1").exit_code == 2
   })
 }
 
 test "the log says what's wrong and where, and the rest of the season is written" with scenarios {
   with_first_visit(() => {
     sync("2026-07-02_north.csv", "A,12:00,130,\nB,12:00,50,\nB,12:00,150,\nC,noon,70,")
-    write_file("sheets/2026-07-03_north.csv", [0xff, 0])
+    main_host().write_file("sheets/2026-07-03_north.csv", [0xff, 0])
     sync("2026-07-04_North.csv", "")
     sync("2026-07-04_north.csv", "")
-    write_file("sheets/map.pdf", "")
-    result = run_command("sheets out")
+    main_host().write_file("sheets/map.pdf", "")
+    result = run_command("--once sheets out")
     expect result.exit_code == 3 and melt_table().lines().size == 5
     expect result.stderr == """
       warn: ignoring a file that isn't named DAY_PARTY.csv file="map.pdf"
@@ -59,6 +65,7 @@ test "the log says what's wrong and where, and the rest of the season is written
       warn: unreadable sheet sheet="2026-07-03_north.csv" reason="there's no stake column"
       warn: implausible melt rate stake="A" from="2026-07-01_north.csv:2" to="2026-07-02_north.csv:2" flag="melt_too_fast" melt_cm=30.0 cm_per_day=30.00
       warn: conflicting rows stake="B" from="2026-07-02_north.csv:3" to="2026-07-02_north.csv:4"
+      info: wrote the melt table stakes=2
 
       """
   })
@@ -66,7 +73,7 @@ test "the log says what's wrong and where, and the rest of the season is written
 
 test "folders that won't do are refused" with scenarios {
   with_first_visit(() => {
-    expect run_command("nowhere out")
+    expect run_command(each("nowhere out", "--once nowhere out"))
       == CommandResult { exit_code: 1, stderr: "stakewatch: \"nowhere\": no such file or folder\n" }
     same = run_command("sheets sheets")
     expect same.exit_code == 2 and same.stderr.contains("SHEETS and OUT are the same folder")
@@ -75,8 +82,100 @@ test "folders that won't do are refused" with scenarios {
 
 test "whatever fails, the table is the old one or the new one" with scenarios {
   with_first_visit(() => {
-    expect run_command("sheets out").exit_code == 0
+    expect run_command("--once sheets out").exit_code == 0
     sync("2026-07-05_north.csv", "A,12:00,120,")
-    check_all_or_nothing("sheets out")
+    check_all_or_nothing("--once sheets out")
+  })
+}
+
+fn start_watching() -> HostProcess {
+  watcher = start_command("sheets out")
+  wait(1s)
+  watcher
+}
+
+// Stake A's cumulative melt at each of its stops.
+fn totals() -> Text {
+  melt_table()
+    .lines()
+    .filter(row => row.starts_with("A,"))
+    .map(row => row.split(',').list()[8])
+    .join(" ")
+}
+
+fn totals_soon() -> Text {
+  wait(1s)
+  totals()
+}
+
+test "the table follows sheets as they arrive, are corrected and are removed" with scenarios {
+  with_first_visit(() => {
+    _ = start_watching()
+    expect totals() == "0.0"
+    sync("2026-07-09_south.csv", "A,12:00,240,")
+    expect totals_soon() == "0.0 140.0"
+    sync("2026-07-05_north.csv", "A,12:00,120,220")
+    expect totals_soon() == "0.0 20.0 40.0"
+    sync("2026-07-05_north.csv", "A,12:00,125,220")
+    expect totals_soon() == "0.0 25.0 45.0"
+    sync("2026-07-05_north_r3.csv", "A,12:00,125,230")
+    sync("2026-07-05_north_r2.csv", "A,12:00,125,210")
+    expect totals_soon() == "0.0 25.0 35.0"
+    remove_file("sheets/2026-07-09_south.csv")
+    expect totals_soon() == "0.0 25.0"
+  })
+}
+
+test "a problem is logged once while it lasts, and an unchanged table isn't saved" with scenarios {
+  with_first_visit(() => {
+    watcher = start_watching()
+    for rows in ["A,noon,120,", "A,noon,120,", "A,12:00,120,", "A,noon,120,"] {
+      sync("2026-07-05_north.csv", rows)
+      wait(3m)
+    }
+
+    expect watcher.stderr().count("unreadable row") == 2
+    expect watcher.stderr().count("wrote the melt table") == 3
+  })
+}
+
+test "syncs that never pause don't hold up the table" with scenarios {
+  with_first_visit(() => {
+    _ = start_watching()
+    for _ in 0..60 {
+      sync("2026-07-05_north.csv", "A,12:00,120,")
+      wait(100ms)
+    }
+
+    expect totals() == "0.0 20.0"
+  })
+}
+
+test "a change with no event, or a table that was removed, is seen in a minute" with scenarios {
+  with_first_visit(() => {
+    _ = start_watching()
+    main_host().edit_disk(disk => {
+      disk.files["sheets/2026-07-05_north.csv"] = concat([header, "A,12:00,120,"])
+    })
+
+    expect totals_soon() == "0.0"
+    wait(1m)
+    expect totals() == "0.0 20.0"
+    remove_file("out/melt.csv")
+    wait(1m)
+    expect totals() == "0.0 20.0"
+  })
+}
+
+test "the watcher outlasts a full disk, and catches up" with scenarios {
+  with_first_visit(() => {
+    watcher = start_watching()
+    sync("2026-07-05_north.csv", "A,12:00,120,")
+    set_disk_fault(:full)
+    wait(30s)
+    expect totals() == "0.0" and watcher.stderr().count("error: the melt table is out of date") == 1
+    set_disk_fault(:ok)
+    wait(6s)
+    expect totals() == "0.0 20.0" and watcher.stderr().contains("up to date again")
   })
 }

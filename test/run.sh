@@ -21,7 +21,7 @@ expect_text() {
 mkdir sheets
 printf 'stake,time,exposed_cm,extended_to_cm\nA,12:00,100,\n' > sheets/2026-07-01_north.csv
 printf 'stake,time,exposed_cm,extended_to_cm\nA,12:00,120,\n' > sheets/2026-07-05_north.csv
-expect_exit 0 "$PROGRAM" sheets results
+expect_exit 0 "$PROGRAM" --once sheets results
 expect_text results/melt.csv ',4.00,20.0,5.00,20.0,'
 
 expect_exit 1 "$PROGRAM" missing results

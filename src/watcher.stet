@@ -1,0 +1,91 @@
+// Keeps the melt table up to date as files arrive. A change is only a cue to read the whole folder
+// again, so an event that's lost, repeated or out of order does no harm.
+import file_watch { TreeWatch }
+import io
+import logging
+import system
+import tasks
+import ./alerts { Alert }
+import ./folders { Folders }
+import ./rates { Limits }
+import ./report
+import ./season { Season }
+import ./visits
+
+// A tablet syncs in a burst, so we wait for a pause in it, but not without end.
+const pause = 250ms
+const longest_burst = 5s
+
+// Linux reports nothing when another machine writes to a network share.
+const poll_interval = 1m
+const retry_interval = 5s
+
+pub type Watcher {
+  folders: Folders,
+  limits: Limits,
+  // These three only keep us from saving or logging the same thing again.
+  saved: Text? = none,
+  alerts: Set<Alert> = Set(),
+  failure: Text? = none,
+}
+
+pub fn Watcher.new(take folders: Folders, limits: Limits) -> Watcher { Watcher { folders, limits } }
+
+// Brings the table up to date, and logs what has newly gone wrong with the sheets.
+pub fn Watcher.rebuild(edit self) -> Season {
+  current = @folders.read_season()
+  found = alerts.list(current, @limits)
+  for alert in found {
+    if not @alerts.has(alert) { alert.log() }
+  }
+
+  @alerts = Set.of(found)
+  melt_table = report.melt_table(current, @limits)
+  if @saved != melt_table or not @folders.has_table() {
+    @saved = none  // A save that fails may have left either table there.
+    @folders.save_table(melt_table)
+    @saved = melt_table
+    logging.info("wrote the melt table", [("stakes", "{current.stakes.size}")])
+  }
+
+  current
+}
+
+// Runs until the task is canceled. Fails if the folder can't be watched, as when it's removed.
+pub fn Watcher.run(edit self) {
+  // The watch begins before the first look, so that no sheet can arrive unseen between the two.
+  var watch = file_watch.watch_tree_filtered(@folders.sheets, [], is_irrelevant)
+  while not tasks.is_canceled() {
+    @try_to_rebuild()
+    if @changes_within(edit watch, if @failure is none { poll_interval } else { retry_interval }) {
+      deadline = Clock.monotonic() + longest_burst
+      while Clock.monotonic() < deadline and @changes_within(edit watch, pause) {}
+    }
+  }
+}
+
+// A full disk or a share that's down may mend, so neither ends the season's watch.
+fn Watcher.try_to_rebuild(edit self) {
+  _ = @rebuild() catch e {
+    reason: Text = "{e.unquoted()}"
+    if @failure != reason {
+      logging.error("the melt table is out of date", [("reason", "{reason}")])
+    }
+
+    @failure = reason
+    return
+  }
+
+  if @failure.take() is not none { logging.info("the melt table is up to date again") }
+}
+
+fn Watcher.changes_within(self, edit watch: TreeWatch, limit: Duration) -> Bool {
+  changes = tasks.limit_waits(limit, () => watch.next_skipping(is_irrelevant)) else return false
+  if changes.any(change => change.kind is :watch_ended) { fail io.error(@folders.sheets, :missing) }
+  true
+}
+
+// Leaving out subfolders also keeps our own saves from waking us, if OUT is one of them.
+fn is_irrelevant(name: [u8], is_folder: Bool) -> Bool {
+  is_folder or visits.classify(system.decode_file_name(name)) is :temporary
+}

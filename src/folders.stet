@@ -16,12 +16,28 @@ pub fn Folders.read_season(self) -> Season {
 }
 
 fn read_sheet(folder: io.Folder, version: Version) -> Sheet {
-  contents = folder.read(version.name) catch e {
+  contents = read_finished(folder, version.name) catch e {
+    if e.reason is :changed { return Sheet.unreadable("it's still being written") }
     if e.reason is :denied | :link | :not_file { return Sheet.unreadable("{e.reason}") }
     fail e
   }
 
   sheet.parse(version.name, version.visit.day, contents)
+}
+
+// Half a sheet can look whole, with 12 for 120 or without its extension. A writer may come or go
+// during the read, so this looks for one on both sides of it.
+fn read_finished(folder: io.Folder, name: Str) -> List<u8> {
+  had_writer = folder.is_open_for_writing(name) == true
+  contents = folder.read(name)
+  if had_writer or folder.is_open_for_writing(name) == true { fail folder.error(name, :changed) }
+  contents
+}
+
+// Keeps out a second run, which could save an older table over a newer one.
+pub fn Folders.lock_output(self) -> io.Lock {
+  io.make_folders(@output)
+  io.lock("{@output}/", 0s)
 }
 
 fn Folders.table_path(self) -> Path { "{@output}/melt.csv" }

@@ -33,6 +33,10 @@ fn run(options: Options) -> u8 {
     return cli.report(cli.invalid("stakewatch", "SHEETS and OUT are the same folder"))
   }
 
+  _lock = folders.lock_output() catch io.Error { reason: :busy, .. } {
+    return io.report(1, "stakewatch: another stakewatch is writing to {options.output}")
+  }
+
   limits = Limits {
     max_melt: options.max_melt,
     max_gain: options.max_gain,

@@ -1,7 +1,7 @@
 // These tests run the real main on a simulated machine.
 import server/scenarios {
-  CommandResult, HostProcess, check_all_or_nothing, main_host, read_file, remove_file, run_command,
-  set_disk_fault, start_command, wait,
+  CommandResult, HostProcess, check_all_or_nothing, check_concurrent, main_host, read_file,
+  remove_file, run_command, set_disk_fault, start_command, wait,
 }
 
 const header = "stake,time,exposed_cm,extended_to_cm\n"
@@ -177,5 +177,17 @@ test "the watcher outlasts a full disk, and catches up" with scenarios {
     set_disk_fault(:ok)
     wait(6s)
     expect totals() == "0.0 20.0" and watcher.stderr().contains("up to date again")
+  })
+}
+
+test "only one run at a time writes to a folder" with scenarios {
+  with_first_visit(() => {
+    busy: List<Text> = ["another stakewatch is writing to"]
+    check_concurrent("--once sheets out", "--once sheets out --max-melt 1", busy: busy)
+    watcher = start_watching()
+    expect run_command("--once sheets out").exit_code == 1
+    watcher.signal(:kill)
+    wait(1s)
+    expect run_command("--once sheets out").exit_code == 0
   })
 }

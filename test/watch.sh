@@ -1,0 +1,82 @@
+#!/bin/sh
+# Runs the built watcher, $PROGRAM, on real files, with the kernel's own events and signals.
+set -eu
+
+header=stake,time,exposed_cm,extended_to_cm
+sheet() { printf '%s\n%s\n' "$header" "$2" > "sheets/$1"; }
+
+# The cumulative melt and the flag of the table's last row.
+last_row() { tail -n 1 sheets/out/melt.csv 2> /dev/null | cut -d , -f 9,11; }
+last_row_is() { [ "$(last_row)" = "$1" ]; }
+has_logged() { grep -q -- "$1" log; }
+
+# This gives up well before the watcher's look once a minute, so only an event can satisfy it.
+eventually() {
+  for _ in $(seq 200); do
+    if "$@"; then return; fi
+    sleep 0.1
+  done
+  echo "never true: $*. The last row has: $(last_row)"
+  cat log
+  exit 1
+}
+
+start() {
+  "$PROGRAM" sheets sheets/out 2> log &
+  watcher=$!
+  trap 'kill "$watcher" 2> /dev/null || true' EXIT
+  eventually has_logged 'wrote the melt table'
+}
+
+expect_end() {
+  code=0
+  wait "$watcher" || code=$?
+  trap - EXIT
+  [ "$code" = "$1" ] || { echo "expected exit code $1, but got $code"; exit 1; }
+}
+
+mkdir sheets
+sheet 2026-07-01_north.csv A,12:00,100,
+start
+
+# A sheet arrives by a rename, as from rsync.
+sheet .incoming A,12:00,240,
+mv sheets/.incoming sheets/2026-07-09_north.csv
+eventually last_row_is 140.0,
+
+# An upload stalls just before its extension. So far it looks like a whole sheet.
+exec 3> sheets/2026-07-05_south.csv
+printf '%s\nA,12:00,120,' "$header" >&3
+eventually last_row_is 0.0,unreadable
+eventually has_logged 'still being written'
+printf '220\n' >&3
+exec 3>&-
+eventually last_row_is 40.0,
+
+# A correction overwrites a sheet, and keeps its size and time.
+cp -p sheets/2026-07-09_north.csv before
+sheet 2026-07-09_north.csv A,12:00,340,
+touch -r before sheets/2026-07-09_north.csv
+eventually last_row_is 140.0,melt_too_fast
+eventually has_logged 'implausible melt rate'
+
+# A pipe isn't waited for, a link isn't followed, and a name needn't be UTF-8.
+mkfifo sheets/2026-08-01_pipe.csv
+ln -s ../before sheets/2026-08-02_link.csv
+touch "sheets/$(printf 'caf\351\n.txt')"
+eventually has_logged 'unreadable sheet.*_pipe.csv'
+eventually has_logged 'unreadable sheet.*_link.csv'
+eventually has_logged 'ignoring a file.*caf'
+
+# What arrives while it's stopped is found at the next start.
+kill -TERM "$watcher"
+expect_end 143
+sheet 2026-07-09_north_r2.csv A,12:00,250,
+rm log
+start
+last_row_is 50.0,
+
+mv sheets moved
+eventually has_logged 'no such file or folder'
+expect_end 1
+tail -n 1 moved/out/melt.csv | grep -q _r2.csv

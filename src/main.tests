@@ -1,8 +1,10 @@
 // These tests run the real main on a simulated machine.
+import tasks
 import server/scenarios {
-  CommandResult, HostProcess, check_all_or_nothing, check_concurrent, main_host, read_file,
-  remove_file, run_command, set_disk_fault, start_command, wait,
+  CommandResult, HostProcess, check_all_or_nothing, check_concurrent, main_host, power_loss,
+  read_file, remove_file, run_command, set_disk_fault, start_command, wait,
 }
+import ./model { Upload }
 
 const header = "stake,time,exposed_cm,extended_to_cm\n"
 
@@ -189,5 +191,60 @@ test "only one run at a time writes to a folder" with scenarios {
     watcher.signal(:kill)
     wait(1s)
     expect run_command("--once sheets out").exit_code == 0
+  })
+}
+
+fn with_empty_folder(scene: fn()) {
+  scenarios.run(main, autostart: false, files: [("sheets/.keep", "")], scene)
+}
+
+fn upload_each(uploads: [Upload], delay: Duration) {
+  for upload in uploads {
+    main_host().write_file("sheets/{upload.name()}", upload.contents())
+    wait(delay)
+  }
+}
+
+fn modeled_columns() -> List<Text> {
+  melt_table().lines()[1..].map(row => {
+    cells = row.split(',').list()
+    "{cells[0]},{cells[1]},{cells[6]},{cells[8]}"
+  })
+}
+
+test "the table matches a model, even after a power cut" (
+  before: List<Upload>,
+  after: List<Upload>,
+  delay_ms: u8,
+) with scenarios {
+  with_empty_folder(() => {
+    _ = start_watching()
+    upload_each(before, Int(delay_ms) * 2ms)
+    power_loss()
+    _ = start_watching()
+    upload_each(after, Int(delay_ms) * 2ms)
+    wait(1s)
+    expect modeled_columns() == model.expected_rows(before + after)
+  })
+}
+
+test "the order of arrival changes nothing, even if tablets sync at once" (uploads: List<Upload>)
+    with scenarios {
+  files = Map.of(uploads, upload => (upload.name(), upload)).values()
+  with_empty_folder(() => {
+    _ = start_watching()
+    upload_each(files, 300ms)
+    wait(1s)
+    one_at_a_time = melt_table()
+
+    for file in files { remove_file("sheets/{file.name()}") }
+    wait(1s)
+    expect melt_table().lines().size == 1
+    _ = tasks.all(
+      () => upload_each(files.reversed().filter(file => file.party == :north), 260ms),
+      () => upload_each(files.reversed().filter(file => file.party == :south), 520ms),
+    )
+    wait(1s)
+    expect melt_table() == one_at_a_time
   })
 }

@@ -13,6 +13,8 @@ pub type Step = first | repeat | melted(Cm) | uncounted(Gap)
 
 // What a step adds to the stake's cumulative melt.
 pub fn Step.melt(self) -> Cm {
+  claim result == if self is :melted(melt) { melt } else { 0 }
+
   match self {
     :melted(melt) => melt
     :first | :repeat | :uncounted(_) => 0
@@ -41,6 +43,7 @@ pub type History { pub readonly entries: List<Entry> }
 pub fn History.new(stops: [Stop], unread_days: [Date] = []) -> History {
   // Every stop is there once, and each interval runs from one stop to the next.
   claim is_permutation(result.entries.map(entry => entry.stop), stops)
+  claim result.entries.map(entry => entry.stop) == in_order(stops)
   claim every i, entry in result.entries {
     entry.step
       == if i == 0 {
@@ -74,7 +77,9 @@ fn in_order(stops: [Stop]) -> List<Stop> {
 // that the other notes, and nothing says which came first.
 fn conflicts_in(stops: [Stop]) -> Set<Moment> {
   claim every a in stops {
-    result.has(a.time) == any b in stops { b.time == a.time and not a.agrees_with(b) }
+    result.has(a.time) == any b in stops {
+      b.time == a.time and (b.found != a.found or b.work != a.work)
+    }
   }
 
   var first_at = Map<Moment, Size>(), conflicts = Set<Moment>()
@@ -138,4 +143,30 @@ pub proof fn only_ice_counts(earlier: Stop, later: Stop, top: Cm, ice_then: Cm, 
   require if later.found is some(found) { found == top - ice_now }
 
   claim if measure(earlier, later) is :melted(melt) { melt == ice_then - ice_now }
+}
+
+spec fn comes_before(a: Stop, b: Stop) -> Bool {
+  (a.time, a.sheet[..], a.line) < (b.time, b.sheet[..], b.line)
+}
+
+// Stops come out in the same order however they're given, if each is a different row of a sheet.
+pub proof fn arrival_order_is_ignored(a: [Stop], b: [Stop]) {
+  require is_permutation(a, b)
+  require every x in a {
+    every y in a {
+      if x.sheet == y.sheet and x.line == y.line { x == y }
+    }
+  }
+
+  claim in_order(a) == in_order(b)
+
+  spec first = in_order(a)
+  spec second = in_order(b)
+  prove is_permutation(first, second)
+  prove every x in second { a.has(x) }
+  prove every i in 1..second.size {
+    comes_before(second[i - 1], second[i]) or second[i - 1] == second[i]
+  }
+
+  permutation_sorted(first, second, (x, y) => comes_before(x, y))
 }

@@ -29,6 +29,9 @@ Options is cli.Cli {
 
 fn run(options: Options) -> u8 {
   folders = Folders { sheets: options.sheets.path(), output: options.output.path() }
+
+  // This comes first, or making OUT inside a mistyped SHEETS would create that too.
+  _ = io.Folder.open_to_read(folders.sheets)
   if io.is_same_file(folders.sheets, folders.output) {
     return cli.report(cli.invalid("stakewatch", "SHEETS and OUT are the same folder"))
   }

@@ -75,7 +75,7 @@ test "the log says what's wrong and where, and the rest of the season is written
 
 test "folders that won't do are refused" with scenarios {
   with_first_visit(() => {
-    expect run_command(each("nowhere out", "--once nowhere out"))
+    expect run_command(each("nowhere out", "--once nowhere out", "--once nowhere nowhere/out"))
       == CommandResult { exit_code: 1, stderr: "stakewatch: \"nowhere\": no such file or folder\n" }
     same = run_command("sheets sheets")
     expect same.exit_code == 2 and same.stderr.contains("SHEETS and OUT are the same folder")

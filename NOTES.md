@@ -1,11 +1,15 @@
 # Notes
 
 ## Open questions
-- **What does a sheet look like?** SPEC.md doesn't say. We take it to be a CSV file whose name gives
-  its day and party.
-- **Which version of a visit is newer?** A file's time depends on when it arrived, so we don't use
-  it. A correction either overwrites the file or has a higher revision number in its name.
-- **What rate is impossible?** SPEC.md gives no figure, so the limits are options.
+- **What does a sheet look like?** SPEC.md doesn't say, so README.md defines a CSV format. If the
+  tablets write another, src/sheet.stet and src/visits.stet are what would change.
+- **Which version of a visit is newer?** A file's time depends on when it arrived, so we go by the
+  revision in its name. No copies are kept, so a stale tablet that overwrites a corrected file undoes
+  the correction. A correction that's named `_r2` is safe from that.
+- **What rate is impossible?** SPEC.md gives no figure. The defaults in README.md are our guesses.
+- **Does an impossible rate count toward the total?** It does, since one misread length then cancels
+  out over its two intervals. So an extension that nobody noted, or whose sheet hasn't arrived yet,
+  counts as melt until it does, and is flagged only if its rate is impossible.
 - **What is a season?** We take it to be all that's in the folder.
 
 ## Rules that must always hold
@@ -17,3 +21,28 @@
 6. A sheet that can't be read is reported, doesn't stop the watcher, and can't make an extension
    pass for melt.
 7. The melt table is never half written, and catches up with every change to the folder.
+
+## Other rules
+- A time is HH:MM or HH:MM:SS on the sheet's day. It has no zone, so all tablets must keep one clock.
+- A length is from 0 to 100,000 cm, with at most one decimal place. A shorter reading is negative melt.
+- Case doesn't matter in names of stakes, parties or columns. A stake's name begins with a letter or
+  a digit, and is shown in capitals.
+- A row with neither length is skipped, as a stake that wasn't reached.
+- A bad time or length holds back that stake's intervals that touch that day. The other rows are used.
+- A row with no readable stake holds back every stake's intervals that touch that day.
+- So does a sheet that's broken as CSV, lacks a column, is a link or a pipe, may not be opened, or is
+  still open for writing, and none of its rows are used. An earlier revision doesn't stand in for it.
+- So does any other CSV file whose name begins with a date, such as `2026-07-05_north (1).csv`.
+- A sheet that was cut short and closed is taken as it is, if its last row has all its cells.
+- Of two names for one revision, such as `_north.csv` and `_north_r1.csv`, the one that sorts last is
+  used, with a warning.
+- Subfolders, and names that begin with `.` or `~` or end with `~`, are ignored. Any other file that
+  isn't a sheet gets a warning.
+- Removing a sheet removes its readings.
+- The table is rebuilt when the folder has been quiet for 250 ms, or after 5 s of constant change. The
+  folder is also read every minute, since a network share may report no changes.
+- Each warning is logged once while it lasts, and again after a restart.
+- If the disk or the share fails, the last table stays, an error is logged, and the watcher tries
+  again every 5 s. If the folder of sheets is removed or moved, it exits with 1.
+- The output folder is created if it's missing. It may be inside the folder of sheets, but can't be
+  that folder. Only one run at a time may write to it.

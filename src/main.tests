@@ -73,6 +73,17 @@ test "the log says what's wrong and where, and the rest of the season is written
   })
 }
 
+test "a sheet that may not be opened is a warning" with scenarios {
+  with_first_visit(() => {
+    sync("2026-07-05_north.csv", "A,12:00,120,220")
+    sync("2026-07-09_north.csv", "A,12:00,240,")
+    main_host().edit_disk(disk => { disk.denied = ["sheets/2026-07-05_north.csv"] })
+    result = run_command("--once sheets out")
+    expect result.exit_code == 3 and result.stderr.contains("warn: unreadable sheet")
+    expect totals() == "0.0 0.0" and melt_table().contains(",1,unreadable,")
+  })
+}
+
 test "folders that won't do are refused" with scenarios {
   with_first_visit(() => {
     expect run_command(each("nowhere out", "--once nowhere out", "--once nowhere nowhere/out"))

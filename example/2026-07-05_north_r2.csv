@@ -1,0 +1,3 @@
+stake,time,exposed_cm,extended_to_cm,note
+S1,09:30,121.5,,
+S2,10:15,188,40,drilled deeper

@@ -11,8 +11,14 @@ pub data Folders { sheets: Path, output: Path }
 pub fn Folders.read_season(self) -> Season {
   // Others fill this folder, so it's opened in the way that follows no link.
   folder = io.Folder.open_to_read(@sheets)
-  names = folder.list().filter(entry => entry.stat.kind != :folder).map(entry => entry.name)
+  names = folder.list_names().filter(name => not is_subfolder(folder, name))
   season.derive(names, version => read_sheet(folder, version))
+}
+
+// Each name is looked up by itself, so that one that's denied doesn't spoil the whole listing.
+fn is_subfolder(folder: io.Folder, name: Str) -> Bool {
+  stat = folder.stat(name) catch io.Error { reason: :denied, .. } { return false }
+  stat?.kind == :folder
 }
 
 fn read_sheet(folder: io.Folder, version: Version) -> Sheet {

@@ -160,13 +160,5 @@ pub proof fn arrival_order_is_ignored(a: [Stop], b: [Stop]) {
 
   claim in_order(a) == in_order(b)
 
-  spec first = in_order(a)
-  spec second = in_order(b)
-  prove is_permutation(first, second)
-  prove every x in second { a.has(x) }
-  prove every i in 1..second.size {
-    comes_before(second[i - 1], second[i]) or second[i - 1] == second[i]
-  }
-
-  permutation_sorted(first, second, (x, y) => comes_before(x, y))
+  permutation_sorted(in_order(a), in_order(b), (x, y) => comes_before(x, y))
 }

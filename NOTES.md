@@ -33,7 +33,8 @@
 - So does a sheet that's broken as CSV, lacks a column, is a link or a pipe, may not be opened, or is
   still open for writing, and none of its rows are used. An earlier revision doesn't stand in for it.
 - So does any other CSV file whose name begins with a date, such as `2026-07-05_north (1).csv`.
-- A sheet that was cut short and closed is taken as it is, if its last row has all its cells.
+- A sheet that was cut short is taken as it is if its last row has all its cells, unless it's known to
+  be open for writing. Linux only tells that of a local file, and only to its owner or root.
 - Of two names for one revision, such as `_north.csv` and `_north_r1.csv`, the one that sorts last is
   used, with a warning.
 - Subfolders, and names that begin with `.` or `~` or end with `~`, are ignored. Any other file that

@@ -30,8 +30,9 @@
 - A row with neither length is skipped, as a stake that wasn't reached.
 - A bad time or length holds back that stake's intervals that touch that day. The other rows are used.
 - A row with no readable stake holds back every stake's intervals that touch that day.
-- So does a sheet that's broken as CSV, lacks a column, is a link or a pipe, may not be opened, or is
-  still open for writing, and none of its rows are used. An earlier revision doesn't stand in for it.
+- So does a sheet that's broken as CSV, lacks a column, is a link or a pipe, is over 10 MB, may not be
+  opened, or is still open for writing, and none of its rows are used. An earlier revision doesn't
+  stand in for it.
 - So does any other CSV file whose name begins with a date, such as `2026-07-05_north (1).csv`.
 - A sheet that was cut short is taken as it is if its last row has all its cells, unless it's known to
   be open for writing. Linux only tells that of a local file, and only to its owner or root.

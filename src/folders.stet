@@ -4,6 +4,9 @@ import ./season { Season }
 import ./sheet { Sheet }
 import ./visits { Version }
 
+// A real sheet has a few kilobytes. With no limit, one stray file could use up all the memory.
+const max_sheet_bytes = 10_000_000
+
 pub data Folders { sheets: Path, output: Path }
 
 // A sheet that can't be read is only a warning. But this fails if the machine is at fault, as when
@@ -24,7 +27,10 @@ fn is_subfolder(folder: io.Folder, name: Str) -> Bool {
 fn read_sheet(folder: io.Folder, version: Version) -> Sheet {
   contents = read_finished(folder, version.name) catch e {
     if e.reason is :changed { return Sheet.unreadable("it's still being written") }
-    if e.reason is :denied | :link | :not_file { return Sheet.unreadable("{e.reason}") }
+    if e.reason is :denied | :link | :not_file | :too_large {
+      return Sheet.unreadable("{e.reason}")
+    }
+
     fail e
   }
 
@@ -35,7 +41,7 @@ fn read_sheet(folder: io.Folder, version: Version) -> Sheet {
 // during the read, so this looks for one on both sides of it.
 fn read_finished(folder: io.Folder, name: Str) -> List<u8> {
   had_writer = folder.is_open_for_writing(name) == true
-  contents = folder.read(name)
+  contents = folder.read(name, max_sheet_bytes)
   if had_writer or folder.is_open_for_writing(name) == true { fail folder.error(name, :changed) }
   contents
 }

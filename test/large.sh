@@ -22,3 +22,22 @@ awk 'BEGIN {
 [ "$(cat log)" = 'info: wrote the melt table stakes=1000' ]
 [ "$(wc -l < out/melt.csv)" -eq 336001 ]
 [ "$(grep -c ',2.0,2.00,670.0,0,,2026-12-28_' out/melt.csv)" -eq 1000 ]
+
+# A sheet of just the largest size is read. A larger one is unreadable, however large it is.
+mkdir edge
+header=stake,time,exposed_cm,extended_to_cm,note
+printf '%s\nA,12:00,100,,\n' "$header" > edge/2026-07-01_north.csv
+printf '%s\nA,12:00,120,220,' "$header" > edge/2026-07-05_north.csv
+printf '%s\nA,12:00,240,,\n' "$header" > edge/2026-07-09_north.csv
+truncate -s 10000000 edge/2026-07-05_north.csv
+"$PROGRAM" --once edge out 2> log
+tail -n 1 out/melt.csv | grep -q ',40.0,0,,'
+
+for size in 10000001 200G; do
+  truncate -s "$size" edge/2026-07-05_north.csv
+  code=0
+  "$PROGRAM" --once edge out 2> log || code=$?
+  [ "$code" = 3 ]
+  grep -q 'unreadable sheet.*07-05_north.*too large' log
+  tail -n 1 out/melt.csv | grep -q ',0.0,1,unreadable,'
+done

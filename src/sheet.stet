@@ -66,12 +66,18 @@ fn cell(reader: csv.Reader, column: Column) -> Str {
   unicode.trim(reader.get(column.name) else panic("the header has every column"))
 }
 
-// One crew's s1 is another's S1. U+FFFD stands for bytes that weren't UTF-8.
+// One crew's s1 is another's S1.
 fn read_stake(text: Str) -> Text? {
   first = try text.chars.first()
   if not (unicode.is_letter(first) or first.is_digit()) { return none }
-  if text.chars.any(c => c.is_unsafe_to_print() or c == '\u{fffd}') { return none }
+  if text.chars.any(c => spoils_name(c)) { return none }
   unicode.upper(unicode.name_key(text))
+}
+
+// An invisible character would make a second stake that looks like the first, and takes its
+// extension away. U+FFFD stands for bytes that weren't UTF-8.
+fn spoils_name(c: Char) -> Bool {
+  c.is_unsafe_to_print() or unicode.is_default_ignorable(c) or c == '\u{fffd}'
 }
 
 fn read_stop(reader: csv.Reader, sheet: Str, day: Date) -> Stop {

@@ -47,7 +47,7 @@ test "a bad cell spoils only its row, and names its stake" {
 }
 
 test "a row whose stake can't be read may be about any stake" {
-  stake = each("", "=A1", "A\u{1b}", "A\u{fffd}")
+  stake = each("", "=A1", "A\u{1b}", "A\u{fffd}", "A\u{200b}", "A\u{ad}1")
   expect parse_text("{header}{stake},09:30,120,220\n") == Sheet.unreadable("stake isn't a name", 2)
 }
 

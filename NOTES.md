@@ -47,4 +47,5 @@
 - If the disk or the share fails, the last table stays, an error is logged, and the watcher tries
   again every 5 s. If the folder of sheets is removed or moved, it exits with 1.
 - The output folder is created if it's missing. It may be inside the folder of sheets, but can't be
-  that folder. Only one run at a time may write to it.
+  that folder. Only one run at a time may write to it. If it's removed and another run takes it over,
+  the watcher logs an error and waits for that run to end.

@@ -47,16 +47,20 @@ fn read_finished(folder: io.Folder, name: Str) -> List<u8> {
 }
 
 // Keeps out a second run, which could save an older table over a newer one.
-pub fn Folders.lock_output(self) -> io.Lock {
-  io.make_folders(@output)
-  io.lock("{@output}/", 0s)
+pub type OutputLock { lock: io.Lock, folder: io.Stat }
+
+pub fn Folders.lock_output(self) -> OutputLock {
+  folder = io.Folder.open_or_create(@output)
+  OutputLock { lock: folder.lock(0s), folder: folder.stat() else fail folder.error("", :missing) }
+}
+
+// A lock stays with its folder, so it's worth nothing once that has been removed or replaced.
+pub fn Folders.is_locked_by(self, lock: OutputLock) -> Bool {
+  io.stat(@output) is some(now) and now.is_same_file(lock.folder)
 }
 
 fn Folders.table_path(self) -> Path { "{@output}/melt.csv" }
 
 pub fn Folders.has_table(self) -> Bool { io.exists(@table_path()) }
 
-pub fn Folders.save_table(self, contents: Str) {
-  io.make_folders(@output)
-  io.save(@table_path(), contents)
-}
+pub fn Folders.save_table(self, contents: Str) { io.save(@table_path(), contents) }

@@ -36,7 +36,7 @@ fn run(options: Options) -> u8 {
     return cli.report(cli.invalid("stakewatch", "SHEETS and OUT are the same folder"))
   }
 
-  _lock = folders.lock_output() catch io.Error { reason: :busy, .. } {
+  lock = folders.lock_output() catch io.Error { reason: :busy, .. } {
     return io.report(1, "stakewatch: another stakewatch is writing to {options.output}")
   }
 
@@ -46,7 +46,7 @@ fn run(options: Options) -> u8 {
     tolerance: options.tolerance,
   }
 
-  var watcher = Watcher(folders, limits)
+  var watcher = Watcher(folders, lock, limits)
   if options.once {
     season = watcher.rebuild()
     return if season.warnings.any(warning => warning is :unreadable(_, _)) { 3 } else { 0 }

@@ -205,6 +205,38 @@ test "only one run at a time writes to a folder" with scenarios {
   })
 }
 
+fn remove_output_folder() {
+  main_host().edit_disk(disk => {
+    disk.files.retain((path, _) => not path.starts_with("out/"))
+    disk.folders.retain((path, _) => path != "out")
+  })
+}
+
+test "an output folder that's removed is made again, and locked again" with scenarios {
+  with_first_visit(() => {
+    _ = start_watching()
+    remove_output_folder()
+    sync("2026-07-05_north.csv", "A,12:00,120,")
+    expect totals_soon() == "0.0 20.0"
+    expect run_command("--once sheets out").exit_code == 1
+  })
+}
+
+test "if another run has taken the output folder over, the first waits for it" with scenarios {
+  with_first_visit(() => {
+    first = start_watching()
+    remove_output_folder()
+    second = start_command("sheets out --max-melt 1")
+    wait(1s)
+    sync("2026-07-05_north.csv", "A,12:00,120,")
+    wait(30s)
+    expect melt_table().contains("melt_too_fast") and first.stderr().count("wrote") == 1
+    second.signal(:kill)
+    wait(6s)
+    expect totals() == "0.0 20.0" and not melt_table().contains("melt_too_fast")
+  })
+}
+
 fn with_empty_folder(scene: fn()) {
   scenarios.run(main, autostart: false, files: [("sheets/.keep", "")], scene)
 }

@@ -6,7 +6,7 @@ import logging
 import system
 import tasks
 import ./alerts { Alert }
-import ./folders { Folders }
+import ./folders { Folders, OutputLock }
 import ./rates { Limits }
 import ./report
 import ./season { Season }
@@ -22,6 +22,7 @@ const retry_interval = 5s
 
 pub type Watcher {
   folders: Folders,
+  lock: OutputLock,
   limits: Limits,
   // These three only keep us from saving or logging the same thing again.
   saved: Text? = none,
@@ -29,7 +30,9 @@ pub type Watcher {
   failure: Text? = none,
 }
 
-pub fn Watcher.new(take folders: Folders, limits: Limits) -> Watcher { Watcher { folders, limits } }
+pub fn Watcher.new(take folders: Folders, take lock: OutputLock, limits: Limits) -> Watcher {
+  Watcher { folders, lock, limits }
+}
 
 // Brings the table up to date, and logs what has newly gone wrong with the sheets.
 pub fn Watcher.rebuild(edit self) -> Season {
@@ -40,6 +43,11 @@ pub fn Watcher.rebuild(edit self) -> Season {
   }
 
   @alerts = Set.of(found)
+  if not @folders.is_locked_by(@lock) {
+    @saved = none  // Another run may have written to the new folder.
+    @lock = @folders.lock_output()
+  }
+
   melt_table = report.melt_table(current, @limits)
   if @saved != melt_table or not @folders.has_table() {
     @saved = none  // A save that fails may have left either table there.

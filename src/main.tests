@@ -248,10 +248,22 @@ fn upload_each(uploads: [Upload], delay: Duration) {
   }
 }
 
-fn modeled_columns() -> List<Text> {
-  melt_table().lines()[1..].map(row => {
-    cells = row.split(',').list()
-    "{cells[0]},{cells[1]},{cells[6]},{cells[8]}"
+fn table_rows() -> List<Text> { melt_table().lines()[1..].map(row => Text(row)) }
+
+// The warnings of a log, in the form that the model gives them.
+fn warnings_in(log: Str) -> List<Text> {
+  log.lines().filter_map(line => line.strip_prefix("warn: ")).map(line => Text(line)).sorted()
+}
+
+test "the table and the log of a busy season match a model" (seed: u64) with scenarios {
+  uploads = model.draw_uploads(seed)
+  expected = model.expected(uploads)
+  with_empty_folder(() => {
+    upload_each(uploads, 0s)
+    result = run_command("--once sheets out")
+    expect table_rows() == expected.rows
+    expect warnings_in(result.stderr) == expected.warnings
+    expect result.exit_code == 0
   })
 }
 
@@ -267,7 +279,7 @@ test "the table matches a model, even after a power cut" (
     _ = start_watching()
     upload_each(after, Int(delay_ms) * 2ms)
     wait(1s)
-    expect modeled_columns() == model.expected_rows(before + after)
+    expect table_rows() == model.expected(before + after).rows
   })
 }
 

@@ -252,7 +252,8 @@ fn table_rows() -> List<Text> { melt_table().lines()[1..].map(row => Text(row)) 
 
 // The warnings of a log, in the form that the model gives them.
 fn warnings_in(log: Str) -> List<Text> {
-  log.lines().filter_map(line => line.strip_prefix("warn: ")).map(line => Text(line)).sorted()
+  warnings = log.lines().filter_map(line => line.strip_prefix("warn: "))
+  warnings.map(warning => Text(warning.cut_text(" reason=").0)).sorted()
 }
 
 test "the table and the log of a busy season match a model" (seed: u64) with scenarios {
@@ -263,15 +264,21 @@ test "the table and the log of a busy season match a model" (seed: u64) with sce
     result = run_command("--once sheets out")
     expect table_rows() == expected.rows
     expect warnings_in(result.stderr) == expected.warnings
-    expect result.exit_code == 0
+    expect result.exit_code == expected.exit_code
   })
 }
 
+fn mended_unless(has_flaws: Bool, uploads: [Upload]) -> List<Upload> {
+  uploads.map(upload => if has_flaws { upload } else { upload.mended() })
+}
+
 test "the table matches a model, even after a power cut" (
-  before: List<Upload>,
-  after: List<Upload>,
+  early: List<Upload>,
+  late: List<Upload>,
   delay_ms: u8,
 ) with scenarios {
+  has_flaws = each(false, true)
+  (before, after) = (mended_unless(has_flaws, early), mended_unless(has_flaws, late))
   with_empty_folder(() => {
     _ = start_watching()
     upload_each(before, Int(delay_ms) * 2ms)
@@ -285,7 +292,8 @@ test "the table matches a model, even after a power cut" (
 
 test "the order of arrival changes nothing, even if tablets sync at once" (uploads: List<Upload>)
     with scenarios {
-  files = Map.of(uploads, upload => (upload.name(), upload)).values()
+  files =
+    Map.of(mended_unless(each(false, true), uploads), upload => (upload.name(), upload)).values()
   with_empty_folder(() => {
     _ = start_watching()
     upload_each(files, 300ms)

@@ -11,22 +11,48 @@ pub type Party = north | south
 type StakeName = a | b
 type Extension = no | unmeasured | to(Mm)
 
-data Line { stake: StakeName, hour: Hour, exposed: Mm?, extension: Extension }
+type BadCell = stake | time | exposed | extension
+type BadFile = cut_short | no_column | misnamed
+
+data Line { stake: StakeName, hour: Hour, exposed: Mm?, extension: Extension, flaw: BadCell? }
 
 // One file that a tablet syncs. A capital gives a second name for the same visit and revision.
-pub data Upload { day: Day, party: Party, has_capital: Bool, revision: Revision, lines: List<Line> }
+pub data Upload {
+  day: Day,
+  party: Party,
+  has_capital: Bool,
+  revision: Revision,
+  lines: List<Line>,
+  flaw: BadFile?,
+}
+
+// Generated uploads have so many flaws that few intervals count, so tests also try them without.
+pub fn Upload.mended(self) -> Upload {
+  Upload { ..self, lines: @lines.map(line => Line { ..line, flaw: none }), flaw: none }
+}
 
 pub fn Upload.name(self) -> Text {
-  "2026-07-0{@day}_{@party.name}_{if @has_capital { "R" } else { "r" }}{@revision}.csv"
+  letter = if @has_capital { "R" } else { "r" }
+  suffix = if @flaw == :misnamed { " (1)" } else { "" }
+  "2026-07-0{@day}_{@party.name}_{letter}{@revision}{suffix}.csv"
 }
 
 pub fn Upload.contents(self) -> Text {
-  var text = "stake,time,exposed_cm,extended_to_cm\n"
-  for line in @lines {
-    text.add("{line.stake.name},{line.hour}:00,{line.lengths()}\n")
-  }
-
+  last_heading = if @flaw == :no_column { "extended" } else { "extended_to_cm" }
+  var text = "stake,time,exposed_cm,{last_heading}\n"
+  for line in @lines { text.add("{line.cells()}\n") }
+  if @flaw == :cut_short { text.add("a,12:00,1") }
   text
+}
+
+fn Line.cells(self) -> Text {
+  match @flaw {
+    none => "{@stake.name},{@hour}:00,{@lengths()}"
+    some(:stake) => "?,{@hour}:00,100,200"
+    some(:time) => "{@stake.name},noon,100,200"
+    some(:exposed) => "{@stake.name},{@hour}:00,1OO,200"
+    some(:extension) => "{@stake.name},{@hour}:00,100,yes"
+  }
 }
 
 fn Line.lengths(self) -> Text {
@@ -56,43 +82,73 @@ fn Reading.hours(self) -> Int { @day * 24 + @line.hour }
 fn Reading.time(self) -> Text { "2026-07-0{@day} {@line.hour}:00:00" }
 fn Reading.place(self) -> Text { "\"{@sheet}:{@line_number}\"" }
 
-// The table's rows come without its header, and the warnings are sorted.
-pub data Outcome { rows: List<Text> = [], warnings: List<Text> = [] }
+// Something that can't be read. With no stake, it may be about any.
+data Doubt { day: Day, stake: StakeName? }
 
-// What a run should give after these uploads, in this order.
+// The rows come without the table's header. The warnings are sorted, and give no `reason`.
+pub data Outcome { rows: List<Text> = [], warnings: List<Text> = [], exit_code: Int = 0 }
+
+// What a run with --once should give after these uploads, in this order.
 pub fn expected(uploads: [Upload]) -> Outcome {
   files = Map.of(uploads, upload => (upload.name(), upload)).values()
-  var outcome = Outcome {}, readings = List<Reading>()
+  var outcome = Outcome {}, readings = List<Reading>(), doubts = List<Doubt>()
   for file in files {
+    sheet = "sheet=\"{file.name()}\""
     used = version_used(files, file)
-    if used == file {
-      for i, line in file.lines {
-        if line.is_blank() { continue }
-        readings.push(Reading { line, day: file.day, sheet: file.name(), line_number: i + 2 })
+    if used != file {
+      if used.revision == file.revision {
+        outcome.warnings.push(
+          "ignoring a sheet with the same revision as another {sheet} used=\"{used.name()}\""
+        )
       }
-    } else if used.revision == file.revision {
-      outcome.warnings.push(
-        "ignoring a sheet with the same revision as another"
-          + " sheet=\"{file.name()}\" used=\"{used.name()}\""
-      )
+    } else if file.flaw is some(flaw) {
+      doubts.push(Doubt { day: file.day, stake: none })
+      place = if flaw == :cut_short { "{sheet} line={file.lines.size + 2}" } else { sheet }
+      outcome.warnings.push("unreadable sheet {place}")
+    } else {
+      for i, line in file.lines {
+        if line.flaw == :stake {
+          doubts.push(Doubt { day: file.day, stake: none })
+          outcome.warnings.push("unreadable sheet {sheet} line={i + 2}")
+        } else if line.flaw is not none {
+          doubts.push(Doubt { day: file.day, stake: line.stake })
+          outcome.warnings.push(
+            "unreadable row {sheet} line={i + 2} stake=\"{line.stake.shown()}\""
+          )
+        } else if not line.is_blank() {
+          readings.push(Reading { line, day: file.day, sheet: file.name(), line_number: i + 2 })
+        }
+      }
     }
   }
 
   readings.sort_by(reading => (reading.hours(), reading.sheet[..], reading.line_number))
   for stake in StakeName.all {
-    outcome.add_stake(stake.name.upper_ascii(), readings.filter(each => each.line.stake == stake))
+    outcome.add_stake(
+      stake.shown(),
+      readings.filter(reading => reading.line.stake == stake),
+      doubts.filter(doubt => doubt.stake is none or doubt.stake == stake),
+    )
   }
 
   outcome.warnings.sort()
+  if not doubts.is_empty() { outcome.exit_code = 3 }
   outcome
 }
 
+fn StakeName.shown(self) -> Text { @name.upper_ascii() }
+
+// A misnamed file is no version of a visit, so it neither replaces a sheet nor is replaced.
 fn version_used(files: [Upload], file: Upload) -> Upload {
-  versions = files.filter(other => other.day == file.day and other.party == file.party)
+  if file.flaw == :misnamed { return file }
+  versions = files.filter(other => {
+    other.day == file.day and other.party == file.party and other.flaw != :misnamed
+  })
+
   versions.max_by(version => (version.revision, version.name())) else panic("it has the file")
 }
 
-fn Outcome.add_stake(edit self, stake: Str, readings: [Reading]) {
+fn Outcome.add_stake(edit self, stake: Str, readings: [Reading], doubts: [Doubt]) {
   var total = 0, gaps = 0
   for i, to in readings {
     var interval = ",,,", flag = ""
@@ -106,6 +162,8 @@ fn Outcome.add_stake(edit self, stake: Str, readings: [Reading]) {
         if hours == 0 and from.line != to.line { @warnings.push("conflicting rows {ends}") }
       } else if hours == 0 {
         flag = "repeat"
+      } else if doubts.any(doubt => from.day <= doubt.day <= to.day) {
+        (flag, gaps) = ("unreadable", gaps + 1)
       } else if from.line.length_left() is some(start) and to.line.exposed is some(end) {
         melt = end - start
         rate = hundredths(melt * 24, hours * 10)
@@ -146,19 +204,22 @@ fn hundredths(top: Int, bottom: Int) -> Text {
   "{if top < 0 and size > 0 { "-" } else { "" }}{size / 100}.{(size % 100).zero_pad(2)}"
 }
 
-// A busy season. Generated lengths are seldom alike, and few of their intervals are plausible.
+// A busy season with up to a few flaws. Generated lengths are seldom alike, and few of their
+// intervals are plausible.
 pub fn draw_uploads(seed: u64) -> List<Upload> {
   var rng = random.new(seed)
+  flaws_in_16 = rng.below(5)
   List.filled_by(rng.below(16), _ => Upload {
     day: 1 + rng.below(9),
     party: Party.all[rng.below(2)],
     has_capital: rng.below(2) == 0,
     revision: 1 + rng.below(3),
-    lines: draw_lines(edit rng),
+    lines: draw_lines(edit rng, flaws_in_16),
+    flaw: if rng.below(32) < flaws_in_16 { rng.choice(BadFile.all) } else { none },
   })
 }
 
-fn draw_lines(edit rng: random.Rng) -> List<Line> {
+fn draw_lines(edit rng: random.Rng, flaws_in_16: Int) -> List<Line> {
   var lines = List<Line>()
   for _ in 0..rng.below(5) {
     line = Line {
@@ -170,6 +231,7 @@ fn draw_lines(edit rng: random.Rng) -> List<Line> {
         1 | 2 => :to(800 + rng.below(600))
         else => :no
       },
+      flaw: if rng.below(16) < flaws_in_16 { rng.choice(BadCell.all) } else { none },
     }
 
     lines.push(line)

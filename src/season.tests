@@ -72,3 +72,33 @@ test "of two files with the same revision, one is used and the other is reported
   expect season.steps("B") == [:first, :melted(20), :melted(20)]
   expect season.warnings == [:same_revision("2026-07-05_north.csv", "2026-07-05_north_r1.csv")]
 }
+
+// What the sheets of one day can get wrong, and which stakes that holds back.
+table Trouble | file: Str   | rows: Str                     | held_back: Str {
+  nothing     | "north"     | "C,10:00,50,"                 | ""
+  row_of_a    | "north"     | "A,noon,50,90"                | "A"
+  row_of_b    | "north"     | "B,10:00,5O,90"               | "B"
+  two_rows    | "north"     | "C,noon,50,90\nB,noon,50,90"  | "BC"
+  last_stake  | "north"     | "A,noon,50,90\n?,10:00,50,90" | "ABC"
+  broken      | "north"     | "A,10:00,50"                  | "ABC"
+  misnamed    | "north (1)" | "A,10:00,50,90"               | "ABC"
+}
+
+test "several faults each hold back their own intervals, and no others" {
+  troubles = [each(Trouble.all), each(Trouble.all), each(Trouble.all)]
+  var files = List<(Text, Text)>()
+  for day in 1..=7 by 2 {
+    files.push(("2026-07-0{day}_south.csv", "A,12:00,{day},\nB,12:00,{day},"))
+  }
+
+  for i, trouble in troubles {
+    files.push(("2026-07-0{2 * i + 2}_{trouble.file}.csv", trouble.rows))
+  }
+
+  season = season_of(files)
+  for stake in ["A", "B"] {
+    expect season.steps(stake)[1..] == troubles.map(trouble => {
+      if trouble.held_back.contains(stake) { unreadable } else { :melted(2) }
+    })
+  }
+}

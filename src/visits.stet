@@ -50,6 +50,12 @@ pub fn newest(versions: [Version]) -> Map<Visit, Version> {
     result.get(version.visit) is some(kept) and kept.revision >= version.revision
   }
 
+  // Of those with that revision, it's the one whose name sorts last.
+  claim every version in versions {
+    result.get(version.visit) is some(kept)
+      and (kept.revision != version.revision or kept.name >= version.name)
+  }
+
   var by_visit = Map<Visit, Version>()
   for version in versions {
     if by_visit.get(version.visit) is some(kept) and not version.replaces(kept) { continue }
@@ -57,4 +63,10 @@ pub fn newest(versions: [Version]) -> Map<Visit, Version> {
   }
 
   by_visit
+}
+
+pub proof fn newest_ignores_order(a: [Version], b: [Version]) {
+  require is_permutation(a, b)
+
+  claim newest(a) == newest(b)
 }

@@ -29,6 +29,7 @@ pub data Entry { stop: Stop, elapsed: Elapsed, step: Step, cumulative: Cm }
 pub type History { pub readonly entries: List<Entry> }
   // The entries are in the order of time.
   claim every i in 1..@entries.size { @entries[i - 1].stop.time <= @entries[i].stop.time }
+  claim if @entries.first() is some(first) { first.elapsed == 0s }
   claim every i in 1..@entries.size {
     @entries[i].elapsed == @entries[i].stop.time - @entries[i - 1].stop.time
   }
@@ -38,19 +39,35 @@ pub type History { pub readonly entries: List<Entry> }
     entry.cumulative.units == @entries[..i + 1].sum(each => each.step.melt().units)
   }
 
+// An interval is measured exactly when it takes some time and nothing casts doubt on it.
+spec fn step_between(earlier: Stop, later: Stop, stops: [Stop], unread_days: [Date]) -> Step {
+  if is_disputed(earlier, stops) or is_disputed(later, stops) {
+    :uncounted(:conflict)
+  } else if earlier.time == later.time {
+    :repeat
+  } else if any day in unread_days { time.date(earlier.time) <= day <= time.date(later.time) } {
+    :uncounted(:unreadable)
+  } else {
+    measure(earlier, later)
+  }
+}
+
+spec fn is_disputed(stop: Stop, stops: [Stop]) -> Bool {
+  any other in stops {
+    other.time == stop.time and (other.found != stop.found or other.work != stop.work)
+  }
+}
+
 // `unread_days` are the days for which something about this stake may be written, but can't be
 // read.
 pub fn History.new(stops: [Stop], unread_days: [Date] = []) -> History {
   // Every stop is there once, and each interval runs from one stop to the next.
   claim is_permutation(result.entries.map(entry => entry.stop), stops)
   claim result.entries.map(entry => entry.stop) == in_order(stops)
-  claim every i, entry in result.entries {
-    entry.step
-      == if i == 0 {
-        :first
-      } else {
-        step_to(entry.stop, result.entries[i - 1].stop, conflicts_in(stops), unread_days)
-      }
+  claim if result.entries.first() is some(first) { first.step == :first }
+  claim every i in 1..result.entries.size {
+    result.entries[i].step
+      == step_between(result.entries[i - 1].stop, result.entries[i].stop, stops, unread_days)
   }
 
   ordered = in_order(stops)
@@ -76,11 +93,7 @@ fn in_order(stops: [Stop]) -> List<Stop> {
 // The times at which two stops disagree. One of those may have been read right after an extension
 // that the other notes, and nothing says which came first.
 fn conflicts_in(stops: [Stop]) -> Set<Moment> {
-  claim every a in stops {
-    result.has(a.time) == any b in stops {
-      b.time == a.time and (b.found != a.found or b.work != a.work)
-    }
-  }
+  claim every stop in stops { result.has(stop.time) == is_disputed(stop, stops) }
 
   var first_at = Map<Moment, Size>(), conflicts = Set<Moment>()
   for i, stop in stops {
@@ -102,16 +115,6 @@ fn conflicts_in(stops: [Stop]) -> Set<Moment> {
 }
 
 fn step_to(later: Stop, earlier: Stop, conflicts: Set<Moment>, unread_days: [Date]) -> Step {
-  // An interval is measured exactly when it has a length and nothing casts doubt on it.
-  spec is_in_doubt = conflicts.has(earlier.time)
-    or conflicts.has(later.time)
-    or any day in unread_days { time.date(earlier.time) <= day <= time.date(later.time) }
-  claim if is_in_doubt or earlier.time == later.time {
-    result is not :melted(_)
-  } else {
-    result == measure(earlier, later)
-  }
-
   if conflicts.has(earlier.time) or conflicts.has(later.time) { return :uncounted(:conflict) }
   if earlier.time == later.time { return :repeat }
   first_day = time.date(earlier.time)
@@ -149,9 +152,12 @@ spec fn comes_before(a: Stop, b: Stop) -> Bool {
   (a.time, a.sheet[..], a.line) < (b.time, b.sheet[..], b.line)
 }
 
-// Stops come out in the same order however they're given, if each is a different row of a sheet.
-pub proof fn arrival_order_is_ignored(a: [Stop], b: [Stop]) {
+// The order, the melts and the totals are the same however the stops and the unread days are given,
+// if each stop is a different row of a sheet.
+pub proof fn arrival_order_is_ignored(a: [Stop], b: [Stop], a_days: [Date], b_days: [Date]) {
   require is_permutation(a, b)
+  require every day in a_days { b_days.has(day) }
+  require every day in b_days { a_days.has(day) }
   require every x in a {
     every y in a {
       if x.sheet == y.sheet and x.line == y.line { x == y }
@@ -159,6 +165,31 @@ pub proof fn arrival_order_is_ignored(a: [Stop], b: [Stop]) {
   }
 
   claim in_order(a) == in_order(b)
+  claim if History(a, a_days) returns from_a and History(b, b_days) returns from_b {
+    from_a.entries == from_b.entries
+  }
 
   permutation_sorted(in_order(a), in_order(b), (x, y) => comes_before(x, y))
+  prove every stop in a { is_disputed(stop, a) == is_disputed(stop, b) }
+  if History(a, a_days) returns from_a and History(b, b_days) returns from_b {
+    prove from_a.entries.size == from_b.entries.size
+    prove every i, entry in from_a.entries {
+      entry.stop == from_b.entries[i].stop and a.has(entry.stop)
+    }
+
+    prove every i in 1..from_a.entries.size { from_a.entries[i].step == from_b.entries[i].step }
+    steps_decide_the_rest(from_a, from_b)
+  }
+}
+
+proof fn steps_decide_the_rest(a: History, b: History) {
+  require a.entries.size == b.entries.size
+  require every i, entry in a.entries {
+    entry.stop == b.entries[i].stop and entry.step == b.entries[i].step
+  }
+
+  claim a.entries == b.entries
+
+  prove every i, entry in a.entries { entry.cumulative == b.entries[i].cumulative }
+  prove every i, entry in a.entries { entry.elapsed == b.entries[i].elapsed }
 }

@@ -23,8 +23,9 @@ pub fn Step.melt(self) -> Cm {
 
 type Elapsed = Duration where it >= 0s
 
-// `elapsed` is the time since the stop before, or 0s for the first.
-pub data Entry { stop: Stop, elapsed: Elapsed, step: Step, cumulative: Cm }
+// `elapsed` is the time since the stop before, or 0s for the first. `gaps` is the number of
+// intervals that `cumulative` leaves out.
+pub data Entry { stop: Stop, elapsed: Elapsed, step: Step, cumulative: Cm, gaps: Int }
 
 pub type History { pub readonly entries: List<Entry> }
   // The entries are in the order of time.
@@ -37,6 +38,10 @@ pub type History { pub readonly entries: List<Entry> }
   // Cumulative melt is the sum of the interval melts so far.
   claim every i, entry in @entries {
     entry.cumulative.units == @entries[..i + 1].sum(each => each.step.melt().units)
+  }
+
+  claim every i, entry in @entries {
+    entry.gaps == @entries[..i + 1].count(each => each.step is :uncounted(_))
   }
 
 // An interval is measured exactly when it takes some time and nothing casts doubt on it.
@@ -72,14 +77,16 @@ pub fn History.new(stops: [Stop], unread_days: [Date] = []) -> History {
 
   ordered = in_order(stops)
   conflicts = conflicts_in(stops)
-  var entries = List<Entry>(), cumulative: Cm = 0
+  var entries = List<Entry>(), cumulative: Cm = 0, gaps = 0
   for i, stop in ordered {
     invariant entries.map(entry => entry.stop) == ordered[..i]
+    invariant gaps == entries.count(entry => entry.step is :uncounted(_))
 
     step: Step = if i == 0 { :first } else { step_to(stop, ordered[i - 1], conflicts, unread_days) }
     elapsed = if i == 0 { 0s } else { stop.time - ordered[i - 1].time }
     cumulative += step.melt()
-    entries.push(Entry { stop, elapsed, step, cumulative })
+    if step is :uncounted(_) { gaps += 1 }
+    entries.push(Entry { stop, elapsed, step, cumulative, gaps })
   }
 
   History { entries }
@@ -148,6 +155,61 @@ pub proof fn only_ice_counts(earlier: Stop, later: Stop, top: Cm, ice_then: Cm, 
   claim if measure(earlier, later) is :melted(melt) { melt == ice_then - ice_now }
 }
 
+// A total with no gaps is all that the ice has lost, however often the stake was extended. `ice` is
+// the ice's height at a time, and `top` is that of the stake's top once a crew has left, in mm.
+pub proof fn total_without_gaps_is_complete(
+  stops: [Stop],
+  unread_days: [Date],
+  ice: fn(Moment) -> Int,
+  top: fn(Moment) -> Int,
+) {
+  claim if History(stops, unread_days) returns history and is_truthful(history.entries, ice, top) {
+    every entry in history.entries {
+      if entry.gaps == 0 {
+        entry.cumulative.units == ice(history.entries[0].stop.time) - ice(entry.stop.time)
+      }
+    }
+  }
+
+  if History(stops, unread_days) returns history and is_truthful(history.entries, ice, top) {
+    spec entries = history.entries
+    prove every i in 1..entries.size {
+      entries[i].step is :uncounted(_)
+        or entries[i].step.melt().units == ice(entries[i - 1].stop.time) - ice(entries[i].stop.time)
+    }
+
+    prove every i in 1..entries.size {
+      entries[i].cumulative.units == entries[i - 1].cumulative.units + entries[i].step.melt().units
+    }
+
+    prove every i in 1..entries.size {
+      if entries[i].gaps == 0 {
+        entries[i - 1].gaps == 0 and entries[i].step is not :uncounted(_)
+      }
+    }
+
+    prove every i in 0..entries.size {
+      if entries[i].gaps == 0 {
+        entries[i].cumulative.units == ice(entries[0].stop.time) - ice(entries[i].stop.time)
+      }
+    }
+  }
+}
+
+// Every length is right, and nobody touched the stake between two stops.
+spec fn is_truthful(entries: [Entry], ice: fn(Moment) -> Int, top: fn(Moment) -> Int) -> Bool {
+  every i in 1..entries.size {
+    earlier = entries[i - 1].stop
+    later = entries[i].stop
+    left = if earlier.work is :extended(after) { after } else { earlier.found }
+    earlier.time == later.time
+      or ((if left is some(length) { length.units == top(earlier.time) - ice(earlier.time) })
+        and (if later.found is some(length) {
+          length.units == top(earlier.time) - ice(later.time)
+        }))
+  }
+}
+
 spec fn comes_before(a: Stop, b: Stop) -> Bool {
   (a.time, a.sheet[..], a.line) < (b.time, b.sheet[..], b.line)
 }
@@ -170,16 +232,36 @@ pub proof fn arrival_order_is_ignored(a: [Stop], b: [Stop], a_days: [Date], b_da
   }
 
   permutation_sorted(in_order(a), in_order(b), (x, y) => comes_before(x, y))
-  prove every stop in a { is_disputed(stop, a) == is_disputed(stop, b) }
   if History(a, a_days) returns from_a and History(b, b_days) returns from_b {
     prove from_a.entries.size == from_b.entries.size
-    prove every i, entry in from_a.entries {
-      entry.stop == from_b.entries[i].stop and a.has(entry.stop)
+    prove every i, entry in from_a.entries { entry.stop == from_b.entries[i].stop }
+    prove every i in 1..from_a.entries.size {
+      from_a.entries[i].step == from_b.entries[i].step
+    } by {
+      step_ignores_order(from_a.entries[i - 1].stop, from_a.entries[i].stop, a, b, a_days, b_days)
     }
 
-    prove every i in 1..from_a.entries.size { from_a.entries[i].step == from_b.entries[i].step }
     steps_decide_the_rest(from_a, from_b)
   }
+}
+
+proof fn step_ignores_order(
+  earlier: Stop,
+  later: Stop,
+  a: [Stop],
+  b: [Stop],
+  a_days: [Date],
+  b_days: [Date],
+) {
+  require is_permutation(a, b)
+  require every day in a_days { b_days.has(day) }
+  require every day in b_days { a_days.has(day) }
+
+  claim step_between(earlier, later, a, a_days) == step_between(earlier, later, b, b_days)
+
+  permutation_has_same_items(a, b)
+  prove is_disputed(earlier, a) == is_disputed(earlier, b)
+  prove is_disputed(later, a) == is_disputed(later, b)
 }
 
 proof fn steps_decide_the_rest(a: History, b: History) {
@@ -191,5 +273,6 @@ proof fn steps_decide_the_rest(a: History, b: History) {
   claim a.entries == b.entries
 
   prove every i, entry in a.entries { entry.cumulative == b.entries[i].cumulative }
+  prove every i, entry in a.entries { entry.gaps == b.entries[i].gaps }
   prove every i, entry in a.entries { entry.elapsed == b.entries[i].elapsed }
 }

@@ -57,3 +57,17 @@ test "no melt is counted across a day that can't be read" {
 }
 
 expect History([]).entries.is_empty()
+
+test "gaps of every kind add up, and a repeat isn't one" {
+  stops = [
+    stop_on(1, 100),
+    stop_on(1, 100),
+    stop_on(2, none, :extended(200)),
+    stop_on(4, 210),
+    stop_on(5, 215),
+    stop_on(6, 220),
+    stop_on(6, 221),
+  ]
+
+  expect History(stops, [day(3)]).entries.map(entry => entry.gaps) == [0, 0, 1, 2, 2, 3, 4]
+}

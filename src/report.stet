@@ -31,10 +31,8 @@ pub fn melt_table(season: Season, limits: Limits) -> Text {
   var writer = csv.Writer.for_programs(',', line_ending: :lf)
   writer.write_header<Row>()
   for stake in season.stakes {
-    var gaps = 0
     for entry in stake.history.entries {
-      if entry.step is :uncounted(_) { gaps += 1 }
-      var row = stop_row(stake.name, entry, gaps)
+      var row = stop_row(stake.name, entry)
       if entry.step is not :first { row.add_interval(entry, limits) }
 
       writer.write_record(row) catch e { panic("a Row fits its own header: {e}") }
@@ -44,7 +42,7 @@ pub fn melt_table(season: Season, limits: Limits) -> Text {
   writer.take_text()
 }
 
-fn stop_row(stake: Str, entry: Entry, gaps: Int) -> Row {
+fn stop_row(stake: Str, entry: Entry) -> Row {
   Row {
     stake,
     time: time_text(entry.stop.time),
@@ -55,7 +53,7 @@ fn stop_row(stake: Str, entry: Entry, gaps: Int) -> Row {
       :extended(some(length)) => "{length}"
     },
     cumulative_cm: entry.cumulative,
-    gaps,
+    gaps: entry.gaps,
     sheet: entry.stop.sheet,
     line: entry.stop.line,
   }

@@ -3,7 +3,7 @@
 import time { Date }
 import ./history { History }
 import ./sheet { Fault, Row, Sheet }
-import ./visits { Version }
+import ./visits { NameKind, Version }
 
 pub type Warning =
   | unreadable(file: Text, Fault)
@@ -15,6 +15,11 @@ pub data Stake { name: Text, history: History }
 // The stakes are in the order of their names.
 pub data Season { stakes: List<Stake>, warnings: List<Warning> }
 
+data File { name: Text, kind: NameKind }
+
+// A version of a visit that's in use, and what it says.
+data Source { version: Version, sheet: Sheet }
+
 // What the sheets say, before it's sorted into histories.
 type Gathered {
   rows: List<Row> = [],
@@ -25,37 +30,85 @@ type Gathered {
 
 // `load` reads a sheet. It isn't called for one that has been replaced.
 pub fn derive<E>(file_names: [Text], load: fn(Version) -> Sheet fails E) -> Season {
-  var gathered = Gathered {}
-  for version in gathered.choose_sheets(file_names) {
-    Sheet { rows, faults } = take load(version)
-    gathered.rows.append(rows)
-    for fault in faults { gathered.add_fault(version.name, version.visit.day, fault) }
+  files = classify_all(file_names)
+  assemble(files, choose_sheets(files).map(version => Source { version, sheet: load(version) }))
+}
+
+fn classify_all(file_names: [Text]) -> List<File> {
+  file_names.sorted().map(name => File { name, kind: visits.classify(name) })
+}
+
+pub proof fn order_of_names_is_ignored(a: [Text], b: [Text], load: fn(Version) -> Sheet) {
+  require is_permutation(a, b)
+
+  claim if derive(a, load) returns from_a and derive(b, load) returns from_b {
+    identical(from_a, from_b)
   }
 
+  prove a.sorted() == b.sorted()
+}
+
+fn versions_in(files: [File]) -> List<Version> {
+  files.filter_map(file => if file.kind is :sheet(version) { version } else { none })
+}
+
+fn choose_sheets(files: [File]) -> List<Version> {
+  // These are just the versions that no other replaces, and there's never a second for one visit.
+  claim every version in result { is_current(version, files) }
+  claim every file in files {
+    if file.kind is :sheet(version) {
+      any used in result { used.visit == version.visit }
+    }
+  }
+
+  claim every j in 0..result.size {
+    every i in 0..j { result[i].visit != result[j].visit }
+  }
+
+  visits.newest(versions_in(files)).values()
+}
+
+spec fn is_current(version: Version, files: [File]) -> Bool {
+  (any file in files { file.kind == :sheet(version) }) and every file in files {
+    if file.kind is :sheet(other) and other.visit == version.visit {
+      (other.revision, other.name[..]) <= (version.revision, version.name[..])
+    }
+  }
+}
+
+fn assemble(files: [File], take sources: List<Source>) -> Season {
+  var gathered = Gathered {}
+  gathered.add_names(files)
+  for source in take sources { gathered.add_sheet(source) }
   Season { stakes: gathered.stakes(), warnings: gathered.warnings }
 }
 
-// Returns the newest version of each visit, and warns of files that may have been meant to count.
-fn Gathered.choose_sheets(edit self, file_names: [Text]) -> List<Version> {
-  var versions = List<Version>()
-  for name in file_names.sorted() {
-    match visits.classify(name) {
-      :sheet(version) => versions.push(version)
-      :misnamed(day) => @add_fault(name, day, Fault { reason: misnamed })
-      :other => @warnings.push(:not_a_sheet(name))
-      :temporary => {}
+// Warns of files that may have been meant to count.
+fn Gathered.add_names(edit self, files: [File]) {
+  for file in files {
+    match file.kind {
+      :misnamed(day) => @add_fault(file.name, day, Fault { reason: misnamed })
+      :other => @warnings.push(:not_a_sheet(file.name))
+      :sheet(_) | :temporary => {}
     }
   }
 
+  @warnings.append(ties_in(versions_in(files)))
+}
+
+fn ties_in(versions: [Version]) -> List<Warning> {
   newest = visits.newest(versions)
-  for version in versions {
+  versions.filter_map(version => {
     used = newest[version.visit]
-    if version.revision == used.revision and version.name != used.name {
-      @warnings.push(:same_revision(version.name, used.name))
-    }
-  }
+    is_tie = version.revision == used.revision and version.name != used.name
+    if is_tie { Warning.same_revision(version.name, used.name) } else { none }
+  })
+}
 
-  newest.values()
+fn Gathered.add_sheet(edit self, take source: Source) {
+  Source { version, sheet: Sheet { rows, faults } } = take source
+  @rows.append(rows)
+  for fault in faults { @add_fault(version.name, version.visit.day, fault) }
 }
 
 const misnamed = "its name isn't DAY_PARTY.csv or DAY_PARTY_rN.csv"

@@ -3,6 +3,7 @@
 import time { Date }
 import ./history { History }
 import ./sheet { Fault, Row, Sheet }
+import ./stops { Stop }
 import ./visits { NameKind, Version }
 
 pub type Warning =
@@ -77,10 +78,34 @@ spec fn is_current(version: Version, files: [File]) -> Bool {
 }
 
 fn assemble(files: [File], take sources: List<Source>) -> Season {
+  claim has_just(result.stakes, rows_of(sources))
+
   var gathered = Gathered {}
   gathered.add_names(files)
-  for source in take sources { gathered.add_sheet(source) }
+  for i, source in take sources {
+    invariant gathered.rows == rows_of((old sources)[..i])
+
+    gathered.add_sheet(source)
+  }
+
   Season { stakes: gathered.stakes(), warnings: gathered.warnings }
+}
+
+spec fn rows_of(sources: [Source]) -> [Row] { sources.flat_map(source => source.sheet.rows) }
+
+spec fn stops_at(stake: Str, rows: [Row]) -> [Stop] {
+  rows.filter(row => row.stake == stake).map(row => row.stop)
+}
+
+// Each row is in its own stake's history just once, and nothing else is in any.
+spec fn has_just(stakes: [Stake], rows: [Row]) -> Bool {
+  (every i in 1..stakes.size { stakes[i - 1].name < stakes[i].name })
+    and (every row in rows {
+      any stake in stakes { stake.name == row.stake }
+    })
+    and every stake in stakes {
+      is_permutation(stake.history.entries.map(entry => entry.stop), stops_at(stake.name, rows))
+    }
 }
 
 // Warns of files that may have been meant to count.
@@ -119,11 +144,21 @@ fn Gathered.add_fault(edit self, file: Str, day: Date, fault: Fault) {
 }
 
 fn Gathered.stakes(self) -> List<Stake> {
+  claim has_just(result, @rows)
+
   by_stake = @rows.group_by(row => row.stake[..])
-  by_stake.keys().sorted().map(name => {
-    unread_days = @days_unread(name) + @days_unread(none)
-    Stake { name, history: History(by_stake[name].map(row => row.stop), unread_days) }
-  })
+  prove every name, rows in by_stake { rows == @rows.filter(row => row.stake == name) }
+  by_stake.keys().sorted().map(name => @stake(name, by_stake[name]))
+}
+
+fn Gathered.stake(self, name: Str, rows: [Row]) -> Stake {
+  proved require rows == @rows.filter(row => row.stake == name)
+
+  claim result.name == name
+  claim is_permutation(result.history.entries.map(entry => entry.stop), stops_at(name, @rows))
+
+  unread_days = @days_unread(name) + @days_unread(none)
+  Stake { name, history: History(rows.map(row => row.stop), unread_days) }
 }
 
 fn Gathered.days_unread(self, stake: Text?) -> List<Date> {

@@ -10,6 +10,9 @@
 - **Does an impossible rate count toward the total?** It does, since one misread length then cancels
   out over its two intervals. So an extension that nobody noted, or whose sheet hasn't arrived yet,
   counts as melt until it does, and is flagged only if its rate is impossible.
+- **Is there a list of the stakes?** We have none, so a mistyped name starts a new stake, and an
+  extension on that row is one that nobody noted. So is one on a row that two stray quotes turn into
+  part of a note, which is still good CSV.
 - **What is a season?** We take it to be all that's in the folder.
 
 ## Rules that must always hold

@@ -45,16 +45,20 @@ pub type History { pub readonly entries: List<Entry> }
   }
 
 // An interval is measured exactly when it takes some time and nothing casts doubt on it.
-spec fn step_between(earlier: Stop, later: Stop, stops: [Stop], unread_days: [Date]) -> Step {
+pub spec fn step_between(earlier: Stop, later: Stop, stops: [Stop], is_unread: Bool) -> Step {
   if is_disputed(earlier, stops) or is_disputed(later, stops) {
     :uncounted(:conflict)
   } else if earlier.time == later.time {
     :repeat
-  } else if any day in unread_days { time.date(earlier.time) <= day <= time.date(later.time) } {
+  } else if is_unread {
     :uncounted(:unreadable)
   } else {
     measure(earlier, later)
   }
+}
+
+pub spec fn touches(earlier: Stop, later: Stop, day: Date) -> Bool {
+  time.date(earlier.time) <= day <= time.date(later.time)
 }
 
 spec fn is_disputed(stop: Stop, stops: [Stop]) -> Bool {
@@ -71,8 +75,9 @@ pub fn History.new(stops: [Stop], unread_days: [Date] = []) -> History {
   claim result.entries.map(entry => entry.stop) == in_order(stops)
   claim if result.entries.first() is some(first) { first.step == :first }
   claim every i in 1..result.entries.size {
-    result.entries[i].step
-      == step_between(result.entries[i - 1].stop, result.entries[i].stop, stops, unread_days)
+    (earlier, later) = (result.entries[i - 1].stop, result.entries[i].stop)
+    is_unread = any day in unread_days { touches(earlier, later, day) }
+    result.entries[i].step == step_between(earlier, later, stops, is_unread)
   }
 
   ordered = in_order(stops)
@@ -257,7 +262,8 @@ proof fn step_ignores_order(
   require every day in a_days { b_days.has(day) }
   require every day in b_days { a_days.has(day) }
 
-  claim step_between(earlier, later, a, a_days) == step_between(earlier, later, b, b_days)
+  claim step_between(earlier, later, a, any day in a_days { touches(earlier, later, day) })
+    == step_between(earlier, later, b, any day in b_days { touches(earlier, later, day) })
 
   permutation_has_same_items(a, b)
   prove is_disputed(earlier, a) == is_disputed(earlier, b)

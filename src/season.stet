@@ -1,7 +1,7 @@
 // Derives every stake's history from the files that are in the folder now. Nothing is carried over
 // from an earlier look, so it can't matter how the folder came to be this way.
 import time { Date }
-import ./history { History }
+import ./history { History, step_between, touches }
 import ./sheet { Fault, Row, Sheet }
 import ./stops { Stop }
 import ./visits { NameKind, Version }
@@ -31,11 +31,30 @@ type Gathered {
 
 // `load` reads a sheet. It isn't called for one that has been replaced.
 pub fn derive<E>(file_names: [Text], load: fn(Version) -> Sheet fails E) -> Season {
+  // The season is assembled from all the files, and from a sheet for each version that's chosen.
+  claim before assemble(files, sources) {
+    files == classify_all(file_names)
+      and sources.map(source => source.version) == choose_sheets(files)
+  }
+
+  claim if succeeds { last assemble returned season and identical(season, result) }
+
+  // Each sheet is what `load` gives for its version. This one can't cover a `load` that reads
+  // files.
+  claim if succeeds {
+    files = classify_all(file_names)
+    identical(result, assemble(files, choose_sheets(files)
+      .map(version => Source { version, sheet: load(version) })))
+  }
+
   files = classify_all(file_names)
   assemble(files, choose_sheets(files).map(version => Source { version, sheet: load(version) }))
 }
 
 fn classify_all(file_names: [Text]) -> List<File> {
+  claim is_permutation(result.map(file => file.name), file_names)
+  claim every file in result { file.kind == visits.classify(file.name) }
+
   file_names.sorted().map(name => File { name, kind: visits.classify(name) })
 }
 
@@ -80,10 +99,58 @@ spec fn is_current(version: Version, files: [File]) -> Bool {
 fn assemble(files: [File], take sources: List<Source>) -> Season {
   claim has_just(result.stakes, rows_of(sources))
 
+  // An interval is held back just when something that can't be read may be about its stake and
+  // days.
+  claim every stake in result.stakes {
+    has_right_steps(stake, rows_of(sources), day => is_in_doubt(stake.name, day, files, sources))
+  }
+
+  // So no melt is counted over a day on which an extension may have gone unread.
+  claim every stake in result.stakes {
+    entries = stake.history.entries
+    every i in 1..entries.size {
+      every day: Date {
+        if entries[i].step is :melted(_) and is_in_doubt(stake.name, day, files, sources) {
+          day < time.date(entries[i - 1].stop.time) or time.date(entries[i].stop.time) < day
+        }
+      }
+    }
+  }
+
+  // All that can't be read is reported.
+  claim every file in files {
+    if file.kind is :misnamed(_) {
+      result.warnings.has(:unreadable(file.name, Fault { reason: misnamed }))
+    }
+  }
+
+  claim every source in sources {
+    every fault in source.sheet.faults {
+      result.warnings.has(:unreadable(source.version.name, fault))
+    }
+  }
+
   var gathered = Gathered {}
   gathered.add_names(files)
   for i, source in take sources {
     invariant gathered.rows == rows_of((old sources)[..i])
+    invariant every stake: Text {
+      every day: Date {
+        gathered.is_unread(stake, day) == is_in_doubt(stake, day, files, (old sources)[..i])
+      }
+    }
+
+    invariant every file in files {
+      if file.kind is :misnamed(_) {
+        gathered.warnings.has(:unreadable(file.name, Fault { reason: misnamed }))
+      }
+    }
+
+    invariant every done in (old sources)[..i] {
+      every fault in done.sheet.faults {
+        gathered.warnings.has(:unreadable(done.version.name, fault))
+      }
+    }
 
     gathered.add_sheet(source)
   }
@@ -108,8 +175,51 @@ spec fn has_just(stakes: [Stake], rows: [Row]) -> Bool {
     }
 }
 
+// Whether something that can't be read may note an extension of this stake on this day.
+spec fn is_in_doubt(stake: Text, day: Date, files: [File], sources: [Source]) -> Bool {
+  (any file in files { file.kind == :misnamed(day) })
+    or any source in sources { source.casts_doubt(stake, day) }
+}
+
+spec fn Source.casts_doubt(self, stake: Text, day: Date) -> Bool {
+  @version.visit.day == day
+    and any fault in @sheet.faults { fault.stake is none or fault.stake == stake }
+}
+
+spec fn has_right_steps(stake: Stake, rows: [Row], is_unread: fn(Date) -> Bool) -> Bool {
+  entries = stake.history.entries
+  every i, entry in entries {
+    if i == 0 {
+      entry.step == :first
+    } else {
+      earlier = entries[i - 1].stop
+      is_held_back = any day: Date { touches(earlier, entry.stop, day) and is_unread(day) }
+      entry.step == step_between(earlier, entry.stop, stops_at(stake.name, rows), is_held_back)
+    }
+  }
+}
+
+spec fn Gathered.is_unread(self, stake: Text, day: Date) -> Bool {
+  (@unread_days.get(stake) is some(days) and days.has(day))
+    or (@unread_days.get(none) is some(days) and days.has(day))
+}
+
 // Warns of files that may have been meant to count.
 fn Gathered.add_names(edit self, files: [File]) {
+  claim @rows == old @rows
+  claim every stake: Text {
+    every day: Date {
+      @is_unread(stake, day)
+        == ((old self).is_unread(stake, day) or any file in files { file.kind == :misnamed(day) })
+    }
+  }
+
+  claim every file in files {
+    if file.kind is :misnamed(_) {
+      @warnings.has(:unreadable(file.name, Fault { reason: misnamed }))
+    }
+  }
+
   for file in files {
     match file.kind {
       :misnamed(day) => @add_fault(file.name, day, Fault { reason: misnamed })
@@ -131,9 +241,31 @@ fn ties_in(versions: [Version]) -> List<Warning> {
 }
 
 fn Gathered.add_sheet(edit self, take source: Source) {
+  claim @rows == old @rows + source.sheet.rows
+  claim every stake: Text {
+    every day: Date {
+      @is_unread(stake, day) == ((old self).is_unread(stake, day) or source.casts_doubt(stake, day))
+    }
+  }
+
+  claim @warnings
+    == old @warnings
+      + source.sheet.faults.map(fault => Warning.unreadable(source.version.name, fault))
+
   Source { version, sheet: Sheet { rows, faults } } = take source
   @rows.append(rows)
-  for fault in faults { @add_fault(version.name, version.visit.day, fault) }
+  for i, fault in faults {
+    invariant every stake: Text {
+      every day: Date {
+        @is_unread(stake, day)
+          == ((old self).is_unread(stake, day)
+            or (day == version.visit.day
+              and faults[..i].any(done => done.stake is none or done.stake == stake)))
+      }
+    }
+
+    @add_fault(version.name, version.visit.day, fault)
+  }
 }
 
 const misnamed = "its name isn't DAY_PARTY.csv or DAY_PARTY_rN.csv"
@@ -145,6 +277,9 @@ fn Gathered.add_fault(edit self, file: Str, day: Date, fault: Fault) {
 
 fn Gathered.stakes(self) -> List<Stake> {
   claim has_just(result, @rows)
+  claim every stake in result {
+    has_right_steps(stake, @rows, day => @is_unread(stake.name, day))
+  }
 
   by_stake = @rows.group_by(row => row.stake[..])
   prove every name, rows in by_stake { rows == @rows.filter(row => row.stake == name) }
@@ -156,8 +291,10 @@ fn Gathered.stake(self, name: Str, rows: [Row]) -> Stake {
 
   claim result.name == name
   claim is_permutation(result.history.entries.map(entry => entry.stop), stops_at(name, @rows))
+  claim has_right_steps(result, @rows, day => @is_unread(result.name, day))
 
   unread_days = @days_unread(name) + @days_unread(none)
+  prove every day: Date { unread_days.has(day) == @is_unread(name, day) }
   Stake { name, history: History(rows.map(row => row.stop), unread_days) }
 }
 

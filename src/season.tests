@@ -102,3 +102,24 @@ test "several faults each hold back their own intervals, and no others" {
     })
   }
 }
+
+test "junk anywhere in a sheet never makes its extension pass for melt" {
+  header = "stake,time,exposed_cm,extended_to_cm,note\n"
+  var spoiled = concat([header, "B,9:00,70,,dry\nA,10:00,120,220,wet\n"])
+  position = each(0..spoiled.size)
+  junk: u8 = each(0, 0xff, '"', ',', '#')
+  if each(false, true) { spoiled[position] = junk } else { spoiled.insert(position, junk) }
+
+  sheets = Map.of_pairs([
+    ("2026-07-01_north.csv", concat([header, "A,10:00,100,,"])),
+    ("2026-07-05_north.csv", spoiled),
+    ("2026-07-09_north.csv", concat([header, "A,10:00,240,,"])),
+  ])
+  season = derive(sheets.keys().map(name => Text(name)), version => {
+    sheet.parse(version.name, version.visit.day, sheets[version.name])
+  })
+
+  // That's a good name, and nothing tells a mistyped one from a new stake's (see NOTES.md).
+  if season.steps("A#") == [:first] { return }
+  expect season.steps("A").all(step => step is not :melted(_) or step == :melted(20))
+}

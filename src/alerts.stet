@@ -2,7 +2,7 @@
 import logging
 import ./history { Entry }
 import ./rates { Limits }
-import ./season { Season, Warning }
+import ./season { Season, Stake, Warning }
 import ./stops { Stop }
 
 type Fields = List<(LogLine, LogLine)>
@@ -12,13 +12,29 @@ pub type Alert { message: LogLine, fields: Fields }
 pub fn Alert.log(self) { logging.warn(@message, @fields) }
 
 pub fn list(season: Season, limits: Limits) -> List<Alert> {
-  var alerts = season.warnings.map(warning => file_alert(warning))
-  for stake in season.stakes {
-    entries = stake.history.entries
-    for i in 1..entries.size {
-      if interval_alert(stake.name, entries[i - 1].stop, entries[i], limits) is some(alert) {
-        alerts.push(alert)
-      }
+  // No warning about a file, and no alert about a stake, is left out.
+  claim every warning in season.warnings { result.has(file_alert(warning)) }
+  claim every stake in season.stakes {
+    every alert in stake_alerts(stake, limits) { result.has(alert) }
+  }
+
+  season.warnings.map(warning => file_alert(warning))
+    + season.stakes.flat_map(stake => stake_alerts(stake, limits))
+}
+
+fn stake_alerts(stake: Stake, limits: Limits) -> List<Alert> {
+  spec all = stake.history.entries
+  claim every i in 1..all.size {
+    if interval_alert(stake.name, all[i - 1].stop, all[i], limits) returns some(alert) {
+      result.has(alert)
+    }
+  }
+
+  entries = stake.history.entries
+  var alerts = List<Alert>()
+  for i in 1..entries.size {
+    if interval_alert(stake.name, entries[i - 1].stop, entries[i], limits) is some(alert) {
+      alerts.push(alert)
     }
   }
 
@@ -50,6 +66,10 @@ fn file_alert(warning: Warning) -> Alert {
 
 // Either end of the interval may be the wrong one, so this names both.
 fn interval_alert(stake: Str, earlier: Stop, entry: Entry, limits: Limits) -> Alert? {
+  claim (result is not none)
+    == (limits.excess(entry) is not none
+      or (entry.elapsed == 0s and not entry.stop.agrees_with(earlier)))
+
   if entry.elapsed == 0s and not entry.stop.agrees_with(earlier) {
     return Alert { message: "conflicting rows", fields: ends(stake, earlier, entry.stop) }
   }

@@ -32,14 +32,35 @@ pub fn melt_table(season: Season, limits: Limits) -> Text {
   writer.write_header<Row>()
   for stake in season.stakes {
     for entry in stake.history.entries {
-      var row = stop_row(stake.name, entry)
-      if entry.step is not :first { row.add_interval(entry, limits) }
-
+      row = row_for(stake.name, entry, limits)
       writer.write_record(row) catch e { panic("a Row fits its own header: {e}") }
     }
   }
 
   writer.take_text()
+}
+
+fn row_for(stake: Str, entry: Entry, limits: Limits) -> Row {
+  claim result.stake == stake
+    and result.cumulative_cm == entry.cumulative
+    and result.gaps == entry.gaps
+
+  // It shows a melt just if that was counted, and a flag for anything that's out of the ordinary.
+  claim match entry.step {
+    :first => result.melt_cm is none and result.flag == ""
+    :repeat => result.melt_cm is none and result.flag == "repeat"
+    :uncounted(gap) => result.melt_cm is none and result.flag == gap.name
+    :melted(melt) => result.melt_cm == melt
+      and result.flag == match limits.excess(entry) {
+        none => ""
+        some(:melt_too_fast) => "melt_too_fast"
+        some(:gain_too_fast) => "gain_too_fast"
+      }
+  }
+
+  var row = stop_row(stake, entry)
+  if entry.step is not :first { row.add_interval(entry, limits) }
+  row
 }
 
 fn stop_row(stake: Str, entry: Entry) -> Row {

@@ -40,6 +40,15 @@ fn read_sheet(folder: io.Folder, version: Version) -> Sheet {
 // Half a sheet can look whole, with 12 for 120 or without its extension. A writer may come or go
 // during the read, so this looks for one on both sides of it.
 fn read_finished(folder: io.Folder, name: Str) -> List<u8> {
+  claim before io.Folder.read(_, path, _) { io.Folder.is_open_for_writing(_, path) called }
+  claim if succeeds {
+    after io.Folder.read(_, path, _) returned _ { io.Folder.is_open_for_writing(_, path) called }
+  }
+
+  claim if succeeds {
+    every io.Folder.is_open_for_writing(_, _) returned is_open { is_open != true }
+  }
+
   had_writer = folder.is_open_for_writing(name) == true
   contents = folder.read(name, max_sheet_bytes)
   if had_writer or folder.is_open_for_writing(name) == true { fail folder.error(name, :changed) }

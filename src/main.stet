@@ -9,6 +9,9 @@ import ./rates { Limits }
 import ./stops { Length }
 import ./watcher { Watcher }
 
+// The table is only ever written by `io.save`, which replaces a file in one step.
+claim never uses files except [files.read, io.save, Folders.lock_output]
+
 // Watches a folder of visit sheets, and keeps a table of each stake's melt.
 data Options {
   sheets: cli.File,       // the folder that the tablets sync into

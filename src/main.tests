@@ -84,6 +84,19 @@ test "a sheet that may not be opened is a warning" with scenarios {
   })
 }
 
+test "subfolders are ignored, and a stray file is only a warning" with scenarios {
+  with_first_visit(() => {
+    sync("2026-07-05_north.csv/2026-07-05_north.csv", "A,12:00,120,220")
+    sync("old/2026-07-06_north.csv", "A,12:00,120,220")
+    sync("2026-07-09_north.csv", "A,12:00,140,")
+    sync("stakes.csv", "")
+    result = run_command("--once sheets out")
+    expect result.exit_code == 0 and totals() == "0.0 40.0"
+    expect warnings_in(result.stderr)
+      == [`ignoring a file that isn't named DAY_PARTY.csv file="stakes.csv"`]
+  })
+}
+
 test "folders that won't do are refused" with scenarios {
   with_first_visit(() => {
     expect run_command(each("nowhere out", "--once nowhere out", "--once nowhere nowhere/out"))
@@ -152,6 +165,19 @@ test "a problem is logged once while it lasts, and an unchanged table isn't save
   })
 }
 
+test "a burst of syncs makes one table, once it pauses" with scenarios {
+  with_first_visit(() => {
+    watcher = start_watching()
+    for day in 2..=5 {
+      sync("2026-07-0{day}_north.csv", "A,12:00,10{day},")
+      wait(200ms)
+      expect totals() == "0.0"
+    }
+
+    expect totals_soon() == "0.0 2.0 3.0 4.0 5.0" and watcher.stderr().count("wrote") == 2
+  })
+}
+
 test "syncs that never pause don't hold up the table" with scenarios {
   with_first_visit(() => {
     _ = start_watching()
@@ -190,7 +216,59 @@ test "the watcher outlasts a full disk, and catches up" with scenarios {
     set_disk_fault(:ok)
     wait(6s)
     expect totals() == "0.0 20.0" and watcher.stderr().contains("up to date again")
+
+    // A second spell is news again.
+    sync("2026-07-05_north.csv", "A,12:00,125,")
+    set_disk_fault(:full)
+    wait(30s)
+    set_disk_fault(:ok)
+    wait(3m)
+    expect totals() == "0.0 25.0" and watcher.stderr().count("out of date") == 2
+    expect watcher.stderr().count("up to date again") == 2
   })
+}
+
+test "a sheet that's taken back after a failed save leaves no trace" with scenarios {
+  with_first_visit(() => {
+    _ = start_watching()
+    sync("2026-07-05_north.csv", "A,12:00,120,")
+
+    // One of these fails the save after the new table is in place.
+    main_host().edit_disk(disk => { disk.failing_changes = [each(0..8)] })
+    wait(1s)
+    main_host().edit_disk(disk => { disk.failing_changes = [] })
+    remove_file("sheets/2026-07-05_north.csv")
+    expect totals_soon() == "0.0"
+  })
+}
+
+fn correct_during(faults: fn()) {
+  with_first_visit(() => {
+    sync("2026-07-09_north.csv", "A,12:00,240,")
+    sync("2026-07-05_north.csv", "A,12:00,120,220")
+    watcher = start_watching()
+    before = melt_table()
+    sync("2026-07-05_north_r2.csv", "A,12:00,125,230")
+    faults()
+    expect melt_table() == before or totals() == "0.0 25.0 35.0"
+
+    // It may have been sent SIGKILL or SIGTERM, but it never gives up.
+    if watcher.exit_code() is some(code) {
+      expect code is 137 | 143
+      _ = start_watching()
+    }
+
+    wait(6s)
+    expect totals() == "0.0 25.0 35.0"
+  })
+}
+
+test "whatever fails, the watcher's table is whole, and catches up" with scenarios {
+  correct_during(() => simulate(() => wait(1s)))
+}
+
+test "a watch that fails once doesn't end the watcher" with scenarios {
+  correct_during(() => simulate(replay: "error(Watch.read, 1, failed(other))", () => wait(6s)))
 }
 
 test "only one run at a time writes to a folder" with scenarios {
@@ -224,12 +302,11 @@ test "an output folder that's removed is made again, and locked again" with scen
 
 test "if another run has taken the output folder over, the first waits for it" with scenarios {
   with_first_visit(() => {
+    sync("2026-07-05_north.csv", "A,12:00,120,")
     first = start_watching()
     remove_output_folder()
     second = start_command("sheets out --max-melt 1")
-    wait(1s)
-    sync("2026-07-05_north.csv", "A,12:00,120,")
-    wait(30s)
+    wait(2m)
     expect melt_table().contains("melt_too_fast") and first.stderr().count("wrote") == 1
     second.signal(:kill)
     wait(6s)

@@ -36,6 +36,19 @@ pub fn Watcher.new(take folders: Folders, take lock: OutputLock, limits: Limits)
 
 // Brings the table up to date, and logs what has newly gone wrong with the sheets.
 pub fn Watcher.rebuild(edit self) -> Season {
+  // If this succeeds, the table that was last saved is that of the folder as it was just read.
+  claim if succeeds {
+    last Folders.read_season returned season and identical(season, result)
+  }
+
+  claim if succeeds { @saved == report.melt_table(result, @limits) }
+
+  // Even if it fails, `saved` never names a table that the disk may not have.
+  claim if @saved is some(text) {
+    (last Folders.save_table(_, contents) returned _ and contents == text)
+      or (@saved == old @saved and not Folders.save_table called and not Folders.lock_output called)
+  }
+
   current = @folders.read_season()
   found = alerts.list(current, @limits)
   for alert in found {
@@ -88,7 +101,15 @@ fn Watcher.try_to_rebuild(edit self) {
 }
 
 fn Watcher.changes_within(self, edit watch: TreeWatch, limit: Duration) -> Bool {
-  changes = tasks.limit_waits(limit, () => watch.next_skipping(is_irrelevant)) else return false
+  answer = tasks.limit_waits(limit, () => watch.next_skipping(is_irrelevant)) catch e {
+    if e.reason is :closed | :missing { fail e }
+
+    // The watch can be tried again. Until it mends, we read the folder after each such wait.
+    _ = tasks.sleep(retry_interval)
+    return false
+  }
+
+  changes = answer else return false
   if changes.any(change => change.kind is :watch_ended) { fail io.error(@folders.sheets, :missing) }
   true
 }

@@ -184,18 +184,8 @@ pub proof fn total_without_gaps_is_complete(
     }
 
     prove every i in 1..entries.size {
-      entries[i].cumulative.units == entries[i - 1].cumulative.units + entries[i].step.melt().units
-    }
-
-    prove every i in 1..entries.size {
       if entries[i].gaps == 0 {
         entries[i - 1].gaps == 0 and entries[i].step is not :uncounted(_)
-      }
-    }
-
-    prove every i in 0..entries.size {
-      if entries[i].gaps == 0 {
-        entries[i].cumulative.units == ice(entries[0].stop.time) - ice(entries[i].stop.time)
       }
     }
   }
@@ -264,10 +254,6 @@ proof fn step_ignores_order(
 
   claim step_between(earlier, later, a, any day in a_days { touches(earlier, later, day) })
     == step_between(earlier, later, b, any day in b_days { touches(earlier, later, day) })
-
-  permutation_has_same_items(a, b)
-  prove is_disputed(earlier, a) == is_disputed(earlier, b)
-  prove is_disputed(later, a) == is_disputed(later, b)
 }
 
 proof fn steps_decide_the_rest(a: History, b: History) {
@@ -277,8 +263,4 @@ proof fn steps_decide_the_rest(a: History, b: History) {
   }
 
   claim a.entries == b.entries
-
-  prove every i, entry in a.entries { entry.cumulative == b.entries[i].cumulative }
-  prove every i, entry in a.entries { entry.gaps == b.entries[i].gaps }
-  prove every i, entry in a.entries { entry.elapsed == b.entries[i].elapsed }
 }

@@ -1,0 +1,69 @@
+// The terms that the claims in season.stet use, and a claim about two calls of `derive`.
+part of season
+
+// No other version of its visit has a higher revision, or the same one and a later name.
+spec fn is_current(version: Version, files: [File]) -> Bool {
+  (any file in files { file.kind == :sheet(version) }) and every file in files {
+    if file.kind is :sheet(other) and other.visit == version.visit {
+      (other.revision, other.name[..]) <= (version.revision, version.name[..])
+    }
+  }
+}
+
+spec fn rows_of(sources: [Source]) -> [Row] { sources.flat_map(source => source.sheet.rows) }
+
+spec fn stops_at(stake: Str, rows: [Row]) -> [Stop] {
+  rows.filter(row => row.stake == stake).map(row => row.stop)
+}
+
+// Each row is in its own stake's history just once, and nothing else is in any.
+spec fn has_just(stakes: [Stake], rows: [Row]) -> Bool {
+  (every i in 1..stakes.size { stakes[i - 1].name < stakes[i].name })
+    and (every row in rows {
+      any stake in stakes { stake.name == row.stake }
+    })
+    and every stake in stakes {
+      is_permutation(stake.history.entries.map(entry => entry.stop), stops_at(stake.name, rows))
+    }
+}
+
+// Whether something that can't be read may note an extension of this stake on this day.
+spec fn is_in_doubt(stake: Text, day: Date, files: [File], sources: [Source]) -> Bool {
+  (any file in files { file.kind == :misnamed(day) })
+    or any source in sources { source.casts_doubt(stake, day) }
+}
+
+spec fn Source.casts_doubt(self, stake: Text, day: Date) -> Bool {
+  @version.visit.day == day
+    and any fault in @sheet.faults { fault.stake is none or fault.stake == stake }
+}
+
+// Each interval is what its stake's rows make it, given the days that can't be read.
+spec fn has_right_steps(stake: Stake, rows: [Row], is_unread: fn(Date) -> Bool) -> Bool {
+  entries = stake.history.entries
+  every i, entry in entries {
+    if i == 0 {
+      entry.step == :first
+    } else {
+      earlier = entries[i - 1].stop
+      is_held_back = any day: Date { touches(earlier, entry.stop, day) and is_unread(day) }
+      entry.step == step_between(earlier, entry.stop, stops_at(stake.name, rows), is_held_back)
+    }
+  }
+}
+
+spec fn Gathered.is_unread(self, stake: Text, day: Date) -> Bool {
+  (@unread_days.get(stake) is some(days) and days.has(day))
+    or (@unread_days.get(none) is some(days) and days.has(day))
+}
+
+// The whole season is the same, with its melts, totals and warnings.
+pub proof fn order_of_names_is_ignored(a: [Text], b: [Text], load: fn(Version) -> Sheet) {
+  require is_permutation(a, b)
+
+  claim if derive(a, load) returns from_a and derive(b, load) returns from_b {
+    identical(from_a, from_b)
+  }
+
+  prove a.sorted() == b.sorted()
+}

@@ -40,6 +40,10 @@ fn read_sheet(folder: io.Folder, version: Version) -> Sheet {
 // Half a sheet can look whole, with 12 for 120 or without its extension. A writer may come or go
 // during the read, so this looks for one on both sides of it.
 fn read_finished(folder: io.Folder, name: Str) -> List<u8> {
+  claim if succeeds {
+    last io.Folder.read(_, name, _) returned bytes and bytes == result
+  }
+
   claim before io.Folder.read(_, path, _) { io.Folder.is_open_for_writing(_, path) called }
   claim if succeeds {
     after io.Folder.read(_, path, _) returned _ { io.Folder.is_open_for_writing(_, path) called }
@@ -72,4 +76,10 @@ fn Folders.table_path(self) -> Path { "{@output}/melt.csv" }
 
 pub fn Folders.has_table(self) -> Bool { io.exists(@table_path()) }
 
-pub fn Folders.save_table(self, contents: Str) { io.save(@table_path(), contents) }
+pub fn Folders.save_table(self, contents: Str) {
+  claim if succeeds {
+    last io.save(_, saved, _) returned _ and saved == contents.bytes
+  }
+
+  io.save(@table_path(), contents)
+}

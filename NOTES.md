@@ -13,6 +13,7 @@
 - **Is there a list of the stakes?** We have none, so a mistyped name starts a new stake, and an
   extension on that row is one that nobody noted. So is one on a row that two stray quotes turn into
   part of a note, which is still good CSV.
+- **How large can a sheet be?** SPEC.md sets no limit. We read up to 10 MB, some 400,000 rows.
 - **What is a season?** We take it to be all that's in the folder.
 
 ## Rules that must always hold
@@ -26,7 +27,8 @@
 7. The melt table is never half written, and catches up with every change to the folder.
 
 ## Other rules
-- A time is HH:MM or HH:MM:SS on the sheet's day. It has no zone, so all tablets must keep one clock.
+- A time is HH:MM or HH:MM:SS on the sheet's day, and may have a fraction that's kept to the
+  millisecond. It has no zone, so all tablets must keep one clock.
 - A length is from 0 to 100,000 cm, with at most one decimal place. A shorter reading is negative melt.
 - Case doesn't matter in names of stakes, parties or columns. A stake's name begins with a letter or
   a digit, has no invisible characters, and is shown in capitals.

@@ -39,19 +39,48 @@ counted, so a total is complete only if that's 0.
 | `unreadable` | A row or sheet of those days can't be read, and may note an extension | no |
 
 ## What's proved, and what's tested
+The proofs begin once names and sheets have been parsed, and end at the values in a row of the table.
+They're about runs that don't panic or run out of memory.
+
+Proved, for any folder:
+- One version of each visit is chosen. It has the highest revision, and of those, the last name.
+- Each row of the chosen sheets is in its own stake's history once, and no other row is in any.
+- However many rows, sheets or names can't be read, no melt is counted over a day on which one of
+  them may be about the stake. They hold back no other interval, and each gets a warning.
+- The season is the same, with its melts and totals, in whatever order the files are listed, as long
+  as they read the same.
+
 Proved, for any readings of a stake:
 - An interval's melt runs from the length after any extension at one stop to the length before any
   at the next. So if the readings are right and every extension is noted, it's just what the ice lost.
 - An interval is counted unless it takes no time, lacks a length, has conflicting rows at one end,
-  or touches a day that was marked unreadable.
-- Cumulative melt is the sum of the interval melts.
-- A history has each reading once, in the order of time, and in the same order however the readings
+  or touches a day that can't be read. Its flag says which.
+- Cumulative melt is the sum of the interval melts, and `gaps` is the number of intervals that are
+  flagged `not_measured`, `conflict` or `unreadable`. If `gaps` is 0, the readings are right and every
+  extension is noted, the total is all that the ice has lost since the first stop.
+- A history is in the order of time. Its order, melts and totals are the same however the readings
   were given.
-- A counted interval is judged too fast exactly when it's past a limit by more than the tolerance.
+- A counted interval is flagged as too fast exactly when it's past a limit by more than the
+  tolerance, and it then has an alert for the log.
+- A row is given its stop's own melt, total, gaps and flag.
 
-It's also proved that one version of each visit is chosen, and that it has the highest revision.
+Proved, of the calls that reach the disk:
+- A sheet is checked for a writer before and after it's read, and isn't used if one is seen.
+- After a rebuild that succeeds, the table that this run last saved is that of the folder as just read.
+- Apart from making and locking the output folder, files are only changed by the library's `io.save`,
+  which replaces one in a single step.
 
-The rest is only tested: reading names and sheets, using just the chosen versions, marking the
-unreadable days, writing the table and the log, and watching. The whole program is compared with a
-plain model on a simulated machine, through power cuts, and scripts run it on real files. A season
-of 336,000 readings takes about 0.6 s and 150 MB to rebuild.
+Only tested:
+- Listing the folder, parsing names and sheets, and so telling what can't be read.
+- That each chosen version is paired with the sheet that was read for it. The proof of that step
+  only covers a reader that doesn't use the disk.
+- The table's other columns, that every row is written, its text, and the writing of the log.
+- Watching, retrying, the lock, the exit codes, and that the table is whole after a crash.
+
+The tests compare every column of the table, the warnings and the exit code with a plain model, on
+seasons with many faults at once. They also run the watcher on a simulated machine, through power
+cuts and a failing disk, and scripts run it on real files. A season of 336,000 readings takes about
+0.6 s and 150 MB to rebuild.
+
+Checked at run time: a length is tested against its range as it's read. An overflow, or an index out
+of range, would stop the program and leave the last table.

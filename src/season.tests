@@ -123,3 +123,19 @@ test "junk anywhere in a sheet never makes its extension pass for melt" {
   if season.steps("A#") == [:first] { return }
   expect season.steps("A").all(step => step is not :melted(_) or step == :melted(20))
 }
+
+test "an extension that's hidden in a note doesn't pass for melt" {
+  header = "stake,time,exposed_cm,extended_to_cm,note\n"
+  ditto_marks = "B,9:00,70,,wet\nC,9:30,80,,\"\nA,10:00,120,220,\"\n"
+  never_written = "B,9:00,70,,w" + "\u{0}".repeat(23)
+  sheets = Map.of_pairs([
+    ("2026-07-01_north.csv", "A,10:00,100,,"),
+    ("2026-07-05_north.csv", each(ditto_marks, never_written)),
+    ("2026-07-09_north.csv", "A,10:00,240,,"),
+  ])
+  season = derive(sheets.keys().map(name => Text(name)), version => {
+    sheet.parse(version.name, version.visit.day, header + sheets[version.name])
+  })
+
+  expect season.steps("A") == [:first, unreadable]
+}

@@ -68,3 +68,47 @@ test "damage to a sheet causes no panic" (damage: List<(u8, u8)>, size: u8) {
   for (position, byte) in damage { contents[Int(position) % contents.size] = byte }
   _ = parse_text(contents.first_items(size))
 }
+
+// What may be in a note's cell, and whether that's good CSV.
+table Note  | cell: Str              | is_proper: Bool {
+  blank     | ""                     | true
+  commas    | "\"a, b, c, d, e, f\"" | true
+  two_lines | "\"wet, soft\nleans\"" | true
+  ditto     | "\""                   | false
+  unclosed  | "\"wet"                | false
+  inches    | "5\""                  | false
+}
+
+// A sheet that notes an extension of each of three stakes. `notes` begins with their heading.
+fn sheet_with(notes: [Str], note_column: Int, line_end: Str) -> List<u8> {
+  var text = ""
+  for i, line in [header.trim(), "A,09:00,120,220", "B,09:00,120,220", "C,09:00,120,220"] {
+    var cells = line.split(',').list()
+    cells.insert(note_column, notes[i])
+    text.add(cells.join(",") + line_end)
+  }
+
+  text.into_bytes()
+}
+
+// Each of those extensions was read, or else its stake is held back.
+fn Sheet.loses_no_extension(self) -> Bool {
+  ["A", "B", "C"].all(stake => {
+    @rows.any(row => row.stake == stake and row.stop.work == :extended(220))
+      or @faults.any(fault => fault.stake is none or fault.stake == stake)
+  })
+}
+
+test "whatever is in the notes, no row is lost unreported, and proper notes spoil nothing" {
+  notes = List.filled_by(4, _ => each(Note.all))
+  sheet = parse_text(sheet_with(notes.map(note => note.cell), each(0..=4), each("\n", "\r\n")))
+  expect sheet.loses_no_extension()
+  if notes.all(note => note.is_proper) { expect sheet.faults == [] }
+}
+
+test "whichever part of a sheet was never written, no row is lost unreported" {
+  var contents = sheet_with(["note", "wet", "wet", "wet"], each(0..=4), "\n")
+  start = each(0..contents.size)
+  for i in start..=each(start..contents.size) { contents[i] = 0 }
+  expect parse_text(contents).loses_no_extension()
+}

@@ -11,8 +11,7 @@
   out over its two intervals. So an extension that nobody noted, or whose sheet hasn't arrived yet,
   counts as melt until it does, and is flagged only if its rate is impossible.
 - **Is there a list of the stakes?** We have none, so a mistyped name starts a new stake, and an
-  extension on that row is one that nobody noted. So is one on a row that two stray quotes turn into
-  part of a note, which is still good CSV.
+  extension on that row is one that nobody noted.
 - **How large can a sheet be?** SPEC.md sets no limit. We read up to 10 MB, some 400,000 rows.
 - **What is a season?** We take it to be all that's in the folder.
 
@@ -38,7 +37,10 @@
 - So does a sheet that's broken as CSV, lacks a column, is a link or a pipe, is over 10 MB, may not be
   opened, or is still open for writing, and none of its rows are used. An earlier revision doesn't
   stand in for it.
-- So does any other CSV file whose name begins with a date, such as `2026-07-05_north (1).csv`.
+- A sheet counts as broken if rows may be hidden in a cell: one that has a zero byte, or both a line
+  break and as many commas as a row, which is what two stray quotes leave.
+- Any other CSV file whose name begins with a date, such as `2026-07-05_north (1).csv`, holds back
+  that day too.
 - A sheet that was cut short is taken as it is if its last row has all its cells, unless it's known to
   be open for writing. Linux only tells that of a local file, and only to its owner or root.
 - Of two names for one revision, such as `_north.csv` and `_north_r1.csv`, the one that sorts last is

@@ -22,6 +22,7 @@ pub fn parse(name: Str, day: Date, contents: [u8]) -> Sheet {
     match e {
       csv.ParseError(error) => Sheet.unreadable("{error.kind.message()}", error.line)
       MissingColumn(missing) => Sheet.unreadable("there's no {missing.column.name} column")
+      HiddenRows(hidden) => Sheet.unreadable(hidden.reason, hidden.line)
     }
   }
 }
@@ -30,10 +31,12 @@ pub fn parse(name: Str, day: Date, contents: [u8]) -> Sheet {
 type Column = stake | time | exposed_cm | extended_to_cm
 
 type MissingColumn { column: Column }
+type HiddenRows { reason: Text, line: Int }
 type BadCell { reason: Text }
 
 fn read_table(name: Str, day: Date, text: Str) -> Sheet {
   var reader = csv.named_reader(text, ',')
+  refuse_hidden_rows(reader.names, reader.line)
   reader.rename_columns(heading => unicode.name_key(heading))
   for column in Column.all {
     if not reader.names.any(heading => heading == column.name) { fail MissingColumn { column } }
@@ -41,6 +44,8 @@ fn read_table(name: Str, day: Date, text: Str) -> Sheet {
 
   var sheet = Sheet {}
   while reader.next() {
+    refuse_hidden_rows(reader.row, reader.line)
+
     // A prepared sheet lists stakes that the crew may never have reached.
     if cell(reader, :exposed_cm).is_empty() and cell(reader, :extended_to_cm).is_empty() {
       continue
@@ -60,6 +65,20 @@ fn read_table(name: Str, day: Date, text: Str) -> Sheet {
   }
 
   sheet
+}
+
+// Rows can vanish into a note and leave good CSV. Two stray quotes, such as ditto marks, enclose a
+// line break and a whole row's commas. The part of a file that was never written reads as zeros.
+fn refuse_hidden_rows(cells: [Text], line: Int) {
+  for text in cells {
+    if text.has('\n') and text.count(",") >= cells.size - 1 {
+      fail HiddenRows { reason: "a quoted cell seems to hold another row", line }
+    }
+
+    if text.has(0) {
+      fail HiddenRows { reason: "it has zero bytes in place of text", line }
+    }
+  }
 }
 
 fn cell(reader: csv.Reader, column: Column) -> Str {

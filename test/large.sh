@@ -27,7 +27,7 @@ awk 'BEGIN {
 mkdir edge
 header=stake,time,exposed_cm,extended_to_cm,note
 printf '%s\nA,12:00,100,,\n' "$header" > edge/2026-07-01_north.csv
-printf '%s\nA,12:00,120,220,' "$header" > edge/2026-07-05_north.csv
+printf '%s\nA,12:00,120,220,%10000000s' "$header" '' > edge/2026-07-05_north.csv
 printf '%s\nA,12:00,240,,\n' "$header" > edge/2026-07-09_north.csv
 truncate -s 10000000 edge/2026-07-05_north.csv
 "$PROGRAM" --once edge out 2> log

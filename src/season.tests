@@ -44,6 +44,11 @@ test "an unreadable row holds back its own stake's interval" {
   expect season.warnings is [:unreadable("2026-07-05_north.csv", Fault { line: some(2), .. })]
 }
 
+test "a section that's written as +100 isn't taken for the new length" {
+  season = with_visits_around([("2026-07-05_north.csv", "A,10:00,120,+100")])
+  expect season.steps("A") == [:first, unreadable]
+}
+
 test "an unreadable correction doesn't bring back the readings that it replaced" {
   season = with_visits_around([
     ("2026-07-05_north.csv", "A,10:00,120,220"),

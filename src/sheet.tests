@@ -46,6 +46,20 @@ test "a bad cell spoils only its row, and names its stake" {
   expect sheet.faults is [Fault { line: some(2), stake: some("A"), .. }]
 }
 
+test "a length is read just when it's a plain number, in either column" {
+  text = List.filled_by(3, _ => Text(each("1", ".", "+", "-", "e", "E", "_", "x"))).join("")
+  expected: List<Length?> = match text {
+    "111" => [111, 111]
+    "11." => [11, 11]
+    "1.1" => [1.1, 1.1]
+    else => []
+  }
+
+  sheet = parse_text("{header}A,09:00,{text},\nB,09:00,,{text}\n")
+  expect sheet.rows.map(row => row.stop.baseline()) == expected
+  expect sheet.rows.size + sheet.faults.size == 2
+}
+
 test "a row whose stake can't be read may be about any stake" {
   stake = each("", "=A1", "A\u{1b}", "A\u{fffd}", "A\u{200b}", "A\u{ad}1")
   expect parse_text("{header}{stake},09:30,120,220\n") == Sheet.unreadable("stake isn't a name", 2)

@@ -28,7 +28,8 @@
 ## Other rules
 - A time is HH:MM or HH:MM:SS on the sheet's day, and may have a fraction that's kept to the
   millisecond. It has no zone, so all tablets must keep one clock.
-- A length is from 0 to 100,000 cm, with at most one decimal place. A shorter reading is negative melt.
+- A length is from 0 to 100,000 cm, with at most one decimal place, and no sign or exponent. So `+100`
+  is a bad length. A shorter reading is negative melt.
 - Case doesn't matter in names of stakes, parties or columns. A stake's name begins with a letter or
   a digit, has no invisible characters, and is shown in capitals.
 - A row with neither length is skipped, as a stake that wasn't reached.

@@ -122,6 +122,14 @@ fn read_time(text: Str) -> TimeOfDay {
 fn read_length(reader: csv.Reader, column: Column) -> Length? {
   text = cell(reader, column)
   if text.is_empty() { return none }
-  if Cm.read(text) is some(number) and Length.of(number) is some(length) { return length }
-  fail BadCell { reason: "{column.name} isn't a length from 0 to 100000, to one decimal place" }
+
+  // `Cm.read` allows a sign, but +100 means 100 more than before, and not a length of 100.
+  is_plain = text.bytes.all(byte => byte.is_digit() or byte == '.')
+  if is_plain and Cm.read(text) is some(number) and Length.of(number) is some(length) {
+    return length
+  }
+
+  fail BadCell {
+    reason: "{column.name} isn't a plain number from 0 to 100000, to one decimal place",
+  }
 }

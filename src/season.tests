@@ -49,6 +49,15 @@ test "a section that's written as +100 isn't taken for the new length" {
   expect season.steps("A") == [:first, unreadable]
 }
 
+test "a no-break space in a stake's name doesn't take its extension away" {
+  season = season_of([
+    ("2026-07-01_north.csv", "S 1,10:00,100,"),
+    ("2026-07-05_north.csv", "S\u{a0}1,10:00,120,220"),
+    ("2026-07-09_north.csv", "S 1,10:00,240,"),
+  ])
+  expect season.steps("S 1") == [:first, :melted(20), :melted(20)]
+}
+
 test "an unreadable correction doesn't bring back the readings that it replaced" {
   season = with_visits_around([
     ("2026-07-05_north.csv", "A,10:00,120,220"),

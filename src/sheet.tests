@@ -65,6 +65,20 @@ test "a row whose stake can't be read may be about any stake" {
   expect parse_text("{header}{stake},09:30,120,220\n") == Sheet.unreadable("stake isn't a name", 2)
 }
 
+test "however the words of a name are spaced, it never names a second stake" {
+  spaces = List
+    .filled_by(0x10000, code => code)
+    .filter_map(code => Char.of(u32(code)))
+    .filter(c => c.is_space())
+  gap = "{each(spaces)}{each("", " ", "\u{a0}")}"
+  sheet = parse_text("{header}\"s{gap}1\",09:30,120,220\n")
+  if gap.chars.any(c => c.is_unsafe_to_print()) {
+    expect sheet == Sheet.unreadable("stake isn't a name", 2)
+  } else {
+    expect sheet == Sheet { rows: [row("S 1", "09:30:00", 120, :extended(220), 2)] }
+  }
+}
+
 test "a broken table gives no rows" {
   expect parse_text("") == Sheet.unreadable("there's no stake column")
   expect parse_text("stake,time,exposed_cm,extended\nA,09:30,120,220\n")

@@ -31,7 +31,7 @@
 - A length is from 0 to 100,000 cm, with at most one decimal place, and no sign or exponent. So `+100`
   is a bad length. A shorter reading is negative melt.
 - Case doesn't matter in names of stakes, parties or columns. A stake's name begins with a letter or
-  a digit, has no invisible characters, and is shown in capitals.
+  a digit, has no invisible characters, and is shown in capitals. Any run of spaces in it is one space.
 - A row with neither length is skipped, as a stake that wasn't reached.
 - A bad time or length holds back that stake's intervals that touch that day. The other rows are used.
 - A row with no readable stake holds back every stake's intervals that touch that day.

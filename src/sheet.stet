@@ -85,12 +85,12 @@ fn cell(reader: csv.Reader, column: Column) -> Str {
   unicode.trim(reader.get(column.name) else panic("the header has every column"))
 }
 
-// One crew's s1 is another's S1.
+// One crew's s1 is another's S1, and nobody can see which kind of space is in a name, or how many.
 fn read_stake(text: Str) -> Text? {
   first = try text.chars.first()
   if not (unicode.is_letter(first) or first.is_digit()) { return none }
   if text.chars.any(c => spoils_name(c)) { return none }
-  unicode.upper(unicode.name_key(text))
+  unicode.upper(unicode.name_key(unicode.words(text).join(" ")))
 }
 
 // An invisible character would make a second stake that looks like the first, and takes its

@@ -72,6 +72,11 @@ test "a misnamed sheet is unreadable, since it may note an extension" {
   expect season.warnings == [:unreadable("2026-07-05_north (1).csv", Fault { reason: misnamed })]
 }
 
+test "a sheet that's named party first doesn't let its extension pass for melt" {
+  season = with_visits_around([("north_2026-07-05.csv", "A,10:00,120,220")])
+  expect season.steps("A") == [:first, unreadable]
+}
+
 test "other files change nothing, and only those that aren't temporary are reported" {
   season = with_visits_around([("2026-07-05_north.jpg", ""), (".2026-07-05_north.csv", "")])
   expect season.steps("B") == [:first, :melted(40)]

@@ -32,6 +32,15 @@ test "a copy of a sheet doesn't pass for another party's" {
   expect classify("2026-07-14{rest}.csv") == :misnamed(july_14)
 }
 
+test "a CSV file with a date anywhere in its name may be that day's sheet" (
+  before: Text,
+  after: Text,
+) {
+  // The first date counts, since a sync tool adds the day of a conflict at the end.
+  kind = classify("x{before.replace("-", "_")}2026-07-14{after}{each("", " (2026-07-20)")}.csv")
+  expect kind == :misnamed(july_14)
+}
+
 expect classify("2026-07-14_north_r99999999999999999999.csv") == :misnamed(july_14)
 expect classify(each("2026-07-14_north.xlsx", "2026-02-30_north.csv", "stakes.csv")) == :other
 

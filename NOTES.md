@@ -40,8 +40,8 @@
   stand in for it.
 - A sheet counts as broken if rows may be hidden in a cell: one that has a zero byte, or both a line
   break and as many commas as a row, which is what two stray quotes leave.
-- Any other CSV file whose name begins with a date, such as `2026-07-05_north (1).csv`, holds back
-  that day too.
+- Any other CSV file with a date in its name, such as `2026-07-05_north (1).csv` or
+  `north_2026-07-05.csv`, holds back that day too. If it has several, the first counts.
 - A sheet that was cut short is taken as it is if its last row has all its cells, unless it's known to
   be open for writing. Linux only tells that of a local file, and only to its owner or root.
 - Of two names for one revision, such as `_north.csv` and `_north_r1.csv`, the one that sorts last is

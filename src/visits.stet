@@ -8,7 +8,7 @@ pub data Version { name: Text, visit: Visit, revision: Int }
 
 pub type NameKind =
   | sheet(Version)
-  | misnamed(Date)  // A CSV file that begins with a date, such as a sync tool's conflict copy.
+  | misnamed(Date)  // A CSV file with a date in its name, such as a sync tool's conflict copy.
   | other
   | temporary
 
@@ -18,9 +18,17 @@ pub fn classify(name: Str) -> NameKind {
 
   key = unicode.name_key(name)
   stem = key.strip_suffix(".csv") else return :other
-  day = Date.parse(stem.first_bytes("YYYY-MM-DD".size)) else return :other
+  day = first_date_in(stem) else return :other
   (party, revision) = party_and_revision(stem) else return :misnamed(day)
   :sheet(Version { name, visit: Visit { day, party }, revision })
+}
+
+fn first_date_in(stem: [u8]) -> Date? {
+  for start in 0..stem.size {
+    if Date.parse(stem[start..].first_items("YYYY-MM-DD".size)) is some(day) { return day }
+  }
+
+  none
 }
 
 fn party_and_revision(stem: Str) -> (Str, Int)? {

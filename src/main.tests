@@ -206,6 +206,18 @@ test "a change with no event, or a table that was removed, is seen in a minute" 
   })
 }
 
+test "an old table that's put back over the new one doesn't stay" with scenarios {
+  with_first_visit(() => {
+    _ = start_watching()
+    earlier = melt_table()
+    sync("2026-07-05_north.csv", "A,12:00,120,")
+    expect totals_soon() == "0.0 20.0"
+    main_host().write_file("out/melt.csv", earlier)
+    wait(1m)
+    expect totals_soon() == "0.0 20.0"
+  })
+}
+
 test "the watcher outlasts a full disk, and catches up" with scenarios {
   with_first_visit(() => {
     watcher = start_watching()

@@ -43,6 +43,12 @@ pub fn Watcher.rebuild(edit self) -> Season {
 
   claim if succeeds { @saved == report.melt_table(result, @limits) }
 
+  // Others may write to the output folder, so that table has just been saved or seen on the disk.
+  claim if succeeds and @saved is some(text) {
+    (last io.save(_, contents, _) returned _ and contents == text.bytes)
+      or (last io.read(_, _) returned contents and contents == text.bytes)
+  }
+
   // Even if it fails, `saved` never names a table that the disk may not have.
   claim if @saved is some(text) {
     (last Folders.save_table(_, contents) returned _ and contents == text)

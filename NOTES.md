@@ -51,6 +51,7 @@
 - Removing a sheet removes its readings.
 - The table is rebuilt when the folder has been quiet for 250 ms, or after 5 s of constant change. The
   folder is also read every minute, since a network share may report no changes.
+- If melt.csv is removed or changed by anyone else, it's written again at the next reading.
 - Each warning is logged once while it lasts, and again after a restart.
 - If the disk or the share fails, the last table stays, an error is logged, and the watcher tries
   again every 5 s. If only the watch for changes fails, it reads the folder every 5 s meanwhile. If

@@ -74,7 +74,12 @@ pub fn Folders.is_locked_by(self, lock: OutputLock) -> Bool {
 
 fn Folders.table_path(self) -> Path { "{@output}/melt.csv" }
 
-pub fn Folders.has_table(self) -> Bool { io.exists(@table_path()) }
+// Whatever keeps the table from being read, a save will either mend it or report it.
+pub fn Folders.has_table(self, contents: Str) -> Bool {
+  if io.stat(@table_path())?.kind != :file { return false }  // Reading a pipe would wait forever.
+  on_disk = io.read(@table_path(), contents.size) catch _ { return false }
+  on_disk == contents.bytes
+}
 
 pub fn Folders.save_table(self, contents: Str) {
   claim if succeeds {

@@ -68,7 +68,7 @@ pub fn Watcher.rebuild(edit self) -> Season {
   }
 
   melt_table = report.melt_table(current, @limits)
-  if @saved != melt_table or not @folders.has_table() {
+  if @saved != melt_table or not @folders.has_table(melt_table) {
     @saved = none  // A save that fails may have left either table there.
     @folders.save_table(melt_table)
     @saved = melt_table

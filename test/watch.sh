@@ -68,6 +68,13 @@ eventually has_logged 'unreadable sheet.*_pipe.csv'
 eventually has_logged 'unreadable sheet.*_link.csv'
 eventually has_logged 'ignoring a file.*caf'
 
+# Nor is a pipe that has taken the table's place.
+rm sheets/out/melt.csv
+mkfifo sheets/out/melt.csv
+touch sheets/2026-07-01_north.csv
+eventually has_logged 'out of date.*melt.csv'
+rm sheets/out/melt.csv
+
 # What arrives while it's stopped is found at the next start.
 kill -TERM "$watcher"
 expect_end 143

@@ -283,6 +283,25 @@ test "a watch that fails once doesn't end the watcher" with scenarios {
   correct_during(() => simulate(replay: "error(Watch.read, 1, failed(other))", () => wait(6s)))
 }
 
+test "a machine that has run out of watches still gets its table" with scenarios {
+  with_first_visit(() => {
+    main_host().edit_disk(disk => { disk.max_watches = 0 })
+    watcher = start_watching()
+    expect watcher.exit_code() is none and totals() == "0.0"
+    sync("2026-07-05_north.csv", "A,12:00,120,")
+    wait(20s)
+    expect totals() == "0.0 20.0" and watcher.stderr().count("can't watch") == 1
+
+    // Once there's a watch to be had, changes are seen at once.
+    main_host().edit_disk(disk => { disk.max_watches = none })
+    wait(6s)
+    for length in 121..=123 {
+      sync("2026-07-05_north.csv", "A,12:00,{length},")
+      expect totals_soon() == "0.0 {length - 100}.0"
+    }
+  })
+}
+
 test "only one run at a time writes to a folder" with scenarios {
   with_first_visit(() => {
     busy: List<Text> = ["another stakewatch is writing to"]

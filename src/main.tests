@@ -283,6 +283,18 @@ test "a watch that fails once doesn't end the watcher" with scenarios {
   correct_during(() => simulate(replay: "error(Watch.read, 1, failed(other))", () => wait(6s)))
 }
 
+test "whichever step of starting the watch fails, the table keeps up" with scenarios {
+  step = each("open", "add", "read")
+  reason = each("too_many", "full", "unsupported", "other")
+  with_first_visit(() => {
+    watcher = simulate(replay: "error(Watch.{step}, 1, failed({reason}))", () => start_watching())
+    expect totals() == "0.0"
+    sync("2026-07-05_north.csv", "A,12:00,120,")
+    wait(6s)
+    expect watcher.exit_code() is none and totals() == "0.0 20.0"
+  })
+}
+
 test "a machine that has run out of watches still gets its table" with scenarios {
   with_first_visit(() => {
     main_host().edit_disk(disk => { disk.max_watches = 0 })

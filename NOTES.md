@@ -54,8 +54,8 @@
 - If melt.csv is removed or changed by anyone else, it's written again at the next reading.
 - Each warning is logged once while it lasts, and again after a restart.
 - If the disk or the share fails, the last table stays, an error is logged, and the watcher tries
-  again every 5 s. If only the watch for changes fails, it reads the folder every 5 s meanwhile. If
-  the folder of sheets is removed or moved, it exits with 1.
+  again every 5 s. If only the watch for changes fails, or can't be started, it reads the folder every
+  5 s meanwhile. If the folder of sheets itself is removed or moved, it exits with 1.
 - The output folder is created if it's missing. It may be inside the folder of sheets, but can't be
   that folder. Only one run at a time may write to it. If it's removed and another run takes it over,
   the watcher logs an error and waits for that run to end.

@@ -78,10 +78,10 @@ pub fn Watcher.rebuild(edit self) -> Season {
   current
 }
 
-// Runs until the task is canceled. Fails if the folder can't be watched, as when it's removed.
+// Runs until the task is canceled. Fails if the folder is removed or moved.
 pub fn Watcher.run(edit self) {
   // The watch begins before the first look, so that no sheet can arrive unseen between the two.
-  var watch = file_watch.watch_tree_filtered(@folders.sheets, [], is_irrelevant)
+  var watch = @poll_until_watched() else return
   while not tasks.is_canceled() {
     @try_to_rebuild()
     if @changes_within(edit watch, if @failure is none { poll_interval } else { retry_interval }) {
@@ -89,6 +89,28 @@ pub fn Watcher.run(edit self) {
       while Clock.monotonic() < deadline and @changes_within(edit watch, pause) {}
     }
   }
+}
+
+// A sync tool may have used up the system's watches. Returns none if the task is canceled.
+fn Watcher.poll_until_watched(edit self) -> TreeWatch? {
+  var has_warned = false
+  while not tasks.is_canceled() {
+    watch = file_watch.watch_tree_filtered(@folders.sheets, [], is_irrelevant) catch e {
+      if e.reason is :missing { fail e }
+      if not has_warned {
+        logging.warn("can't watch the folder, so polling it", [("reason", "{e.reason}")])
+      }
+
+      has_warned = true
+      @try_to_rebuild()
+      _ = tasks.sleep(retry_interval)
+      continue
+    }
+
+    return watch
+  }
+
+  none
 }
 
 // A full disk or a share that's down may mend, so neither ends the season's watch.

@@ -1,4 +1,5 @@
 // These tests run the real main on a simulated machine.
+import sim
 import tasks
 import server/scenarios {
   CommandResult, HostProcess, check_all_or_nothing, check_concurrent, main_host, power_loss,
@@ -111,6 +112,25 @@ test "whatever fails, the table is the old one or the new one" with scenarios {
     expect run_command("--once sheets out").exit_code == 0
     sync("2026-07-05_north.csv", "A,12:00,120,")
     check_all_or_nothing("--once sheets out")
+  })
+}
+
+test "a sheet that's removed at any point in a run doesn't stop it" with scenarios {
+  with_first_visit(() => {
+    sync("2026-07-05_north.csv", "A,12:00,120,220")
+    sync("2026-07-09_north.csv", "A,12:00,240,")
+    operation = each(1..=100)
+    (result, removal) = sim.pause_at_file_operation(
+      operation,
+      1m,
+      () => run_command("--once sheets out"),
+      _ => remove_file("sheets/2026-07-05_north.csv"),
+    )
+
+    if operation == 100 { expect removal is none }  // So no operation was left out.
+
+    // It was gone before the listing, or went before it could be read, or was read in time.
+    expect (result.exit_code, totals()) is (0, "0.0 140.0") | (3, "0.0 0.0") | (0, "0.0 20.0 40.0")
   })
 }
 

@@ -115,19 +115,31 @@ test "whatever fails, the table is the old one or the new one" with scenarios {
   })
 }
 
-test "a sheet that's removed at any point in a run doesn't stop it" with scenarios {
+type Mishap = removed | emptied | made_a_folder
+
+fn Mishap.befall(self, name: Str) {
+  if self != :emptied { remove_file("sheets/{name}") }
+  match self {
+    :removed => {}
+    :emptied => main_host().write_file("sheets/{name}", "")
+    :made_a_folder => sync("{name}/inside.csv", "")
+  }
+}
+
+test "whatever becomes of a sheet, at any point in a run, the table is written" with scenarios {
+  mishap = each(Mishap.all)
   with_first_visit(() => {
     sync("2026-07-05_north.csv", "A,12:00,120,220")
     sync("2026-07-09_north.csv", "A,12:00,240,")
     operation = each(1..=100)
-    (result, removal) = sim.pause_at_file_operation(
+    (result, change) = sim.pause_at_file_operation(
       operation,
       1m,
       () => run_command("--once sheets out"),
-      _ => remove_file("sheets/2026-07-05_north.csv"),
+      _ => mishap.befall("2026-07-05_north.csv"),
     )
 
-    if operation == 100 { expect removal is none }  // So no operation was left out.
+    if operation == 100 { expect change is none }  // So no operation was left out.
 
     // It was gone before the listing, or went before it could be read, or was read in time.
     expect (result.exit_code, totals()) is (0, "0.0 140.0") | (3, "0.0 0.0") | (0, "0.0 20.0 40.0")

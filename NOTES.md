@@ -48,7 +48,8 @@
   used, with a warning.
 - Subfolders, and names that begin with `.` or `~` or end with `~`, are ignored. Any other file that
   isn't a sheet gets a warning.
-- Removing a sheet removes its readings.
+- Removing a sheet removes its readings. If it goes while the folder is being read, it's unreadable
+  until the next reading.
 - The table is rebuilt when the folder has been quiet for 250 ms, or after 5 s of constant change. The
   folder is also read every minute, since a network share may report no changes.
 - If melt.csv is removed or changed by anyone else, it's written again at the next reading.

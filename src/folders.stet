@@ -27,6 +27,7 @@ fn is_subfolder(folder: io.Folder, name: Str) -> Bool {
 fn read_sheet(folder: io.Folder, version: Version) -> Sheet {
   contents = read_finished(folder, version.name) catch e {
     if e.reason is :changed { return Sheet.unreadable("it's still being written") }
+    if e.reason is :missing | :is_folder { return Sheet.unreadable("it went as it was being read") }
     if e.reason is :denied | :link | :not_file | :too_large {
       return Sheet.unreadable("{e.reason}")
     }

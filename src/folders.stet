@@ -12,6 +12,11 @@ pub data Folders { sheets: Path, output: Path }
 // A sheet that can't be read is only a warning. But this fails if the machine is at fault, as when
 // a share is down, so that the last good table is kept.
 pub fn Folders.read_season(self) -> Season {
+  // No sheet is parsed unless it has passed the checks for a writer.
+  claim before sheet.parse(name, _, contents) {
+    last read_finished(_, name) returned bytes and bytes == contents
+  }
+
   // Others fill this folder, so it's opened in the way that follows no link.
   folder = io.Folder.open_to_read(@sheets)
   names = folder.list_names().filter(name => not is_subfolder(folder, name))

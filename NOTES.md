@@ -5,14 +5,30 @@
   tablets write another, src/sheet.stet and src/visits.stet are what would change.
 - **Which version of a visit is newer?** A file's time depends on when it arrived, so we go by the
   revision in its name. No copies are kept, so a stale tablet that overwrites a corrected file undoes
-  the correction. A correction that's named `_r2` is safe from that.
+  the correction. A correction that's named `_r2` is safe from that, but a later edit of the first
+  file is then ignored with no warning. A revision inside the sheet would settle both.
+- **Do the tablets always end a sheet with a line break?** CSV needn't, so we accept a last row without
+  one. But then a sync that dies after `S1,09:30,120,` looks whole, and the lost extension counts as
+  melt, against rule 6. If they do, we could refuse such a row. Only a closing row, or a count of
+  rows, would show a sheet that was cut between two rows.
 - **What rate is impossible?** SPEC.md gives no figure. The defaults in README.md are our guesses.
 - **Does an impossible rate count toward the total?** It does, since one misread length then cancels
   out over its two intervals. So an extension that nobody noted, or whose sheet hasn't arrived yet,
   counts as melt until it does, and is flagged only if its rate is impossible.
-- **Is there a list of the stakes?** We have none, so a mistyped name starts a new stake, and an
-  extension on that row is one that nobody noted.
-- **How large can a sheet be?** SPEC.md sets no limit. We read up to 10 MB, some 400,000 rows.
+- **Is there a list of the stakes, or of the parties?** We have none. So a mistyped name, such as `S 1`
+  for `S1`, starts a new stake, and an extension on that row is one that nobody noted. A correction
+  that's named `_north2.csv` is a second party's sheet, so both versions count. With lists, we could
+  treat either as unreadable.
+- **Should every stray file hold back melt?** One such as `20260705_north.csv` or
+  `2026-07-05_north.xlsx` only gets a warning, so an extension in it is one that nobody noted.
+  Otherwise a photo in the folder would hold back melt too.
+- **Can a visit run past midnight?** We take every time to be on the sheet's day, on a 24-hour clock.
+  So a reading at 00:10 comes before an extension at 23:50, and counts as melt. A date column would
+  settle that.
+- **How large can a sheet be?** SPEC.md sets no limit. We read up to 10 MB, some 400,000 rows. One of
+  that size with nothing but bad rows takes up to 1.7 GB, and logs 2 million warnings.
+- **Is everyone who syncs trusted?** If the output folder is inside theirs, they can replace it with a
+  link, and melt.csv is then written wherever that leads. We could refuse an output folder there.
 - **What is a season?** We take it to be all that's in the folder.
 
 ## Rules that must always hold
@@ -32,7 +48,7 @@
   is a bad length. A shorter reading is negative melt.
 - Case doesn't matter in names of stakes, parties or columns. A stake's name begins with a letter or
   a digit, has no invisible characters, and is shown in capitals. Any run of spaces in it is one space.
-- A row with neither length is skipped, as a stake that wasn't reached.
+- A row with neither length is skipped, as a stake that wasn't reached, whatever its note says.
 - A bad time or length holds back that stake's intervals that touch that day. The other rows are used.
 - A row with no readable stake holds back every stake's intervals that touch that day.
 - So does a sheet that's broken as CSV, lacks a column, is a link or a pipe, is over 10 MB, may not be

@@ -12,16 +12,17 @@ line, and 3 if `--once` wrote the table but couldn't read all of a sheet.
 
 ## Sheets
 A sheet is a CSV file named for its day and party, such as `2026-07-05_north.csv`. A party's name
-has only letters and digits. To correct a sheet, overwrite it, or add `2026-07-05_north_r2.csv`, then
-`_r3` and so on. The highest revision replaces the whole visit.
+has only letters and digits. To correct a sheet, overwrite its highest revision, or add
+`2026-07-05_north_r2.csv`, then `_r3` and so on. The highest revision replaces the whole visit.
 
     stake,time,exposed_cm,extended_to_cm,note
     S1,09:30,121.5,,
     S2,10:15,188,40,drilled deeper
 
 `exposed_cm` is the length as the crew found it. If they then drill the stake deeper or add a
-section, `extended_to_cm` is the length exposed right afterward, or `?` if nobody measured it. The
-first four columns are required, in any order, and others are ignored.
+section, `extended_to_cm` is the length exposed right afterward, or `?` if nobody measured it. It's
+never the amount that was added. The first four columns are required, in any order, and others are
+ignored. No two may have the same heading.
 
 ## The melt table
 `melt.csv` has a row for each row of the current sheets, by stake and then by time. Each has the
@@ -59,14 +60,15 @@ Proved, for any readings of a stake:
   flagged `not_measured`, `conflict` or `unreadable`. If `gaps` is 0, the readings are right and every
   extension is noted, the total is all that the ice has lost since the first stop.
 - A history is in the order of time. Its order, melts and totals are the same however the readings
-  were given.
+  were given, as long as each comes from a different line of a sheet.
 - A counted interval is flagged as too fast exactly when it's past a limit by more than the
   tolerance, and it then has an alert for the log.
 - A row is given its stop's own melt, total, gaps and flag.
 
 Proved, of the calls that reach the disk:
-- A sheet is checked for a writer before and after it's read, and isn't used if one is seen.
-- After a rebuild that succeeds, the table that this run last saved is that of the folder as just read.
+- A sheet is checked for a writer before and after it's read, and isn't parsed if one is seen.
+- A rebuild that succeeds has either saved the table of the folder as just read, or read that same
+  table back from the disk. That it's the file melt.csv is only tested.
 - Apart from making and locking the output folder, files are only changed by the library's `io.save`,
   which replaces one in a single step.
 

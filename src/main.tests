@@ -98,6 +98,54 @@ test "subfolders are ignored, and a stray file is only a warning" with scenarios
   })
 }
 
+// S1 read 120 on 5 July and was extended to 220, so it melts 90 cm between these two visits.
+const extension = "S1,09:30,120,220\n"
+
+fn with_visits_around(scene: fn()) {
+  with_empty_folder(() => {
+    sync("2026-07-01_north.csv", "S1,09:30,100,")
+    sync("2026-07-15_north.csv", "S1,09:30,290,")
+    scene()
+  })
+}
+
+fn put(name: Str, contents: Str) { main_host().write_file("sheets/{name}", contents) }
+
+// Runs with --once, and checks the cumulative_cm, gaps and flag of S1's last row. Returns the log.
+fn expect_run(exit_code: Int, last_row: Str) -> Text {
+  result = run_command("--once sheets out")
+  row = melt_table().lines().last_where(row => row.starts_with("S1,")) else panic("S1 has rows")
+  expect row.split(',').list()[8..=10].join(",") == last_row
+  expect result.exit_code == exit_code and result.stdout == ""
+  result.stderr
+}
+
+test "a sheet that's cut before its extension is unreadable until it's whole" with scenarios {
+  with_visits_around(() => {
+    put("2026-07-05_north.csv", header + "S1,09:30,120,")
+    log = expect_run(3, "0.0,1,unreadable")
+    expect log.contains("may be cut short") and log.contains("last line needs a line break")
+    put("2026-07-05_north.csv", header + extension)
+    _ = expect_run(0, "90.0,0,")
+  })
+}
+
+test "a correction that's cut in a note is unreadable" with scenarios {
+  with_visits_around(() => {
+    put("2026-07-05_north.csv", header + extension)
+    put("2026-07-05_north_r2.csv", "{header.trim()},note\nS2,09:00,80,,firm i")
+    expect expect_run(3, "0.0,1,unreadable").contains("2026-07-05_north_r2.csv")
+  })
+}
+
+test "a whole correction replaces a sheet that was cut" with scenarios {
+  with_visits_around(() => {
+    put("2026-07-05_north.csv", header + "S1,09:30,120,")
+    put("2026-07-05_north_r2.csv", (header + extension).replace("\n", "\r\n"))
+    _ = expect_run(0, "90.0,0,")
+  })
+}
+
 test "folders that won't do are refused" with scenarios {
   with_first_visit(() => {
     expect run_command(each("nowhere out", "--once nowhere out", "--once nowhere nowhere/out"))

@@ -12,7 +12,7 @@ type StakeName = a | b
 type Extension = no | unmeasured | to(Mm)
 
 type BadCell = stake | time | exposed | extension
-type BadFile = cut_short | no_column | misnamed
+type BadFile = cut_short | short_row | no_column | misnamed
 
 data Line { stake: StakeName, hour: Hour, exposed: Mm?, extension: Extension, flaw: BadCell? }
 
@@ -41,7 +41,8 @@ pub fn Upload.contents(self) -> Text {
   last_heading = if @flaw == :no_column { "extended" } else { "extended_to_cm" }
   var text = "stake,time,exposed_cm,{last_heading}\n"
   for line in @lines { text.add("{line.cells()}\n") }
-  if @flaw == :cut_short { text.add("a,12:00,1") }
+  if @flaw == :cut_short { text.add("a,12:00,100,") }
+  if @flaw == :short_row { text.add("a,12:00,1\n") }
   text
 }
 
@@ -103,7 +104,8 @@ pub fn expected(uploads: [Upload]) -> Outcome {
       }
     } else if file.flaw is some(flaw) {
       doubts.push(Doubt { day: file.day, stake: none })
-      place = if flaw == :cut_short { "{sheet} line={file.lines.size + 2}" } else { sheet }
+      has_line = flaw is :cut_short | :short_row
+      place = if has_line { "{sheet} line={file.lines.size + 2}" } else { sheet }
       outcome.warnings.push("unreadable sheet {place}")
     } else {
       for i, line in file.lines {

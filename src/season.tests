@@ -158,3 +158,31 @@ test "an extension that's hidden in a note doesn't pass for melt" {
 
   expect season.steps("A") == [:first, unreadable]
 }
+
+test "wherever a sheet is cut inside a line, no extension passes for melt" {
+  header = "stake,time,exposed_cm,extended_to_cm"
+  whole = each(
+    "{header}\nA,10:00,120,220\nB,11:00,70,170\n",
+    "{header},note\nA,10:00,120,220,\"wet,\nsüd\"\n\nB,11:00,70,170,firm\n",
+    "note,extended_to_cm,time,stake,exposed_cm\n,220,10:00,A,120\nwet,170,11:00,B,70\n",
+  ).replace("\n", each("\n", "\r\n"))
+  arrived = whole.bytes[..each(0..=whole.size)]
+  sheets = Map.of_pairs([
+    ("2026-07-01_north.csv", concat([header, "\nA,10:00,100,\nB,11:00,50,\n"])),
+    ("2026-07-05_north.csv", copy arrived),
+    ("2026-07-09_north.csv", concat([header, "\nA,10:00,240,\nB,11:00,190,\n"])),
+  ])
+  season = derive(sheets.keys().map(name => Text(name)), version => {
+    sheet.parse(version.name, version.visit.day, sheets[version.name])
+  })
+
+  for stake in ["A", "B"] {
+    if arrived.size == whole.size {
+      expect season.steps(stake) == [:first, :melted(20), :melted(20)]
+    } else if not arrived.ends_with("\n") {
+      expect season.steps(stake) == [:first, unreadable]
+      expect season.warnings is [:unreadable("2026-07-05_north.csv", fault)]
+        and fault.reason.contains("cut short")
+    }
+  }
+}

@@ -17,6 +17,11 @@ pub fn Sheet.unreadable(take reason: Text, line: Int? = none) -> Sheet {
 
 // A bad cell spoils only its own row. If the table itself is broken, no row can be trusted.
 pub fn parse(name: Str, day: Date, contents: [u8]) -> Sheet {
+  // A sheet that stops partway through a line gives no rows, and casts doubt on every stake.
+  claim if contents.last() != '\n' {
+    result.rows.is_empty() and any fault in result.faults { fault.stake is none }
+  }
+
   // An old tablet's encoding shouldn't spoil a sheet, when it's only the notes that have accents.
   read_table(name, day, contents.utf8_lossy()) catch e {
     match e {

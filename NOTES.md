@@ -7,10 +7,6 @@
   revision in its name. No copies are kept, so a stale tablet that overwrites a corrected file undoes
   the correction. A correction that's named `_r2` is safe from that, but a later edit of the first
   file is then ignored with no warning. A revision inside the sheet would settle both.
-- **Do the tablets always end a sheet with a line break?** CSV needn't, so we accept a last row without
-  one. But then a sync that dies after `S1,09:30,120,` looks whole, and the lost extension counts as
-  melt, against rule 6. If they do, we could refuse such a row. Only a closing row, or a count of
-  rows, would show a sheet that was cut between two rows.
 - **What rate is impossible?** SPEC.md gives no figure. The defaults in README.md are our guesses.
 - **Does an impossible rate count toward the total?** It does, since one misread length then cancels
   out over its two intervals. So an extension that nobody noted, or whose sheet hasn't arrived yet,
@@ -40,6 +36,7 @@
 6. A sheet that can't be read is reported, doesn't stop the watcher, and can't make an extension
    pass for melt.
 7. The melt table is never half written, and catches up with every change to the folder.
+8. A sheet that's cut anywhere but just after a line break never makes an extension pass for melt.
 
 ## Other rules
 - A time is HH:MM or HH:MM:SS on the sheet's day, and may have a fraction that's kept to the
@@ -51,15 +48,16 @@
 - A row with neither length is skipped, as a stake that wasn't reached, whatever its note says.
 - A bad time or length holds back that stake's intervals that touch that day. The other rows are used.
 - A row with no readable stake holds back every stake's intervals that touch that day.
-- So does a sheet that's broken as CSV, lacks a column, is a link or a pipe, is over 10 MB, may not be
-  opened, or is still open for writing, and none of its rows are used. An earlier revision doesn't
-  stand in for it.
+- So does a sheet that doesn't end with a line break, is broken as CSV, lacks a column, is a link or a
+  pipe, is over 10 MB, may not be opened, or is still open for writing, and none of its rows are used.
+  An earlier revision doesn't stand in for it.
+- An empty file counts as cut short. Headings alone, with their line break, are a sheet with no rows.
 - A sheet counts as broken if rows may be hidden in a cell: one that has a zero byte, or both a line
   break and as many commas as a row, which is what two stray quotes leave.
 - Any other CSV file with a date in its name, such as `2026-07-05_north (1).csv` or
   `north_2026-07-05.csv`, holds back that day too. If it has several, the first counts.
-- A sheet that was cut short is taken as it is if its last row has all its cells, unless it's known to
-  be open for writing. Linux only tells that of a local file, and only to its owner or root.
+- A sheet that was cut just after a row's line break is taken as it is, unless it's known to be open
+  for writing. Linux only tells that of a local file, and only to its owner or root.
 - Of two names for one revision, such as `_north.csv` and `_north_r1.csv`, the one that sorts last is
   used, with a warning.
 - Subfolders, and names that begin with `.` or `~` or end with `~`, are ignored. Any other file that

@@ -22,7 +22,8 @@ has only letters and digits. To correct a sheet, overwrite its highest revision,
 `exposed_cm` is the length as the crew found it. If they then drill the stake deeper or add a
 section, `extended_to_cm` is the length exposed right afterward, or `?` if nobody measured it. It's
 never the amount that was added. The first four columns are required, in any order, and others are
-ignored. No two may have the same heading.
+ignored. No two may have the same heading. A sheet must end with a line break (LF or CRLF), or it's
+taken to be cut short, and is unreadable.
 
 ## The melt table
 `melt.csv` has a row for each row of the current sheets, by stake and then by time. Each has the

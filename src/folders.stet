@@ -43,8 +43,8 @@ fn read_sheet(folder: io.Folder, version: Version) -> Sheet {
   sheet.parse(version.name, version.visit.day, contents)
 }
 
-// Half a sheet can look whole, with 12 for 120 or without its extension. A writer may come or go
-// during the read, so this looks for one on both sides of it.
+// Half a sheet looks whole if it stops between two rows. A writer may come or go during the read,
+// so this looks for one on both sides of it.
 fn read_finished(folder: io.Folder, name: Str) -> List<u8> {
   claim if succeeds {
     last io.Folder.read(_, name, _) returned bytes and bytes == result

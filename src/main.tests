@@ -55,7 +55,7 @@ test "an impossible rate is flagged and still counted, by limits that can be set
 test "the log says what's wrong and where, and the rest of the season is written" with scenarios {
   with_first_visit(() => {
     sync("2026-07-02_north.csv", "A,12:00,130,\nB,12:00,50,\nB,12:00,150,\nC,noon,70,")
-    main_host().write_file("sheets/2026-07-03_north.csv", [0xff, 1])
+    main_host().write_file("sheets/2026-07-03_north.csv", [0xff, 1, '\n'])
     sync("2026-07-04_North.csv", "")
     sync("2026-07-04_north.csv", "")
     main_host().write_file("sheets/map.pdf", "")
@@ -274,7 +274,7 @@ test "a change with no event, or a table that was removed, is seen in a minute" 
   with_first_visit(() => {
     _ = start_watching()
     main_host().edit_disk(disk => {
-      disk.files["sheets/2026-07-05_north.csv"] = concat([header, "A,12:00,120,"])
+      disk.files["sheets/2026-07-05_north.csv"] = concat([header, "A,12:00,120,\n"])
     })
 
     expect totals_soon() == "0.0"

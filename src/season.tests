@@ -4,7 +4,7 @@ import ./history { Step }
 fn season_of(files: [(Text, Text)]) -> Season {
   rows = Map.of_pairs(files)
   derive(rows.keys(), version => {
-    contents = "stake,time,exposed_cm,extended_to_cm\n{rows[version.name]}"
+    contents = "stake,time,exposed_cm,extended_to_cm\n{rows[version.name]}\n"
     sheet.parse(version.name, version.visit.day, contents)
   })
 }
@@ -130,15 +130,15 @@ test "junk anywhere in a sheet never makes its extension pass for melt" {
   if each(false, true) { spoiled[position] = junk } else { spoiled.insert(position, junk) }
 
   sheets = Map.of_pairs([
-    ("2026-07-01_north.csv", concat([header, "A,10:00,100,,"])),
+    ("2026-07-01_north.csv", concat([header, "A,10:00,100,,\n"])),
     ("2026-07-05_north.csv", spoiled),
-    ("2026-07-09_north.csv", concat([header, "A,10:00,240,,"])),
+    ("2026-07-09_north.csv", concat([header, "A,10:00,240,,\n"])),
   ])
   season = derive(sheets.keys().map(name => Text(name)), version => {
     sheet.parse(version.name, version.visit.day, sheets[version.name])
   })
 
-  // That's a good name, and nothing tells a mistyped one from a new stake's (see NOTES.md).
+  // That's a good name, and nothing tells a mistyped one from a new stake's (see README.md).
   if season.steps("A#") == [:first] { return }
   expect season.steps("A").all(step => step is not :melted(_) or step == :melted(20))
 }
@@ -146,11 +146,11 @@ test "junk anywhere in a sheet never makes its extension pass for melt" {
 test "an extension that's hidden in a note doesn't pass for melt" {
   header = "stake,time,exposed_cm,extended_to_cm,note\n"
   ditto_marks = "B,9:00,70,,wet\nC,9:30,80,,\"\nA,10:00,120,220,\"\n"
-  never_written = "B,9:00,70,,w" + "\u{0}".repeat(23)
+  never_written = "B,9:00,70,,w" + "\u{0}".repeat(22) + "\n"
   sheets = Map.of_pairs([
-    ("2026-07-01_north.csv", "A,10:00,100,,"),
+    ("2026-07-01_north.csv", "A,10:00,100,,\n"),
     ("2026-07-05_north.csv", each(ditto_marks, never_written)),
-    ("2026-07-09_north.csv", "A,10:00,240,,"),
+    ("2026-07-09_north.csv", "A,10:00,240,,\n"),
   ])
   season = derive(sheets.keys().map(name => Text(name)), version => {
     sheet.parse(version.name, version.visit.day, header + sheets[version.name])

@@ -22,6 +22,12 @@ pub fn parse(name: Str, day: Date, contents: [u8]) -> Sheet {
     result.rows.is_empty() and any fault in result.faults { fault.stake is none }
   }
 
+  // Half a row can be good CSV, but the tablets end every sheet with a line break.
+  if contents.last() != '\n' {
+    last_line = contents.count(byte => byte == '\n') + 1
+    return Sheet.unreadable("it may be cut short: its last line needs a line break", last_line)
+  }
+
   // An old tablet's encoding shouldn't spoil a sheet, when it's only the notes that have accents.
   read_table(name, day, contents.utf8_lossy()) catch e {
     match e {

@@ -25,7 +25,7 @@ test "a spreadsheet's habits, other columns and stakes that weren't reached are 
     "\u{feff}Time, Stake ,Extended_to_cm,exposed_cm,note\r\n,b2,,,not found\r\n,,,,\r\n\r\n",
     "9:30, sü1 ,, 120 ,\"wet, ",
     [0xe9],
-    "\"",
+    "\"\r\n",
   ])
   expect parse_text(contents) == Sheet { rows: [row("SÜ1", "09:30:00", 120, :untouched, 5)] }
 }
@@ -80,21 +80,35 @@ test "however the words of a name are spaced, it never names a second stake" {
 }
 
 test "a broken table gives no rows" {
-  expect parse_text("") == Sheet.unreadable("there's no stake column")
+  expect parse_text("\n") == Sheet.unreadable("there's no stake column")
   expect parse_text("stake,time,exposed_cm,extended\nA,09:30,120,220\n")
     == Sheet.unreadable("there's no extended_to_cm column")
-  expect parse_text("{header}A,09:30,120,\n\"B,09:40")
+  expect parse_text("{header}A,09:30,120,\n\"B,09:40\n")
     == Sheet.unreadable("a quote isn't closed", 3)
 
-  // One is cut short, and the other has a decimal comma.
-  sheet = parse_text("{header}A,09:30,120,\n{each("B,09:40,12", "B,09:40,120,5,")}")
+  // One lacks a cell, and the other has a decimal comma.
+  sheet = parse_text("{header}A,09:30,120,\n{each("B,09:40,12", "B,09:40,120,5,")}\n")
   expect sheet.rows == [] and sheet.faults is [Fault { line: some(3), stake: none, .. }]
 }
+
+test "a sheet needs its last line break, wherever it ends" {
+  (text, line) = each(
+    ("", 1),
+    (header.trim(), 1),
+    ("{header}A,09:30,120,220", 2),
+    ("{header}A,09:30,120,220\r", 2),
+    ("{header}A,09:30,120,220\n ", 3),
+  )
+  expect parse_text(text)
+    == Sheet.unreadable("it may be cut short: its last line needs a line break", line)
+}
+
+expect parse_text(header.trim() + each("\n", "\r\n")) == Sheet {}
 
 test "damage to a sheet causes no panic" (damage: List<(u8, u8)>, size: u8) {
   var contents = concat([header, "A,9:30,120.5,\n\"B\",10:00:30,180,40\nC,11:00,,?\n"])
   for (position, byte) in damage { contents[Int(position) % contents.size] = byte }
-  _ = parse_text(contents.first_items(size))
+  _ = parse_text(concat([contents.first_items(size), each("", "\n")]))
 }
 
 // What may be in a note's cell, and whether that's good CSV.

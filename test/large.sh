@@ -29,7 +29,8 @@ header=stake,time,exposed_cm,extended_to_cm,note
 printf '%s\nA,12:00,100,,\n' "$header" > edge/2026-07-01_north.csv
 printf '%s\nA,12:00,120,220,%10000000s' "$header" '' > edge/2026-07-05_north.csv
 printf '%s\nA,12:00,240,,\n' "$header" > edge/2026-07-09_north.csv
-truncate -s 10000000 edge/2026-07-05_north.csv
+truncate -s 9999999 edge/2026-07-05_north.csv
+echo >> edge/2026-07-05_north.csv
 "$PROGRAM" --once edge out 2> log
 tail -n 1 out/melt.csv | grep -q ',40.0,0,,'
 

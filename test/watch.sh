@@ -44,12 +44,12 @@ sheet .incoming A,12:00,240,
 mv sheets/.incoming sheets/2026-07-09_north.csv
 eventually last_row_is 140.0,
 
-# An upload stalls just before its extension. So far it looks like a whole sheet.
+# An upload stalls just before its extension's row. So far it looks like a whole sheet.
 exec 3> sheets/2026-07-05_south.csv
-printf '%s\nA,12:00,120,' "$header" >&3
+printf '%s\n' "$header" >&3
 eventually last_row_is 0.0,unreadable
 eventually has_logged 'still being written'
-printf '220\n' >&3
+printf 'A,12:00,120,220\n' >&3
 exec 3>&-
 eventually last_row_is 40.0,
 

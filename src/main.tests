@@ -146,6 +146,43 @@ test "a whole correction replaces a sheet that was cut" with scenarios {
   })
 }
 
+test "a sheet whose date has no dashes or no zeros holds back its day" with scenarios {
+  name = each("20260705_north.csv", "2026-7-5_north.csv")
+  with_visits_around(() => {
+    put(name, header + extension)
+    expect expect_run(3, "0.0,1,unreadable").contains(name)
+  })
+}
+
+test "a day's second digit is never left out" with scenarios {
+  with_visits_around(() => {
+    put("2026-07-05_north.csv", header + extension)
+    sync("north 2026.7.12.csv", "S1,09:30,270,")
+    expect expect_run(3, "20.0,1,unreadable").contains("2026.7.12")
+  })
+}
+
+test "a CSV file with no real date is unreadable, but holds back nothing" with scenarios {
+  with_visits_around(() => {
+    put("2026-07-05_north.csv", header + extension)
+    sync("2026-07-35_north.csv", "S2,10:00,80,")
+    expect expect_run(3, "90.0,0,").contains("2026-07-35_north.csv")
+    expect not melt_table().contains("S2")
+  })
+}
+
+test "a photo, a subfolder, a temporary file and bare headings hold back nothing" with scenarios {
+  with_visits_around(() => {
+    put("2026-07-05_north.csv", header + extension)
+    put("20260705_north.jpg", "a photo")
+    put("old/20260705_north.csv", header + extension)
+    put("~20260705_north.csv", header + "S1,09:30,120,")
+    put("2026-07-05_south.csv", header)
+    expect warnings_in(expect_run(0, "90.0,0,"))
+      == [`ignoring a file that isn't named DAY_PARTY.csv file="20260705_north.jpg"`]
+  })
+}
+
 test "folders that won't do are refused" with scenarios {
   with_first_visit(() => {
     expect run_command(each("nowhere out", "--once nowhere out", "--once nowhere nowhere/out"))

@@ -12,7 +12,11 @@ type StakeName = a | b
 type Extension = no | unmeasured | to(Mm)
 
 type BadCell = stake | time | exposed | extension
-type BadFile = cut_short | short_row | no_column | misnamed
+type BadFile = cut_short | short_row | no_column | misnamed(BadName)
+type BadName = conflict_copy | no_dashes | no_zeros | dots | day_first
+
+const bad_files: List<BadFile> =
+  [BadFile.cut_short, :short_row, :no_column] + BadName.all.map(name => BadFile.misnamed(name))
 
 data Line { stake: StakeName, hour: Hour, exposed: Mm?, extension: Extension, flaw: BadCell? }
 
@@ -33,9 +37,18 @@ pub fn Upload.mended(self) -> Upload {
 
 pub fn Upload.name(self) -> Text {
   letter = if @has_capital { "R" } else { "r" }
-  suffix = if @flaw == :misnamed { " (1)" } else { "" }
-  "2026-07-0{@day}_{@party.name}_{letter}{@revision}{suffix}.csv"
+  rest = "{@party.name}_{letter}{@revision}"
+  match @flaw {
+    some(:misnamed(:conflict_copy)) => "2026-07-0{@day}_{rest} (1).csv"
+    some(:misnamed(:no_dashes)) => "2026070{@day}_{rest}.csv"
+    some(:misnamed(:no_zeros)) => "2026-7-{@day}_{rest}.csv"
+    some(:misnamed(:dots)) => "2026.07.0{@day}_{rest}.csv"
+    some(:misnamed(:day_first)) => "0{@day}-07-2026_{rest}.csv"
+    else => "2026-07-0{@day}_{rest}.csv"
+  }
 }
+
+fn Upload.is_misnamed(self) -> Bool { @flaw is some(:misnamed(_)) }
 
 pub fn Upload.contents(self) -> Text {
   last_heading = if @flaw == :no_column { "extended" } else { "extended_to_cm" }
@@ -103,7 +116,7 @@ pub fn expected(uploads: [Upload]) -> Outcome {
         )
       }
     } else if file.flaw is some(flaw) {
-      doubts.push(Doubt { day: file.day, stake: none })
+      if flaw != :misnamed(:day_first) { doubts.push(Doubt { day: file.day, stake: none }) }
       has_line = flaw is :cut_short | :short_row
       place = if has_line { "{sheet} line={file.lines.size + 2}" } else { sheet }
       outcome.warnings.push("unreadable sheet {place}")
@@ -134,7 +147,7 @@ pub fn expected(uploads: [Upload]) -> Outcome {
   }
 
   outcome.warnings.sort()
-  if not doubts.is_empty() { outcome.exit_code = 3 }
+  if outcome.warnings.any(warning => warning.starts_with("unreadable")) { outcome.exit_code = 3 }
   outcome
 }
 
@@ -142,9 +155,9 @@ fn StakeName.shown(self) -> Text { @name.upper_ascii() }
 
 // A misnamed file is no version of a visit, so it neither replaces a sheet nor is replaced.
 fn version_used(files: [Upload], file: Upload) -> Upload {
-  if file.flaw == :misnamed { return file }
+  if file.is_misnamed() { return file }
   versions = files.filter(other => {
-    other.day == file.day and other.party == file.party and other.flaw != :misnamed
+    other.day == file.day and other.party == file.party and not other.is_misnamed()
   })
 
   versions.max_by(version => (version.revision, version.name())) else panic("it has the file")
@@ -217,7 +230,7 @@ pub fn draw_uploads(seed: u64) -> List<Upload> {
     has_capital: rng.below(2) == 0,
     revision: 1 + rng.below(3),
     lines: draw_lines(edit rng, flaws_in_16),
-    flaw: if rng.below(32) < flaws_in_16 { rng.choice(BadFile.all) } else { none },
+    flaw: if rng.below(32) < flaws_in_16 { rng.choice(bad_files) } else { none },
   })
 }
 

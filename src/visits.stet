@@ -14,6 +14,11 @@ pub type NameKind =
 
 // A sheet is named DAY_PARTY.csv, or DAY_PARTY_rN.csv for revision N.
 pub fn classify(name: Str) -> NameKind {
+  // A CSV file is a sheet or is misnamed, unless it's temporary. No other file is either.
+  claim (result is :sheet(_) | :misnamed(_))
+    == (unicode.name_key(name).ends_with(".csv")
+      and not (name.starts_with(".") or name.starts_with("~") or name.ends_with("~")))
+
   if name.starts_with(".") or name.starts_with("~") or name.ends_with("~") { return :temporary }
 
   key = unicode.name_key(name)

@@ -41,6 +41,54 @@ test "a CSV file with a date anywhere in its name may be that day's sheet" (
   expect kind == :misnamed(july_14)
 }
 
+// Each way to write these numbers year first.
+fn each_spelling(year: Int, month: Int, day: Int) -> Text {
+  if each(false, true) {
+    return "{year.zero_pad(4)}{month.zero_pad(2)}{day.zero_pad(2)}"
+  }
+
+  parts = [month, day].map(number => "{each("-", "_", ".")}{number.zero_pad(each(1, 2))}")
+  "{year.zero_pad(4)}{parts.join("")}"
+}
+
+test "however a date is written year first, and wherever, the file may be that day's sheet" (
+  day: Date,
+  before: Text,
+  after: Text,
+) {
+  words = "x{before.chars.filter(c => not c.is_digit()).map(c => "{c}").join("")}"
+  spelled = each_spelling(day.year, day.month, day.day)
+  expect classify("{words}{spelled} {after.replace("-", "_")}.csv") == :misnamed(day)
+}
+
+test "a name holds back just the day that it spells, and only one spelling makes a sheet" {
+  (month, day) = (each(0, 1, 2, 10, 12, 13), each(0, 1, 9, 10, 28, 29, 31, 35))
+  spelled = each_spelling(2026, month, day)
+  kind = classify("{spelled}_north.csv")
+  if Date.of(2026, month, day) is some(date) and spelled == "{date}" {
+    expect kind is :sheet(version) and version.visit.day == date
+  } else {
+    expect kind is :misnamed(held_back) and held_back == Date.of(2026, month, day)
+  }
+}
+
+test "the first real date counts, but one in the form 2026-07-14 comes before the others" {
+  stem = each(
+    "20260714_20260720",
+    "2026.7.14 20260720",
+    "20260714 2026.7.20",
+    "2026-07-35 2026-7-14",
+    "20260230_20260714",
+    "20260701 2026-07-14",
+    "2026-7-1 2026-07-14",
+    "202607140930",
+    "2026.7.140930",
+    "tablet320260714",
+    "tablet32026.7.14",
+  )
+  expect classify("{stem}.csv") == :misnamed(july_14)
+}
+
 expect classify("2026-07-14_north_r99999999999999999999.csv") == :misnamed(july_14)
 expect classify(each("2026-07-14_north.xlsx", "2026-02-30_north.csv", "stakes.csv")) == :other
 

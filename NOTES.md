@@ -15,9 +15,6 @@
   for `S1`, starts a new stake, and an extension on that row is one that nobody noted. A correction
   that's named `_north2.csv` is a second party's sheet, so both versions count. With lists, we could
   treat either as unreadable.
-- **Should every stray file hold back melt?** One such as `20260705_north.csv` or
-  `2026-07-05_north.xlsx` only gets a warning, so an extension in it is one that nobody noted.
-  Otherwise a photo in the folder would hold back melt too.
 - **Can a visit run past midnight?** We take every time to be on the sheet's day, on a 24-hour clock.
   So a reading at 00:10 comes before an extension at 23:50, and counts as melt. A date column would
   settle that.
@@ -54,14 +51,17 @@
 - An empty file counts as cut short. Headings alone, with their line break, are a sheet with no rows.
 - A sheet counts as broken if rows may be hidden in a cell: one that has a zero byte, or both a line
   break and as many commas as a row, which is what two stray quotes leave.
-- Any other CSV file with a date in its name, such as `2026-07-05_north (1).csv` or
-  `north_2026-07-05.csv`, holds back that day too. If it has several, the first counts.
+- A CSV file that isn't named as a sheet holds back the first date of the form `2026-07-05` in its
+  name. With none, it holds back the first real date that's written year first, or else nothing.
+- Year first means eight digits in a row, or a four-digit year, a month and a day with `-`, `_` or `.`
+  between them. There the month and day have one or two digits, and a second digit is never left out,
+  so `2026-07-35` is no date. Other digits may stand on either side, as in `202607050930`.
 - A sheet that was cut just after a row's line break is taken as it is, unless it's known to be open
   for writing. Linux only tells that of a local file, and only to its owner or root.
 - Of two names for one revision, such as `_north.csv` and `_north_r1.csv`, the one that sorts last is
   used, with a warning.
 - Subfolders, and names that begin with `.` or `~` or end with `~`, are ignored. Any other file that
-  isn't a sheet gets a warning.
+  isn't CSV only gets a warning.
 - Removing a sheet removes its readings. If it goes while the folder is being read, it's unreadable
   until the next reading.
 - The table is rebuilt when the folder has been quiet for 250 ms, or after 5 s of constant change. The

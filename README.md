@@ -8,12 +8,15 @@ arrive or are corrected. A reading just after a stake extension never counts as 
     tmp/stakewatch example tmp/results           # keeps it up to date until Ctrl-C
 
 Warnings go to standard error. The exit code is 1 if a folder can't be used, 2 for a wrong command
-line, and 3 if `--once` wrote the table but couldn't read all of a sheet.
+line, and 3 if `--once` wrote the table but couldn't read all of a sheet, or a CSV file is misnamed.
 
 ## Sheets
 A sheet is a CSV file named for its day and party, such as `2026-07-05_north.csv`. A party's name
 has only letters and digits. To correct a sheet, overwrite its highest revision, or add
 `2026-07-05_north_r2.csv`, then `_r3` and so on. The highest revision replaces the whole visit.
+
+Any other CSV file is reported as unreadable, and none of its rows are used. If its name has a date
+that's written year first, such as `20260705` or `2026-7-5`, no melt is counted over that day.
 
     stake,time,exposed_cm,extended_to_cm,note
     S1,09:30,121.5,,

@@ -85,16 +85,16 @@ test "a sheet that may not be opened is a warning" with scenarios {
   })
 }
 
-test "subfolders are ignored, and a stray file is only a warning" with scenarios {
+test "subfolders are ignored, and a file that isn't CSV is only a warning" with scenarios {
   with_first_visit(() => {
     sync("2026-07-05_north.csv/2026-07-05_north.csv", "A,12:00,120,220")
     sync("old/2026-07-06_north.csv", "A,12:00,120,220")
     sync("2026-07-09_north.csv", "A,12:00,140,")
-    sync("stakes.csv", "")
+    sync("stakes.txt", "")
     result = run_command("--once sheets out")
     expect result.exit_code == 0 and totals() == "0.0 40.0"
     expect warnings_in(result.stderr)
-      == [`ignoring a file that isn't named DAY_PARTY.csv file="stakes.csv"`]
+      == [`ignoring a file that isn't named DAY_PARTY.csv file="stakes.txt"`]
   })
 }
 

@@ -208,8 +208,9 @@ fn Gathered.add_sheet(edit self, take source: Source) {
 
 const misnamed = "its name isn't DAY_PARTY.csv or DAY_PARTY_rN.csv"
 
-fn Gathered.add_fault(edit self, file: Str, day: Date, fault: Fault) {
-  @unread_days.get_or_insert(fault.stake, Set()).add(day)
+// With no day, it holds back nothing.
+fn Gathered.add_fault(edit self, file: Str, day: Date?, fault: Fault) {
+  if day is some(known) { @unread_days.get_or_insert(fault.stake, Set()).add(known) }
   @warnings.push(:unreadable(file, fault))
 }
 

@@ -8,7 +8,7 @@ pub data Version { name: Text, visit: Visit, revision: Int }
 
 pub type NameKind =
   | sheet(Version)
-  | misnamed(Date)  // A CSV file with a date in its name, such as a sync tool's conflict copy.
+  | misnamed(Date?)  // Any other CSV file, such as a conflict copy, and the day that it names.
   | other
   | temporary
 
@@ -23,32 +23,59 @@ pub fn classify(name: Str) -> NameKind {
 
   key = unicode.name_key(name)
   stem = key.strip_suffix(".csv") else return :other
-  day = first_date_in(stem) else return :other
-  (party, revision) = party_and_revision(stem) else return :misnamed(day)
-  :sheet(Version { name, visit: Visit { day, party }, revision })
+  version = version_named(name, stem) else return :misnamed(date_in(stem))
+  :sheet(version)
 }
 
-fn first_date_in(stem: [u8]) -> Date? {
-  for start in 0..stem.size {
-    if Date.parse(stem[start..].first_items("YYYY-MM-DD".size)) is some(day) { return day }
-  }
-
-  none
-}
-
-fn party_and_revision(stem: Str) -> (Str, Int)? {
-  (day, some(rest)) = stem.cut('_') else return none
+fn version_named(name: Str, stem: Str) -> Version? {
+  (date, some(rest)) = stem.cut('_') else return none
   (party, suffix) = rest.cut('_')
-  if day.size != "YYYY-MM-DD".size or not is_party(party) { return none }
-  marker = suffix else return (party, 1)
-  number = try (try marker.strip_prefix("r")).parse_digits(10)
-  (party, try Int.of(number))
+  if not is_party(party) { return none }
+  visit = Visit { day: try Date.parse(date), party }
+  marker = suffix else return Version { name, visit, revision: 1 }
+  Version { name, visit, revision: try (try marker.strip_prefix("r")).parse_digits(10) }
 }
 
 // If a party could have punctuation, "north (1)" or "north-fixed" would pass for a second party,
 // and both versions would count.
 fn is_party(text: Str) -> Bool {
   not text.is_empty() and text.chars.all(c => unicode.is_letter(c) or c.is_digit())
+}
+
+// A date in a sheet's own form comes before one that's written any other way.
+fn date_in(stem: [u8]) -> Date? {
+  first_date(stem, text => Date.parse(text.first_items("YYYY-MM-DD".size)))
+    else first_date(stem, text => packed_date(text) else separated_date(text))
+}
+
+// `leading_date` reads the date that a text begins with.
+fn first_date(stem: [u8], leading_date: fn([u8]) -> Date?) -> Date? {
+  for start in 0..stem.size {
+    if leading_date(stem[start..]) is some(day) { return day }
+  }
+
+  none
+}
+
+// As in 20260705.
+fn packed_date(text: [u8]) -> Date? {
+  number = try (try text.slice(0, 8)).parse_digits(10)
+  Date.of(number / 10_000, number / 100 % 100, number % 100)
+}
+
+// As in 2026-7-5, 2026_07_05 or 2026.7.12.
+fn separated_date(text: [u8]) -> Date? {
+  year = try (try text.slice(0, 4)).parse_digits(10)
+  (month, rest) = try separated_number(text[4..])
+  (day, _) = try separated_number(rest)
+  Date.of(year, month, day)
+}
+
+// Reads a separator and a digit, and a second digit if there is one. Also returns what's left.
+fn separated_number(text: [u8]) -> (Int, [u8])? {
+  if text.first() is not some('-' | '_' | '.') { return none }
+  end = if text.get(2) is some(second) and second.is_digit() { 3 } else { 2 }
+  (try (try text.slice(1, end)).parse_digits(10), text[end..])
 }
 
 // Names break a tie, as between _north.csv and _North.csv, so that arrival never decides.

@@ -90,7 +90,24 @@ test "the first real date counts, but one in the form 2026-07-14 comes before th
 }
 
 expect classify("2026-07-14_north_r99999999999999999999.csv") == :misnamed(july_14)
-expect classify(each("2026-07-14_north.xlsx", "2026-02-30_north.csv", "stakes.csv")) == :other
+expect classify(each("2026-07-14_north.xlsx", "20260714_north.jpg", "csv")) == :other
+
+test "a CSV file may have no real date that's written year first" {
+  stem = each(
+    "stakes",
+    "2026-02-30_north",
+    "14-07-2026_north",
+    "14072026_north",
+    "26-7-14",
+    "2026714",
+    "2026-0714",
+    "2026 7 14",
+    "2026-007-14",
+    "2026--7-14",
+    "2026-7-",
+  )
+  expect classify("{stem}.{each("csv", "CSV")}") == :misnamed(none)
+}
 
 expect classify(each(".2026-07-14_north.csv.x7Gq", "2026-07-14_north.csv~", "~$a.csv"))
   == :temporary

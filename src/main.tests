@@ -183,6 +183,18 @@ test "a photo, a subfolder, a temporary file and bare headings hold back nothing
   })
 }
 
+test "a sheet that's left out for another of the same revision is no success" with scenarios {
+  with_visits_around(() => {
+    put("2026-07-05_north.csv", header + extension)
+    put("2026-07-05_north_r1.csv", header)
+    expect expect_run(3, "190.0,0,").contains("same revision")
+
+    // A higher revision replaces them both.
+    put("2026-07-05_north_r2.csv", header + extension)
+    _ = expect_run(0, "90.0,0,")
+  })
+}
+
 test "folders that won't do are refused" with scenarios {
   with_first_visit(() => {
     expect run_command(each("nowhere out", "--once nowhere out", "--once nowhere nowhere/out"))

@@ -31,6 +31,10 @@ Options is cli.Cli {
 }
 
 fn run(options: Options) -> u8 {
+  claim if options.once and succeeds and result == 0 {
+    last Watcher.rebuild returned season and season.is_complete()
+  }
+
   folders = Folders { sheets: options.sheets.path(), output: options.output.path() }
 
   // This comes first, or making OUT inside a mistyped SHEETS would create that too.
@@ -52,7 +56,7 @@ fn run(options: Options) -> u8 {
   var watcher = Watcher(folders, lock, limits)
   if options.once {
     season = watcher.rebuild()
-    return if season.warnings.any(warning => warning is :unreadable(_, _)) { 3 } else { 0 }
+    return if season.is_complete() { 0 } else { 3 }
   }
 
   // A signal may end this at any point, since the table is replaced in one step.

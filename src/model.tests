@@ -147,7 +147,9 @@ pub fn expected(uploads: [Upload]) -> Outcome {
   }
 
   outcome.warnings.sort()
-  if outcome.warnings.any(warning => warning.starts_with("unreadable")) { outcome.exit_code = 3 }
+
+  // A warning names a sheet just if some or all of it was left out.
+  if outcome.warnings.any(warning => warning.contains("sheet=")) { outcome.exit_code = 3 }
   outcome
 }
 

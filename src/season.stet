@@ -18,6 +18,11 @@ pub data Stake { name: Text, history: History }
 // The stakes are in the order of their names.
 pub data Season { stakes: List<Stake>, warnings: List<Warning> }
 
+// Whether all that was meant to count was read.
+pub fn Season.is_complete(self) -> Bool {
+  not @warnings.any(warning => warning is :unreadable(_, _))
+}
+
 data File { name: Text, kind: NameKind }
 
 // A version of a visit that's in use, and what it says.
@@ -112,6 +117,11 @@ fn assemble(files: [File], take sources: List<Source>) -> Season {
     every fault in source.sheet.faults {
       result.warnings.has(:unreadable(source.version.name, fault))
     }
+  }
+
+  // A complete season has left out no file for its name, unless a higher revision replaced it.
+  claim if result.is_complete() {
+    every file in files { not is_left_out(file, files) }
   }
 
   var gathered = Gathered {}

@@ -10,6 +10,23 @@ spec fn is_current(version: Version, files: [File]) -> Bool {
   }
 }
 
+// It may have been meant to count, but its name keeps it from being read.
+spec fn is_left_out(file: File, files: [File]) -> Bool {
+  match file.kind {
+    :sheet(version) => not is_current(version, files) and not is_replaced(version, files)
+    :misnamed(_) => true
+    :other | :temporary => false
+  }
+}
+
+spec fn is_replaced(version: Version, files: [File]) -> Bool {
+  any file in files {
+    file.kind is :sheet(other)
+      and other.visit == version.visit
+      and other.revision > version.revision
+  }
+}
+
 spec fn rows_of(sources: [Source]) -> [Row] { sources.flat_map(source => source.sheet.rows) }
 
 spec fn stops_at(stake: Str, rows: [Row]) -> [Stop] {

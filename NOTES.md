@@ -34,6 +34,8 @@
    pass for melt.
 7. The melt table is never half written, and catches up with every change to the folder.
 8. A sheet that's cut anywhere but just after a line break never makes an extension pass for melt.
+9. `--once` never exits with 0 when it has left out a CSV file because of its name, temporary files
+   and replaced revisions aside.
 
 ## Other rules
 - A time is HH:MM or HH:MM:SS on the sheet's day, and may have a fraction that's kept to the
@@ -59,7 +61,7 @@
 - A sheet that was cut just after a row's line break is taken as it is, unless it's known to be open
   for writing. Linux only tells that of a local file, and only to its owner or root.
 - Of two names for one revision, such as `_north.csv` and `_north_r1.csv`, the one that sorts last is
-  used, with a warning.
+  used, with a warning, and `--once` exits with 3 until the other goes or a higher revision arrives.
 - Subfolders, and names that begin with `.` or `~` or end with `~`, are ignored. Any other file that
   isn't CSV only gets a warning.
 - Removing a sheet removes its readings. If it goes while the folder is being read, it's unreadable

@@ -8,7 +8,8 @@ arrive or are corrected. A reading just after a stake extension never counts as 
     tmp/stakewatch example tmp/results           # keeps it up to date until Ctrl-C
 
 Warnings go to standard error. The exit code is 1 if a folder can't be used, 2 for a wrong command
-line, and 3 if `--once` wrote the table but couldn't read all of a sheet, or a CSV file is misnamed.
+line, and 3 if `--once` wrote the table but couldn't read all of a sheet, or left out a CSV file
+because of its name. A temporary file, or one that a higher revision replaced, doesn't count.
 
 ## Sheets
 A sheet is a CSV file named for its day and party, such as `2026-07-05_north.csv`. A party's name

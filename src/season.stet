@@ -19,9 +19,7 @@ pub data Stake { name: Text, history: History }
 pub data Season { stakes: List<Stake>, warnings: List<Warning> }
 
 // Whether all that was meant to count was read.
-pub fn Season.is_complete(self) -> Bool {
-  not @warnings.any(warning => warning is :unreadable(_, _))
-}
+pub fn Season.is_complete(self) -> Bool { @warnings.all(warning => warning is :not_a_sheet(_)) }
 
 data File { name: Text, kind: NameKind }
 
@@ -140,6 +138,10 @@ fn assemble(files: [File], take sources: List<Source>) -> Season {
       }
     }
 
+    invariant if gathered.warnings.all(warning => warning is :not_a_sheet(_)) {
+      every file in files { not is_left_out(file, files) }
+    }
+
     invariant every done in (old sources)[..i] {
       every fault in done.sheet.faults {
         gathered.warnings.has(:unreadable(done.version.name, fault))
@@ -168,6 +170,10 @@ fn Gathered.add_names(edit self, files: [File]) {
     }
   }
 
+  claim if @warnings.all(warning => warning is :not_a_sheet(_)) {
+    every file in files { not is_left_out(file, files) }
+  }
+
   for file in files {
     match file.kind {
       :misnamed(day) => @add_fault(file.name, day, Fault { reason: misnamed })
@@ -176,10 +182,18 @@ fn Gathered.add_names(edit self, files: [File]) {
     }
   }
 
-  @warnings.append(ties_in(versions_in(files)))
+  @warnings.append(ties_in(files))
 }
 
-fn ties_in(versions: [Version]) -> List<Warning> {
+fn ties_in(files: [File]) -> List<Warning> {
+  claim every warning in result { warning is :same_revision(_, _) }
+  claim if result.is_empty() {
+    every file in files {
+      if file.kind is :sheet(version) { is_current(version, files) or is_replaced(version, files) }
+    }
+  }
+
+  versions = versions_in(files)
   newest = visits.newest(versions)
   versions.filter_map(version => {
     used = newest[version.visit]

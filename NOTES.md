@@ -1,28 +1,11 @@
 # Notes
 
 ## Open questions
-- **What does a sheet look like?** SPEC.md doesn't say, so README.md defines a CSV format. If the
-  tablets write another, src/sheet.stet and src/visits.stet are what would change.
-- **Which version of a visit is newer?** A file's time depends on when it arrived, so we go by the
-  revision in its name. No copies are kept, so a stale tablet that overwrites a corrected file undoes
-  the correction. A correction that's named `_r2` is safe from that, but a later edit of the first
-  file is then ignored with no warning. A revision inside the sheet would settle both.
-- **What rate is impossible?** SPEC.md gives no figure. The defaults in README.md are our guesses.
-- **Does an impossible rate count toward the total?** It does, since one misread length then cancels
-  out over its two intervals. So an extension that nobody noted, or whose sheet hasn't arrived yet,
-  counts as melt until it does, and is flagged only if its rate is impossible.
-- **Is there a list of the stakes, or of the parties?** We have none. So a mistyped name, such as `S 1`
-  for `S1`, starts a new stake, and an extension on that row is one that nobody noted. A correction
-  that's named `_north2.csv` is a second party's sheet, so both versions count. With lists, we could
-  treat either as unreadable.
-- **Can a visit run past midnight?** We take every time to be on the sheet's day, on a 24-hour clock.
-  So a reading at 00:10 comes before an extension at 23:50, and counts as melt. A date column would
-  settle that.
-- **How large can a sheet be?** SPEC.md sets no limit. We read up to 10 MB, some 400,000 rows. One of
-  that size with nothing but bad rows takes up to 1.7 GB, and logs 2 million warnings.
-- **Is everyone who syncs trusted?** If the output folder is inside theirs, they can replace it with a
-  link, and melt.csv is then written wherever that leads. We could refuse an output folder there.
-- **What is a season?** We take it to be all that's in the folder.
+- **Is a file that loses a tie a replaced revision?** Of `_north.csv` and `_north_r1.csv`, one is left
+  out for its name alone. We take rule 9 to cover that, so `--once` exits with 3, and not 0.
+- **Should a misnamed file hold back every date in its name?** It holds back one, and the form
+  `2026-07-05` comes first. So `20260705_north (conflict 2026-07-20).csv` holds back only 20 July. It's
+  reported, but an extension in it counts as melt until it's renamed.
 
 ## Rules that must always hold
 1. A reading taken right after an extension starts a new baseline, and never counts as melt.
@@ -38,6 +21,8 @@
    and replaced revisions aside.
 
 ## Other rules
+- A season is all that's in the folder, and everyone who syncs into it is trusted.
+- Which version of a visit is newer goes by its name alone, and never by the file's time.
 - A time is HH:MM or HH:MM:SS on the sheet's day, and may have a fraction that's kept to the
   millisecond. It has no zone, so all tablets must keep one clock.
 - A length is from 0 to 100,000 cm, with at most one decimal place, and no sign or exponent. So `+100`

@@ -29,6 +29,8 @@ never the amount that was added. The first four columns are required, in any ord
 ignored. No two may have the same heading. A sheet must end with a line break (LF or CRLF), or it's
 taken to be cut short, and is unreadable.
 
+Every time is on the sheet's own day, so a reading after midnight belongs on the next day's sheet.
+
 ## The melt table
 `melt.csv` has a row for each row of the current sheets, by stake and then by time. Each has the
 interval that ends there (`since`, `days`, `melt_cm`, `cm_per_day`), the stake's `cumulative_cm`, and
@@ -44,15 +46,33 @@ counted, so a total is complete only if that's 0.
 | `conflict` | Two rows for the same stake and time disagree | no |
 | `unreadable` | A row or sheet of those days can't be read, and may note an extension | no |
 
+## What can still go unnoticed
+Each of these can leave a wrong total with no gap, and it's flagged only if its rate is impossible.
+- **A sheet that's cut just after a line break.** It looks whole, and its later rows are lost.
+- **An extension in a file that's missing, undated or not CSV.** An undated CSV file makes `--once`
+  exit with 3, and a file that isn't CSV gets a warning, but neither holds back any melt. A misnamed
+  file with several dates holds back only one of them.
+- **A mistyped stake or party.** There's no list of either. `S 1` for `S1` starts a new stake, which
+  takes that row's extension with it. `_north2.csv` is a second party's sheet, so both versions count.
+- **A correction that's overwritten, or made to a replaced revision.** A stale tablet can sync the old
+  sheet over it. Once there's an `_r2`, an edit of the first file is ignored with no warning.
+
 ## What's proved, and what's tested
-The proofs begin once names and sheets have been parsed, and end at the values in a row of the table.
+Most proofs begin once names and sheets have been parsed, and end at the values in a row of the table.
 They're about runs that don't panic or run out of memory.
+
+Proved, for any file:
+- A sheet that doesn't end with a line break gives no rows, and counts as unreadable for every stake.
+- A CSV file that isn't temporary is taken for a sheet or for a misnamed one, and no other file is.
 
 Proved, for any folder:
 - One version of each visit is chosen. It has the highest revision, and of those, the last name.
 - Each row of the chosen sheets is in its own stake's history once, and no other row is in any.
 - However many rows, sheets or names can't be read, no melt is counted over a day on which one of
-  them may be about the stake. They hold back no other interval, and each gets a warning.
+  them may be about the stake. For a misnamed file, that's just the day that was read from its name,
+  if any. They hold back no other interval, and each gets a warning.
+- `--once` doesn't exit with 0 if a listed file is misnamed, or loses a tie for a visit's highest
+  revision.
 - The season is the same, with its melts and totals, in whatever order the files are listed, as long
   as they read the same.
 
@@ -78,11 +98,12 @@ Proved, of the calls that reach the disk:
   which replaces one in a single step.
 
 Only tested:
-- Listing the folder, parsing names and sheets, and so telling what can't be read.
+- Listing the folder, and the rest of parsing names and sheets, such as which day a name gives, and
+  that a good sheet is accepted.
 - That each chosen version is paired with the sheet that was read for it. The proof of that step
   only covers a reader that doesn't use the disk.
 - The table's other columns, that every row is written, its text, and the writing of the log.
-- Watching, retrying, the lock, the exit codes, and that the table is whole after a crash.
+- Watching, retrying, the lock, the rest of the exit codes, and that the table is whole after a crash.
 
 The tests compare every column of the table, the warnings and the exit code with a plain model, on
 seasons with many faults at once. They also run the watcher on a simulated machine, through power

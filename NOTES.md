@@ -1,11 +1,9 @@
 # Notes
 
 ## Open questions
-- **Is a file that loses a tie a replaced revision?** Of `_north.csv` and `_north_r1.csv`, one is left
-  out for its name alone. We take rule 9 to cover that, so `--once` exits with 3, and not 0.
-- **Should a misnamed file hold back every date in its name?** It holds back one, and the form
-  `2026-07-05` comes first. So `20260705_north (conflict 2026-07-20).csv` holds back only 20 July. It's
-  reported, but an extension in it counts as melt until it's renamed.
+- **May summary.csv lag behind melt.csv?** Two files can't be replaced in one step, so melt.csv goes
+  first. If the run is killed or the disk fails between the two, the summary has the earlier totals
+  until the next try. Removing it first would close that, but it would go missing at every change.
 
 ## Rules that must always hold
 1. A reading taken right after an extension starts a new baseline, and never counts as melt.
@@ -15,10 +13,13 @@
 5. A reading that implies an impossible rate is flagged.
 6. A sheet that can't be read is reported, doesn't stop the watcher, and can't make an extension
    pass for melt.
-7. The melt table is never half written, and catches up with every change to the folder.
+7. The melt table and the summary are never half written, and catch up with every change to the folder.
 8. A sheet that's cut anywhere but just after a line break never makes an extension pass for melt.
 9. `--once` never exits with 0 when it has left out a CSV file because of its name, temporary files
    and replaced revisions aside.
+10. With a list, a row under an unlisted name or another spelling never makes an extension pass for
+    melt.
+11. Zones change no melt, total or gap, and the summary's totals are those of melt.csv.
 
 ## Other rules
 - A season is all that's in the folder, and everyone who syncs into it is trusted.
@@ -29,7 +30,7 @@
   is a bad length. A shorter reading is negative melt.
 - Case doesn't matter in names of stakes, parties or columns. A stake's name begins with a letter or
   a digit, has no invisible characters, and is shown in capitals. Any run of spaces in it is one space.
-- A row with neither length is skipped, as a stake that wasn't reached, whatever its note says.
+- A row with neither length is skipped, as a stake that wasn't reached, whatever its name or note.
 - A bad time or length holds back that stake's intervals that touch that day. The other rows are used.
 - A row with no readable stake holds back every stake's intervals that touch that day.
 - So does a sheet that doesn't end with a line break, is broken as CSV, lacks a column, is a link or a
@@ -38,8 +39,8 @@
 - An empty file counts as cut short. Headings alone, with their line break, are a sheet with no rows.
 - A sheet counts as broken if rows may be hidden in a cell: one that has a zero byte, or both a line
   break and as many commas as a row, which is what two stray quotes leave.
-- A CSV file that isn't named as a sheet holds back the first date of the form `2026-07-05` in its
-  name. With none, it holds back the first real date that's written year first, or else nothing.
+- A CSV file that isn't named as a sheet or the list holds back the first date of the form `2026-07-05`
+  in its name. With none, it holds back the first real date that's written year first, or else nothing.
 - Year first means eight digits in a row, or a four-digit year, a month and a day with `-`, `_` or `.`
   between them. There the month and day have one or two digits, and a second digit is never left out,
   so `2026-07-35` is no date. Other digits may stand on either side, as in `202607050930`.
@@ -51,10 +52,23 @@
   isn't CSV only gets a warning.
 - Removing a sheet removes its readings. If it goes while the folder is being read, it's unreadable
   until the next reading.
+- Only `stakes.csv`, in just those letters, is the list. `Stakes.csv` is a misnamed file.
+- With a list, a row whose name isn't in it has no readable stake, even if it also has a bad time or
+  length. So a list that has only its headings leaves out every row.
+- The list is unreadable for the same causes as a sheet, or for a bad cell, or for a name that's there
+  twice, even in one row. An empty spelling, as in `S01;`, is a bad cell, and so is a density of `870.0`.
+- A row of the list is ignored if its `stake`, `zone`, `also` and `density` are all empty.
+- An unreadable list gives no spellings, zones or densities, and holds back every interval. A `repeat`
+  or a `conflict` keeps its own flag, as on a day that can't be read.
+- A neighbor that's left out for a gap isn't one of the three that a comparison needs. One whose own
+  interval is flagged as too fast or `unlike_zone` still counts.
+- An interval that's too fast is compared like any other, so it may be `suspect` and `unchecked` both.
+  A counted interval within one day is `unchecked`. A `repeat` or a gap is neither.
 - The table is rebuilt when the folder has been quiet for 250 ms, or after 5 s of constant change. The
   folder is also read every minute, since a network share may report no changes.
-- If melt.csv is removed or changed by anyone else, it's written again at the next reading.
-- Each warning is logged once while it lasts, and again after a restart.
+- If melt.csv or summary.csv is removed or changed by anyone else, it's written again at the next reading.
+- Each warning is logged once while it lasts, and again after a restart. One for `unlike_zone` is also
+  logged again if its median changes.
 - If the disk or the share fails, the last table stays, an error is logged, and the watcher tries
   again every 5 s. If only the watch for changes fails, or can't be started, it reads the folder every
   5 s meanwhile. If the folder of sheets itself is removed or moved, it exits with 1.

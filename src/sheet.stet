@@ -2,6 +2,7 @@
 import csv
 import time { Date, TimeOfDay }
 import unicode
+import ./csv_file
 import ./stops { Cm, Length, Stop, Work }
 
 pub data Row { stake: Text, stop: Stop }
@@ -22,92 +23,39 @@ pub fn parse(name: Str, day: Date, contents: [u8]) -> Sheet {
     result.rows.is_empty() and any fault in result.faults { fault.stake is none }
   }
 
-  // Half a row can be good CSV, but the tablets end every sheet with a line break.
-  if contents.last() != '\n' {
-    last_line = contents.count(byte => byte == '\n') + 1
-    return Sheet.unreadable("it may be cut short: its last line needs a line break", last_line)
-  }
-
-  // An old tablet's encoding shouldn't spoil a sheet, when it's only the notes that have accents.
-  read_table(name, day, contents.utf8_lossy()) catch e {
-    match e {
-      csv.ParseError(error) => Sheet.unreadable("{error.kind.message()}", error.line)
-      MissingColumn(missing) => Sheet.unreadable("there's no {missing.column.name} column")
-      HiddenRows(hidden) => Sheet.unreadable(hidden.reason, hidden.line)
-    }
-  }
-}
-
-// All are required, or a misspelled heading would hide every extension on the sheet.
-type Column = stake | time | exposed_cm | extended_to_cm
-
-type MissingColumn { column: Column }
-type HiddenRows { reason: Text, line: Int }
-type BadCell { reason: Text }
-
-fn read_table(name: Str, day: Date, text: Str) -> Sheet {
-  var reader = csv.named_reader(text, ',')
-  refuse_hidden_rows(reader.names, reader.line)
-  reader.rename_columns(heading => unicode.name_key(heading))
-  for column in Column.all {
-    if not reader.names.any(heading => heading == column.name) { fail MissingColumn { column } }
-  }
-
   var sheet = Sheet {}
-  while reader.next() {
-    refuse_hidden_rows(reader.row, reader.line)
-
-    // A prepared sheet lists stakes that the crew may never have reached.
-    if cell(reader, :exposed_cm).is_empty() and cell(reader, :extended_to_cm).is_empty() {
-      continue
-    }
-
-    stake = read_stake(cell(reader, :stake)) else {
-      sheet.faults.push(Fault { reason: "stake isn't a name", line: reader.line })
-      continue
-    }
-
-    stop = read_stop(reader, name, day) catch bad {
-      sheet.faults.push(Fault { reason: bad.reason, line: reader.line, stake })
-      continue
-    }
-
-    sheet.rows.push(Row { stake, stop })
+  required = Column.all.map(column => column.name)
+  csv_file.each_row(contents, required, reader => sheet.add_row(reader, name, day)) catch e {
+    return Sheet.unreadable(e.reason, e.line)
   }
 
   sheet
 }
 
-// Rows can vanish into a note and leave good CSV. Two stray quotes, such as ditto marks, enclose a
-// line break and a whole row's commas. The part of a file that was never written reads as zeros.
-fn refuse_hidden_rows(cells: [Text], line: Int) {
-  for text in cells {
-    if text.has('\n') and text.count(",") >= cells.size - 1 {
-      fail HiddenRows { reason: "a quoted cell seems to hold another row", line }
-    }
+// All are required, or a misspelled heading would hide every extension on the sheet.
+type Column = stake | time | exposed_cm | extended_to_cm
 
-    if text.has(0) {
-      fail HiddenRows { reason: "it has zero bytes in place of text", line }
-    }
+type BadCell { reason: Text }
+
+fn Sheet.add_row(edit self, reader: csv.Reader, name: Str, day: Date) {
+  // A prepared sheet lists stakes that the crew may never have reached.
+  if cell(reader, :exposed_cm).is_empty() and cell(reader, :extended_to_cm).is_empty() { return }
+
+  stake = csv_file.read_name(cell(reader, :stake)) else {
+    @faults.push(Fault { reason: "stake isn't a name", line: reader.line })
+    return
   }
+
+  stop = read_stop(reader, name, day) catch bad {
+    @faults.push(Fault { reason: bad.reason, line: reader.line, stake })
+    return
+  }
+
+  @rows.push(Row { stake, stop })
 }
 
 fn cell(reader: csv.Reader, column: Column) -> Str {
   unicode.trim(reader.get(column.name) else panic("the header has every column"))
-}
-
-// One crew's s1 is another's S1, and nobody can see which kind of space is in a name, or how many.
-fn read_stake(text: Str) -> Text? {
-  first = try text.chars.first()
-  if not (unicode.is_letter(first) or first.is_digit()) { return none }
-  if text.chars.any(c => spoils_name(c)) { return none }
-  unicode.upper(unicode.name_key(unicode.words(text).join(" ")))
-}
-
-// An invisible character would make a second stake that looks like the first, and takes its
-// extension away. U+FFFD stands for bytes that weren't UTF-8.
-fn spoils_name(c: Char) -> Bool {
-  c.is_unsafe_to_print() or unicode.is_default_ignorable(c) or c == '\u{fffd}'
 }
 
 fn read_stop(reader: csv.Reader, sheet: Str, day: Date) -> Stop {

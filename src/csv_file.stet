@@ -1,0 +1,69 @@
+// The rules that hold for any CSV file that's synced into the folder.
+import csv
+import unicode
+
+// Why a file can't be read at all.
+pub data Unreadable { reason: Text, line: Int? = none }
+
+// Gives `handle` each row in turn. If this fails, none of them can be trusted.
+pub fn each_row(contents: [u8], required: [Str], handle: fn(csv.Reader) fails Unreadable) {
+  claim if contents.last() != '\n' { fails }
+
+  // Half a row can be good CSV, but the tablets end every file with a line break.
+  if contents.last() != '\n' {
+    last_line = contents.count(byte => byte == '\n') + 1
+    fail Unreadable {
+      reason: "it may be cut short: its last line needs a line break",
+      line: last_line,
+    }
+  }
+
+  // An old tablet's encoding shouldn't spoil a file, when it's only the notes that have accents.
+  read_table(contents.utf8_lossy(), required, handle) catch csv.ParseError(error) {
+    fail Unreadable { reason: "{error.kind.message()}", line: error.line }
+  }
+}
+
+fn read_table(text: Str, required: [Str], handle: fn(csv.Reader) fails Unreadable) {
+  var reader = csv.named_reader(text, ',')
+  refuse_hidden_rows(reader.names, reader.line)
+  reader.rename_columns(heading => unicode.name_key(heading))
+  for column in required {
+    if not reader.names.any(heading => heading == column) {
+      fail Unreadable { reason: "there's no {column} column" }
+    }
+  }
+
+  while reader.next() {
+    refuse_hidden_rows(reader.row, reader.line)
+    handle(reader)
+  }
+}
+
+// Rows can vanish into a note and leave good CSV. Two stray quotes, such as ditto marks, enclose a
+// line break and a whole row's commas. The part of a file that was never written reads as zeros.
+fn refuse_hidden_rows(cells: [Text], line: Int) {
+  for text in cells {
+    if text.has('\n') and text.count(",") >= cells.size - 1 {
+      fail Unreadable { reason: "a quoted cell seems to hold another row", line }
+    }
+
+    if text.has(0) {
+      fail Unreadable { reason: "it has zero bytes in place of text", line }
+    }
+  }
+}
+
+// One crew's s1 is another's S1, and nobody can see which kind of space is in a name, or how many.
+pub fn read_name(text: Str) -> Text? {
+  first = try text.chars.first()
+  if not (unicode.is_letter(first) or first.is_digit()) { return none }
+  if text.chars.any(c => spoils_name(c)) { return none }
+  unicode.upper(unicode.name_key(unicode.words(text).join(" ")))
+}
+
+// An invisible character would make a second stake that looks like the first, and takes its
+// extension away. U+FFFD stands for bytes that weren't UTF-8.
+fn spoils_name(c: Char) -> Bool {
+  c.is_unsafe_to_print() or unicode.is_default_ignorable(c) or c == '\u{fffd}'
+}

@@ -1,0 +1,74 @@
+// The list of stakes, which says what each one is called and where it stands.
+import csv
+import unicode
+import ./csv_file { Unreadable }
+
+// In kg/m³.
+pub type Density = Int where 1 <= it <= 1000
+
+// The defaults are for a blank cell, and for every stake when there's no list to go by.
+pub data Listing { zone: Text? = none, density: Density = 900 }
+
+// `names` gives the listed name for each spelling, including that name itself.
+pub data Roster { listings: Map<Text, Listing> = Map(), names: Map<Text, Text> = Map() }
+
+pub type StakeList = absent | unreadable(Unreadable) | readable(Roster)
+
+// One bad cell spoils the whole list, since any row of any sheet may depend on it.
+pub fn parse(contents: [u8]) -> StakeList {
+  claim result is not :absent
+  claim if contents.last() != '\n' { result is :unreadable(_) }
+
+  var roster = Roster {}
+  csv_file.each_row(contents, [Column.stake.name], reader => roster.add_row(reader)) catch e {
+    return :unreadable(e)
+  }
+
+  :readable(roster)
+}
+
+type Column = stake | zone | also | density
+
+fn Roster.add_row(edit self, reader: csv.Reader) {
+  if Column.all.all(column => cell(reader, column).is_empty()) { return }
+
+  line = reader.line
+  stake = read_name(cell(reader, :stake), "stake", line)
+  @add_spelling(stake, stake, line)
+  also = cell(reader, :also)
+  if not also.is_empty() {
+    for text in also.split(';') {
+      @add_spelling(read_name(unicode.trim(text), "a spelling in also", line), stake, line)
+    }
+  }
+
+  var listing = Listing {}
+  zone = cell(reader, :zone)
+  if not zone.is_empty() { listing.zone = read_name(zone, "zone", line) }
+  density = cell(reader, :density)
+  if not density.is_empty() { listing.density = read_density(density, line) }
+  @listings[stake] = listing
+}
+
+fn Roster.add_spelling(edit self, spelling: Str, stake: Str, line: Int) {
+  if @names.has(spelling) {
+    fail Unreadable { reason: "{spelling} is in it twice", line }
+  }
+
+  @names[spelling] = stake
+}
+
+// A column that the list doesn't have is blank.
+fn cell(reader: csv.Reader, column: Column) -> Str { unicode.trim(reader.get(column.name) else "") }
+
+fn read_name(text: Str, what: Str, line: Int) -> Text {
+  csv_file.read_name(text) else fail Unreadable { reason: "{what} isn't a name", line }
+}
+
+fn read_density(text: Str, line: Int) -> Density {
+  if text.parse_digits(10) is some(number) and Density.of(number) is some(density) {
+    return density
+  }
+
+  fail Unreadable { reason: "density isn't a whole number from 1 to 1000", line }
+}

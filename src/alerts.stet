@@ -4,6 +4,7 @@ import ./history { Entry }
 import ./rates { Limits }
 import ./season { Season, Stake, Warning }
 import ./stops { Stop }
+import ./visits
 
 type Fields = List<(LogLine, LogLine)>
 
@@ -52,6 +53,12 @@ fn file_alert(warning: Warning) -> Alert {
         message: if fault.stake is none { "unreadable sheet" } else { "unreadable row" },
         fields,
       }
+    }
+    :unreadable_list(cause) => {
+      var fields: Fields = [("file", "{visits.list_name}")]
+      if cause.line is some(line) { fields.push(("line", "{line}")) }
+      fields.push(("reason", "{cause.reason}"))
+      Alert { message: "unreadable list of stakes, so no melt is counted", fields }
     }
     :not_a_sheet(file) => Alert {
       message: "ignoring a file that isn't named DAY_PARTY.csv",

@@ -1,7 +1,9 @@
 // The folder that the tablets sync into, and the folder that gets the melt table.
 import io
+import ./csv_file { Unreadable }
 import ./season { Season }
 import ./sheet { Sheet }
+import ./stake_list { StakeList }
 import ./visits { Version }
 
 // A real sheet has a few kilobytes. With no limit, one stray file could use up all the memory.
@@ -17,10 +19,20 @@ pub fn Folders.read_season(self) -> Season {
     last read_finished(_, name) returned bytes and bytes == contents
   }
 
+  // Nor is the list, and it's only taken to be absent if the folder has no such file.
+  claim before stake_list.parse(contents) {
+    last read_finished(_, "stakes.csv") returned bytes and bytes == contents
+  }
+
+  claim before season.derive(file_names, _, given) {
+    (given is :absent) == not file_names.has("stakes.csv")
+  }
+
   // Others fill this folder, so it's opened in the way that follows no link.
   folder = io.Folder.open_to_read(@sheets)
   names = folder.list_names().filter(name => not is_subfolder(folder, name))
-  season.derive(names, version => read_sheet(folder, version))
+  list: StakeList = if names.has(visits.list_name) { read_list(folder) } else { :absent }
+  season.derive(names, version => read_sheet(folder, version), list)
 }
 
 // Each name is looked up by itself, so that one that's denied doesn't spoil the whole listing.
@@ -31,16 +43,28 @@ fn is_subfolder(folder: io.Folder, name: Str) -> Bool {
 
 fn read_sheet(folder: io.Folder, version: Version) -> Sheet {
   contents = read_finished(folder, version.name) catch e {
-    if e.reason is :changed { return Sheet.unreadable("it's still being written") }
-    if e.reason is :missing | :is_folder { return Sheet.unreadable("it went as it was being read") }
-    if e.reason is :denied | :link | :not_file | :too_large {
-      return Sheet.unreadable("{e.reason}")
-    }
-
-    fail e
+    return Sheet.unreadable(why_unreadable(e) else fail e)
   }
 
   sheet.parse(version.name, version.visit.day, contents)
+}
+
+fn read_list(folder: io.Folder) -> StakeList {
+  contents = read_finished(folder, visits.list_name) catch e {
+    return :unreadable(Unreadable { reason: why_unreadable(e) else fail e })
+  }
+
+  stake_list.parse(contents)
+}
+
+// Returns none if it's the machine that's at fault, and not the file.
+fn why_unreadable(error: io.Error) -> Text? {
+  match error.reason {
+    :changed => "it's still being written"
+    :missing | :is_folder => "it went as it was being read"
+    :denied | :link | :not_file | :too_large => "{error.reason}"
+    else => none
+  }
 }
 
 // Half a sheet looks whole if it stops between two rows. A writer may come or go during the read,

@@ -70,15 +70,19 @@ spec fn is_disputed(stop: Stop, stops: [Stop]) -> Bool {
 }
 
 // `unread_days` are the days for which something about this stake may be written, but can't be
-// read.
-pub fn History.new(stops: [Stop], unread_days: [Date] = []) -> History {
+// read. With `is_all_unread`, that's every day.
+pub fn History.new(
+  stops: [Stop],
+  unread_days: [Date] = [],
+  is_all_unread: Bool = false,
+) -> History {
   // Every stop is there once, and each interval runs from one stop to the next.
   claim is_permutation(result.entries.map(entry => entry.stop), stops)
   claim result.entries.map(entry => entry.stop) == in_order(stops)
   claim if result.entries.first() is some(first) { first.step == :first }
   claim every i in 1..result.entries.size {
     (earlier, later) = (result.entries[i - 1].stop, result.entries[i].stop)
-    is_unread = any day in unread_days { touches(earlier, later, day) }
+    is_unread = is_all_unread or any day in unread_days { touches(earlier, later, day) }
     result.entries[i].step == step_between(earlier, later, stops, is_unread)
   }
 
@@ -89,7 +93,12 @@ pub fn History.new(stops: [Stop], unread_days: [Date] = []) -> History {
     invariant entries.map(entry => entry.stop) == ordered[..i]
     invariant gaps == entries.count(entry => entry.step is :uncounted(_))
 
-    step: Step = if i == 0 { :first } else { step_to(stop, ordered[i - 1], conflicts, unread_days) }
+    step: Step = if i == 0 {
+      :first
+    } else {
+      step_to(stop, ordered[i - 1], conflicts, unread_days, is_all_unread)
+    }
+
     elapsed = if i == 0 { 0s } else { stop.time - ordered[i - 1].time }
     cumulative += step.melt()
     if step is :uncounted(_) { gaps += 1 }
@@ -128,12 +137,21 @@ fn conflicts_in(stops: [Stop]) -> Set<Moment> {
   conflicts
 }
 
-fn step_to(later: Stop, earlier: Stop, conflicts: Set<Moment>, unread_days: [Date]) -> Step {
+fn step_to(
+  later: Stop,
+  earlier: Stop,
+  conflicts: Set<Moment>,
+  unread_days: [Date],
+  is_all_unread: Bool,
+) -> Step {
   if conflicts.has(earlier.time) or conflicts.has(later.time) { return :uncounted(:conflict) }
   if earlier.time == later.time { return :repeat }
   first_day = time.date(earlier.time)
   last_day = time.date(later.time)
-  if unread_days.any(day => first_day <= day <= last_day) { return :uncounted(:unreadable) }
+  if is_all_unread or unread_days.any(day => first_day <= day <= last_day) {
+    return :uncounted(:unreadable)
+  }
+
   measure(earlier, later)
 }
 

@@ -1,8 +1,8 @@
 // stakewatch [OPTIONS] SHEETS OUT
 //
 // Watches the visit sheets in SHEETS, and keeps each stake's melt in OUT/melt.csv. With --once, it
-// exits with 3 if it wrote the table but couldn't read all of a sheet, or left out a CSV file
-// because of its name.
+// exits with 3 if it wrote the table but couldn't read all of a sheet or the list of stakes, or
+// left out a CSV file because of its name.
 import cli
 import io
 import ./folders { Folders }

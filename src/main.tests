@@ -195,6 +195,74 @@ test "a sheet that's left out for another of the same revision is no success" wi
   })
 }
 
+// The extension of S1 is noted under another name.
+fn with_misspelled_extension(list: Str, scene: fn()) {
+  with_visits_around(() => {
+    put("stakes.csv", list)
+    sync("2026-07-05_north.csv", "s01,09:30,120,220")
+    scene()
+  })
+}
+
+const full_list =
+  "stake,zone,also,density,note\nS1,tongue,S01;S 1,870,\n,,,,\nS2,tongue,,,not yet drilled\n"
+
+// The stake, day and flag of each row that has a flag.
+fn flags() -> List<Text> {
+  table_rows().filter_map(row => {
+    cells = row.split(',').list()
+    if cells[10] == "" { none } else { "{cells[0]} {cells[1].cut(' ').0} {cells[10]}" }
+  })
+}
+
+test "an extension under another spelling is the listed stake's" with scenarios {
+  with_misspelled_extension(full_list, () => {
+    expect expect_run(0, "90.0,0,") == "info: wrote the melt table stakes=1\n"
+    expect flags() == [] and not melt_table().contains("S01")
+  })
+}
+
+test "a name that isn't listed holds back its day" with scenarios {
+  with_misspelled_extension("stake\nS1\n", () => {
+    expect expect_run(3, "0.0,1,unreadable").contains(
+      `warn: unreadable sheet sheet="2026-07-05_north.csv" line=2 reason="stake S01 is not listed"`
+    )
+    expect flags() == ["S1 2026-07-15 unreadable"] and not melt_table().contains("S01")
+  })
+}
+
+test "a spelling that's listed for two stakes makes the list unreadable" with scenarios {
+  with_misspelled_extension("stake,also\nS1,S01\nS2,s01\n", () => {
+    expect expect_run(3, "0.0,1,unreadable").contains(
+      `unreadable list of stakes, so no melt is counted file="stakes.csv" line=3 reason="S01 is in it twice"`
+    )
+    expect flags() == ["S1 2026-07-15 unreadable"] and melt_table().contains("\nS01,")
+  })
+}
+
+test "a list that may not be opened holds back every interval" with scenarios {
+  with_misspelled_extension(full_list, () => {
+    main_host().edit_disk(disk => { disk.denied = ["sheets/stakes.csv"] })
+    expect expect_run(3, "0.0,1,unreadable").contains("unreadable list")
+  })
+}
+
+test "the table follows the list as it's changed and removed" with scenarios {
+  with_first_visit(() => {
+    sync("2026-07-05_north.csv", "A1,12:00,120,220")
+    sync("2026-07-09_north.csv", "A,12:00,240,")
+    _ = start_watching()
+    put("stakes.csv", "stake\nA\n")
+    expect totals_soon() == "0.0 0.0"
+    put("stakes.csv", "stake,also\nA,A1\n")
+    expect totals_soon() == "0.0 20.0 40.0"
+    put("stakes.csv", "stake,also\nA,A1")
+    expect totals_soon() == "0.0 0.0"
+    remove_file("sheets/stakes.csv")
+    expect totals_soon() == "0.0 140.0"
+  })
+}
+
 test "folders that won't do are refused" with scenarios {
   with_first_visit(() => {
     expect run_command(each("nowhere out", "--once nowhere out", "--once nowhere nowhere/out"))

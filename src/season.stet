@@ -1,8 +1,10 @@
 // Derives every stake's history from the files that are in the folder now. Nothing is carried over
 // from an earlier look, so it can't matter how the folder came to be this way.
 import time { Date }
+import ./csv_file { Unreadable }
 import ./history { History, step_between, touches }
 import ./sheet { Fault, Row, Sheet }
+import ./stake_list { StakeList }
 import ./stops { Stop }
 import ./visits { NameKind, Version }
 
@@ -10,6 +12,7 @@ part proofs/season
 
 pub type Warning =
   | unreadable(file: Text, Fault)
+  | unreadable_list(Unreadable)
   | not_a_sheet(file: Text)
   | same_revision(file: Text, used: Text)
 
@@ -23,7 +26,7 @@ pub fn Season.is_complete(self) -> Bool { @warnings.all(warning => warning is :n
 
 data File { name: Text, kind: NameKind }
 
-// A version of a visit that's in use, and what it says.
+// A version of a visit that's in use, and what it says, in the list's names.
 data Source { version: Version, sheet: Sheet }
 
 // What the sheets say, before it's sorted into histories.
@@ -31,14 +34,21 @@ type Gathered {
   rows: List<Row> = [],
   // The days with something unreadable about one stake, or under none, about any stake.
   unread_days: Map<Text?, Set<Date>> = Map(),
+  // Without its list, any row may belong to another stake.
+  is_list_unread: Bool = false,
   warnings: List<Warning> = [],
 }
 
 // `load` reads a sheet. It isn't called for one that has been replaced.
-pub fn derive<E>(file_names: [Text], load: fn(Version) -> Sheet fails E) -> Season {
+pub fn derive<E>(
+  file_names: [Text],
+  load: fn(Version) -> Sheet fails E,
+  list: StakeList = :absent,
+) -> Season {
   // The season is assembled from all the files, and from a sheet for each version that's chosen.
-  claim before assemble(files, sources) {
+  claim before assemble(files, sources, used_list) {
     files == classify_all(file_names)
+      and identical(used_list, list)
       and sources.map(source => source.version) == choose_sheets(files)
   }
 
@@ -48,12 +58,20 @@ pub fn derive<E>(file_names: [Text], load: fn(Version) -> Sheet fails E) -> Seas
   // files.
   claim if succeeds {
     files = classify_all(file_names)
-    identical(result, assemble(files, choose_sheets(files)
-      .map(version => Source { version, sheet: load(version) })))
+    identical(
+      result,
+      assemble(
+        files,
+        choose_sheets(files).map(version => Source { version, sheet: list.apply(load(version)) }),
+        list,
+      ),
+    )
   }
 
   files = classify_all(file_names)
-  assemble(files, choose_sheets(files).map(version => Source { version, sheet: load(version) }))
+  sources =
+    choose_sheets(files).map(version => Source { version, sheet: list.apply(load(version)) })
+  assemble(files, sources, list)
 }
 
 fn classify_all(file_names: [Text]) -> List<File> {
@@ -83,13 +101,17 @@ fn choose_sheets(files: [File]) -> List<Version> {
   visits.newest(versions_in(files)).values()
 }
 
-fn assemble(files: [File], take sources: List<Source>) -> Season {
+fn assemble(files: [File], take sources: List<Source>, list: StakeList) -> Season {
   claim has_just(result.stakes, rows_of(sources))
 
   // An interval is held back just when something that can't be read may be about its stake and
   // days.
   claim every stake in result.stakes {
-    has_right_steps(stake, rows_of(sources), day => is_in_doubt(stake.name, day, files, sources))
+    has_right_steps(
+      stake,
+      rows_of(sources),
+      day => is_in_doubt(stake.name, day, files, sources, list),
+    )
   }
 
   // So no melt is counted over a day on which an extension may have gone unread.
@@ -97,7 +119,7 @@ fn assemble(files: [File], take sources: List<Source>) -> Season {
     entries = stake.history.entries
     every i in 1..entries.size {
       every day: Date {
-        if entries[i].step is :melted(_) and is_in_doubt(stake.name, day, files, sources) {
+        if entries[i].step is :melted(_) and is_in_doubt(stake.name, day, files, sources, list) {
           day < time.date(entries[i - 1].stop.time) or time.date(entries[i].stop.time) < day
         }
       }
@@ -105,6 +127,7 @@ fn assemble(files: [File], take sources: List<Source>) -> Season {
   }
 
   // All that can't be read is reported.
+  claim if list is :unreadable(cause) { result.warnings.has(:unreadable_list(cause)) }
   claim every file in files {
     if file.kind is :misnamed(_) {
       result.warnings.has(:unreadable(file.name, Fault { reason: misnamed }))
@@ -124,11 +147,16 @@ fn assemble(files: [File], take sources: List<Source>) -> Season {
 
   var gathered = Gathered {}
   gathered.add_names(files)
+  if list is :unreadable(cause) {
+    gathered.is_list_unread = true
+    gathered.warnings.push(:unreadable_list(cause))
+  }
+
   for i, source in take sources {
     invariant gathered.rows == rows_of((old sources)[..i])
     invariant every stake: Text {
       every day: Date {
-        gathered.is_unread(stake, day) == is_in_doubt(stake, day, files, (old sources)[..i])
+        gathered.is_unread(stake, day) == is_in_doubt(stake, day, files, (old sources)[..i], list)
       }
     }
 
@@ -178,7 +206,7 @@ fn Gathered.add_names(edit self, files: [File]) {
     match file.kind {
       :misnamed(day) => @add_fault(file.name, day, Fault { reason: misnamed })
       :other => @warnings.push(:not_a_sheet(file.name))
-      :sheet(_) | :temporary => {}
+      :sheet(_) | :stake_list | :temporary => {}
     }
   }
 
@@ -257,8 +285,11 @@ fn Gathered.stake(self, name: Str, rows: [Row]) -> Stake {
   claim has_right_steps(result, @rows, day => @is_unread(result.name, day))
 
   unread_days = @days_unread(name) + @days_unread(none)
-  prove every day: Date { unread_days.has(day) == @is_unread(name, day) }
-  Stake { name, history: History(rows.map(row => row.stop), unread_days) }
+  prove every day: Date {
+    (@is_list_unread or unread_days.has(day)) == @is_unread(name, day)
+  }
+
+  Stake { name, history: History(rows.map(row => row.stop), unread_days, @is_list_unread) }
 }
 
 fn Gathered.days_unread(self, stake: Text?) -> List<Date> {

@@ -1,12 +1,12 @@
 import ./history { Step }
 
 // Each file is a name and its rows.
-fn season_of(files: [(Text, Text)]) -> Season {
+fn season_of(files: [(Text, Text)], list: StakeList = :absent) -> Season {
   rows = Map.of_pairs(files)
   derive(rows.keys(), version => {
     contents = "stake,time,exposed_cm,extended_to_cm\n{rows[version.name]}\n"
     sheet.parse(version.name, version.visit.day, contents)
-  })
+  }, list)
 }
 
 fn Season.steps(self, name: Str) -> List<Step> {
@@ -15,13 +15,13 @@ fn Season.steps(self, name: Str) -> List<Step> {
 }
 
 // A season that has these files, between two visits to stakes A and B.
-fn with_visits_around(files: [(Text, Text)]) -> Season {
+fn with_visits_around(files: [(Text, Text)], list: StakeList = :absent) -> Season {
   around: List<(Text, Text)> = [
     ("2026-07-09_south.csv", "B,10:00,90,\nA,11:00,240,"),
     ("2026-07-01_north.csv", "A,10:00,100,\nB,11:00,50,"),
   ]
 
-  season_of(around + files)
+  season_of(around + files, list)
 }
 
 const unreadable = Step.uncounted(:unreadable)
@@ -92,6 +92,33 @@ test "of two files with the same revision, one is used and the other is reported
   expect season.warnings == [:same_revision("2026-07-05_north.csv", "2026-07-05_north_r1.csv")]
 }
 
+fn with_listed_visits(rows: Str) -> Season {
+  with_visits_around(
+    [("2026-07-05_north.csv", Text(rows))],
+    stake_list.parse("stake,also\nA,A1\nB,\n"),
+  )
+}
+
+test "a row under another spelling is the listed stake's in every way" {
+  expect with_listed_visits("a1,10:00,120,220").steps("A") == [:first, :melted(20), :melted(20)]
+  expect with_listed_visits("a1,10:00,120,220\nA,10:00,120,220").steps("A")[2] == :repeat
+  expect with_listed_visits("a1,10:00,120,220\nA,10:00,220,").steps("A")[2] == :uncounted(:conflict)
+
+  spoiled = with_listed_visits("a1,noon,120,220")
+  expect spoiled.steps("A") == [:first, unreadable] and spoiled.steps("B") == [:first, :melted(40)]
+  expect spoiled.warnings is [:unreadable(_, Fault { stake: some("A"), .. })]
+}
+
+test "a row that isn't listed holds back every stake, whatever else is wrong with it" {
+  season = with_listed_visits("a2,{each("10:00", "noon")},120,220")
+  expect season.stakes.map(stake => stake.name) == ["A", "B"]
+  expect season.steps("A") == [:first, unreadable] and season.steps("B") == [:first, unreadable]
+  expect season.warnings
+    == [:unreadable("2026-07-05_north.csv", Fault { reason: "stake A2 is not listed", line: 2 })]
+}
+
+expect with_listed_visits("a2,10:00,,").warnings == []
+
 // What the sheets of one day can get wrong, and which stakes that holds back.
 table Trouble | file: Str   | rows: Str                     | held_back: Str {
   nothing     | "north"     | "C,10:00,50,"                 | ""
@@ -120,6 +147,21 @@ test "several faults each hold back their own intervals, and no others" {
       if trouble.held_back.contains(stake) { unreadable } else { :melted(2) }
     })
   }
+}
+
+test "junk anywhere in the list, or a cut, never makes an extension pass for melt" {
+  var spoiled = concat(["stake,also,note\nB,,dry\nA,A0;A1,wet\n"])
+  position = each(0..spoiled.size)
+  junk: u8 = each(0, 0xff, '"', ',', ';', '#', '\n')
+  match each(0..3) {
+    0 => spoiled[position] = junk
+    1 => spoiled.insert(position, junk)
+    else => spoiled.truncate(position)
+  }
+
+  season =
+    with_visits_around([("2026-07-05_north.csv", "A1,10:00,120,220")], stake_list.parse(spoiled))
+  expect season.steps("A").all(step => step is not :melted(_) or step == :melted(20))
 }
 
 test "junk anywhere in a sheet never makes its extension pass for melt" {

@@ -2,6 +2,7 @@
 import csv
 import unicode
 import ./csv_file { Unreadable }
+import ./sheet { Fault, Row, Sheet }
 
 // In kg/m³.
 pub type Density = Int where 1 <= it <= 1000
@@ -13,6 +14,34 @@ pub data Listing { zone: Text? = none, density: Density = 900 }
 pub data Roster { listings: Map<Text, Listing> = Map(), names: Map<Text, Text> = Map() }
 
 pub type StakeList = absent | unreadable(Unreadable) | readable(Roster)
+
+// Returns a sheet in the list's own names. Without a readable list, names are taken as typed.
+pub fn StakeList.apply(self, take typed: Sheet) -> Sheet {
+  match self {
+    :absent | :unreadable(_) => typed
+    :readable(roster) => roster.rename(typed)
+  }
+}
+
+fn Roster.rename(self, typed: Sheet) -> Sheet {
+  rows = typed.rows.filter_map(row => Row { stake: try @names.get(row.stake), stop: row.stop })
+  unlisted = typed.rows
+    .filter(row => not @names.has(row.stake))
+    .map(row => not_listed(row.stake, row.stop.line))
+
+  Sheet { rows, faults: typed.faults.map(fault => @rename_fault(fault)) + unlisted }
+}
+
+fn Roster.rename_fault(self, fault: Fault) -> Fault {
+  spelling = fault.stake else return fault
+  stake = @names.get(spelling) else return not_listed(spelling, fault.line)
+  Fault { ..fault, stake }
+}
+
+// It may be a slip for any stake's name, so the fault is about them all.
+fn not_listed(spelling: Str, line: Int?) -> Fault {
+  Fault { reason: "stake {spelling} is not listed", line }
+}
 
 // One bad cell spoils the whole list, since any row of any sheet may depend on it.
 pub fn parse(contents: [u8]) -> StakeList {

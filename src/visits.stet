@@ -8,18 +8,25 @@ pub data Version { name: Text, visit: Visit, revision: Int }
 
 pub type NameKind =
   | sheet(Version)
+  | stake_list
   | misnamed(Date?)  // Any other CSV file, such as a conflict copy, and the day that it names.
   | other
   | temporary
 
+pub const list_name = "stakes.csv"
+
 // A sheet is named DAY_PARTY.csv, or DAY_PARTY_rN.csv for revision N.
 pub fn classify(name: Str) -> NameKind {
-  // A CSV file is a sheet or is misnamed, unless it's temporary. No other file is either.
+  claim (result is :stake_list) == (name == "stakes.csv")
+
+  // Any other CSV file is a sheet or is misnamed, unless it's temporary. No other file is either.
   claim (result is :sheet(_) | :misnamed(_))
     == (unicode.name_key(name).ends_with(".csv")
+      and name != "stakes.csv"
       and not (name.starts_with(".") or name.starts_with("~") or name.ends_with("~")))
 
   if name.starts_with(".") or name.starts_with("~") or name.ends_with("~") { return :temporary }
+  if name == list_name { return :stake_list }
 
   key = unicode.name_key(name)
   stem = key.strip_suffix(".csv") else return :other

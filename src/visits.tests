@@ -92,9 +92,12 @@ test "the first real date counts, but one in the form 2026-07-14 comes before th
 expect classify("2026-07-14_north_r99999999999999999999.csv") == :misnamed(july_14)
 expect classify(each("2026-07-14_north.xlsx", "20260714_north.jpg", "csv")) == :other
 
+expect classify("stakes.csv") == :stake_list
+expect classify(each("stakes.CSV", "stakes.csv ", "stakes (1).csv")) == :misnamed(none)
+
 test "a CSV file may have no real date that's written year first" {
   stem = each(
-    "stakes",
+    "Stakes",
     "2026-02-30_north",
     "14-07-2026_north",
     "14072026_north",

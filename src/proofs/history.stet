@@ -16,10 +16,12 @@ pub proof fn only_ice_counts(earlier: Stop, later: Stop, top: Cm, ice_then: Cm, 
 pub proof fn total_without_gaps_is_complete(
   stops: [Stop],
   unread_days: [Date],
+  is_all_unread: Bool,
   ice: fn(Moment) -> Int,
   top: fn(Moment) -> Int,
 ) {
-  claim if History(stops, unread_days) returns history and is_truthful(history.entries, ice, top) {
+  claim if History(stops, unread_days, is_all_unread) returns history
+      and is_truthful(history.entries, ice, top) {
     every entry in history.entries {
       if entry.gaps == 0 {
         entry.cumulative.units == ice(history.entries[0].stop.time) - ice(entry.stop.time)
@@ -27,7 +29,8 @@ pub proof fn total_without_gaps_is_complete(
     }
   }
 
-  if History(stops, unread_days) returns history and is_truthful(history.entries, ice, top) {
+  if History(stops, unread_days, is_all_unread) returns history
+      and is_truthful(history.entries, ice, top) {
     spec entries = history.entries
     prove every i in 1..entries.size {
       entries[i].step is :uncounted(_)
@@ -62,7 +65,13 @@ spec fn comes_before(a: Stop, b: Stop) -> Bool {
 
 // The order, the melts and the totals are the same however the stops and the unread days are given,
 // if each stop is a different row of a sheet.
-pub proof fn arrival_order_is_ignored(a: [Stop], b: [Stop], a_days: [Date], b_days: [Date]) {
+pub proof fn arrival_order_is_ignored(
+  a: [Stop],
+  b: [Stop],
+  a_days: [Date],
+  b_days: [Date],
+  is_all_unread: Bool,
+) {
   require is_permutation(a, b)
   require every day in a_days { b_days.has(day) }
   require every day in b_days { a_days.has(day) }
@@ -73,18 +82,28 @@ pub proof fn arrival_order_is_ignored(a: [Stop], b: [Stop], a_days: [Date], b_da
   }
 
   claim in_order(a) == in_order(b)
-  claim if History(a, a_days) returns from_a and History(b, b_days) returns from_b {
+  claim if History(a, a_days, is_all_unread) returns from_a
+      and History(b, b_days, is_all_unread) returns from_b {
     from_a.entries == from_b.entries
   }
 
   permutation_sorted(in_order(a), in_order(b), (x, y) => comes_before(x, y))
-  if History(a, a_days) returns from_a and History(b, b_days) returns from_b {
+  if History(a, a_days, is_all_unread) returns from_a
+      and History(b, b_days, is_all_unread) returns from_b {
     prove from_a.entries.size == from_b.entries.size
     prove every i, entry in from_a.entries { entry.stop == from_b.entries[i].stop }
     prove every i in 1..from_a.entries.size {
       from_a.entries[i].step == from_b.entries[i].step
     } by {
-      step_ignores_order(from_a.entries[i - 1].stop, from_a.entries[i].stop, a, b, a_days, b_days)
+      step_ignores_order(
+        from_a.entries[i - 1].stop,
+        from_a.entries[i].stop,
+        a,
+        b,
+        a_days,
+        b_days,
+        is_all_unread,
+      )
     }
 
     steps_decide_the_rest(from_a, from_b)
@@ -98,13 +117,24 @@ proof fn step_ignores_order(
   b: [Stop],
   a_days: [Date],
   b_days: [Date],
+  is_all_unread: Bool,
 ) {
   require is_permutation(a, b)
   require every day in a_days { b_days.has(day) }
   require every day in b_days { a_days.has(day) }
 
-  claim step_between(earlier, later, a, any day in a_days { touches(earlier, later, day) })
-    == step_between(earlier, later, b, any day in b_days { touches(earlier, later, day) })
+  claim step_between(
+    earlier,
+    later,
+    a,
+    is_all_unread or any day in a_days { touches(earlier, later, day) },
+  )
+    == step_between(
+      earlier,
+      later,
+      b,
+      is_all_unread or any day in b_days { touches(earlier, later, day) },
+    )
 }
 
 proof fn steps_decide_the_rest(a: History, b: History) {

@@ -15,7 +15,7 @@ spec fn is_left_out(file: File, files: [File]) -> Bool {
   match file.kind {
     :sheet(version) => not is_current(version, files) and not is_replaced(version, files)
     :misnamed(_) => true
-    :other | :temporary => false
+    :stake_list | :other | :temporary => false
   }
 }
 
@@ -45,8 +45,15 @@ spec fn has_just(stakes: [Stake], rows: [Row]) -> Bool {
 }
 
 // Whether something that can't be read may note an extension of this stake on this day.
-spec fn is_in_doubt(stake: Text, day: Date, files: [File], sources: [Source]) -> Bool {
-  (any file in files { file.kind == :misnamed(day) })
+spec fn is_in_doubt(
+  stake: Text,
+  day: Date,
+  files: [File],
+  sources: [Source],
+  list: StakeList,
+) -> Bool {
+  list is :unreadable(_)
+    or (any file in files { file.kind == :misnamed(day) })
     or any source in sources { source.casts_doubt(stake, day) }
 }
 
@@ -70,15 +77,21 @@ spec fn has_right_steps(stake: Stake, rows: [Row], is_unread: fn(Date) -> Bool) 
 }
 
 spec fn Gathered.is_unread(self, stake: Text, day: Date) -> Bool {
-  (@unread_days.get(stake) is some(days) and days.has(day))
+  @is_list_unread
+    or (@unread_days.get(stake) is some(days) and days.has(day))
     or (@unread_days.get(none) is some(days) and days.has(day))
 }
 
 // The whole season is the same, with its melts, totals and warnings.
-pub proof fn order_of_names_is_ignored(a: [Text], b: [Text], load: fn(Version) -> Sheet) {
+pub proof fn order_of_names_is_ignored(
+  a: [Text],
+  b: [Text],
+  load: fn(Version) -> Sheet,
+  list: StakeList,
+) {
   require is_permutation(a, b)
 
-  claim if derive(a, load) returns from_a and derive(b, load) returns from_b {
+  claim if derive(a, load, list) returns from_a and derive(b, load, list) returns from_b {
     identical(from_a, from_b)
   }
 

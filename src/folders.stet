@@ -1,4 +1,4 @@
-// The folder that the tablets sync into, and the folder that gets the melt table.
+// The folder that the tablets sync into, and the folder that gets the tables.
 import io
 import ./csv_file { Unreadable }
 import ./season { Season }
@@ -102,19 +102,24 @@ pub fn Folders.is_locked_by(self, lock: OutputLock) -> Bool {
   io.stat(@output) is some(now) and now.is_same_file(lock.folder)
 }
 
-fn Folders.table_path(self) -> Path { "{@output}/melt.csv" }
+pub table Table | file_name: Str {
+  melt          | "melt.csv"
+  summary       | "summary.csv"
+}
+
+fn Folders.path_of(self, which: Table) -> Path { "{@output}/{which.file_name}" }
 
 // Whatever keeps the table from being read, a save will either mend it or report it.
-pub fn Folders.has_table(self, contents: Str) -> Bool {
-  if io.stat(@table_path())?.kind != :file { return false }  // Reading a pipe would wait forever.
-  on_disk = io.read(@table_path(), contents.size) catch _ { return false }
+pub fn Folders.has_table(self, which: Table, contents: Str) -> Bool {
+  if io.stat(@path_of(which))?.kind != :file { return false }  // Reading a pipe would wait forever.
+  on_disk = io.read(@path_of(which), contents.size) catch _ { return false }
   on_disk == contents.bytes
 }
 
-pub fn Folders.save_table(self, contents: Str) {
+pub fn Folders.save_table(self, which: Table, contents: Str) {
   claim if succeeds {
     last io.save(_, saved, _) returned _ and saved == contents.bytes
   }
 
-  io.save(@table_path(), contents)
+  io.save(@path_of(which), contents)
 }

@@ -1,8 +1,8 @@
 // stakewatch [OPTIONS] SHEETS OUT
 //
-// Watches the visit sheets in SHEETS, and keeps each stake's melt in OUT/melt.csv. With --once, it
-// exits with 3 if it wrote the table but couldn't read all of a sheet or the list of stakes, or
-// left out a CSV file because of its name.
+// Watches the visit sheets in SHEETS, and keeps each stake's melt in OUT/melt.csv and its total in
+// OUT/summary.csv. With --once, it exits with 3 if it wrote the tables but couldn't read all of a
+// sheet or the list of stakes, or left out a CSV file because of its name.
 import cli
 import io
 import ./folders { Folders }
@@ -10,14 +10,14 @@ import ./rates { Limits }
 import ./stops { Length }
 import ./watcher { Watcher }
 
-// The table is only ever written by `io.save`, which replaces a file in one step.
+// The tables are only ever written by `io.save`, which replaces a file in one step.
 claim never uses files except [files.read, io.save, Folders.lock_output]
 
 // Watches a folder of visit sheets, and keeps a table of each stake's melt.
 data Options {
   sheets: cli.File,       // the folder that the tablets sync into
-  output: cli.File,       // the folder to write melt.csv in
-  once: Bool,             // write the table and exit
+  output: cli.File,       // the folder to write melt.csv and summary.csv in
+  once: Bool,             // write the tables and exit
   max_melt: Length = 20,  // flag melt of more than this a day
   max_gain: Length = 5,   // flag a surface that rises more than this a day
   tolerance: Length = 2,  // allow this much more, for error in the readings
@@ -60,7 +60,7 @@ fn run(options: Options) -> u8 {
     return if season.is_complete() { 0 } else { 3 }
   }
 
-  // A signal may end this at any point, since the table is replaced in one step.
+  // A signal may end this at any point, since each table is replaced in one step.
   watcher.run()
   0
 }

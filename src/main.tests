@@ -17,6 +17,15 @@ fn with_first_visit(scene: fn()) {
 
 fn sync(name: Str, rows: Str) { main_host().write_file("sheets/{name}", "{header}{rows}\n") }
 fn melt_table() -> Text { read_file("out/melt.csv") else "" }
+fn summary() -> Text { read_file("out/summary.csv") else "" }
+
+// The summary's rows, without `first` and `last`.
+fn summary_rows() -> List<Text> {
+  summary().lines()[1..].map(row => {
+    cells = row.split(',').list()
+    "{cells[..2].join(",")},{cells[4..].join(",")}"
+  })
+}
 
 test "the table has each stop, and the interval that ends there" with scenarios {
   with_first_visit(() => {
@@ -219,6 +228,12 @@ test "an extension under another spelling is the listed stake's" with scenarios 
   with_misspelled_extension(full_list, () => {
     expect expect_run(0, "90.0,0,") == "info: wrote the melt table stakes=1\n"
     expect flags() == [] and not melt_table().contains("S01")
+    expect summary() == """
+      stake,zone,first,last,melt_cm,water_mm,gaps,suspect,unchecked
+      S1,TONGUE,2026-07-01 09:30:00,2026-07-15 09:30:00,90.0,783,0,0,2
+      S2,TONGUE,,,,,,,
+
+      """
   })
 }
 
@@ -228,6 +243,7 @@ test "a name that isn't listed holds back its day" with scenarios {
       `warn: unreadable sheet sheet="2026-07-05_north.csv" line=2 reason="stake S01 is not listed"`
     )
     expect flags() == ["S1 2026-07-15 unreadable"] and not melt_table().contains("S01")
+    expect summary_rows() == ["S1,,0.0,0,1,0,0"]
   })
 }
 
@@ -237,6 +253,7 @@ test "a spelling that's listed for two stakes makes the list unreadable" with sc
       `unreadable list of stakes, so no melt is counted file="stakes.csv" line=3 reason="S01 is in it twice"`
     )
     expect flags() == ["S1 2026-07-15 unreadable"] and melt_table().contains("\nS01,")
+    expect summary_rows() == ["S01,,0.0,0,0,0,0", "S1,,0.0,0,1,0,0"]
   })
 }
 
@@ -263,6 +280,49 @@ test "the table follows the list as it's changed and removed" with scenarios {
   })
 }
 
+// A visit at 09:30 to stakes A, B, C and so on. A stake's cells are a length and any extension.
+fn sync_visit(day: Int, readings: [Str]) {
+  var rows = List<Text>()
+  for i, cells in readings {
+    rows.push("{"ABCDEF"[i..i + 1]},09:30,{cells}{if cells.has(',') { "" } else { "," }}")
+  }
+
+  sync("2026-07-{day.zero_pad(2)}_north.csv", rows.join("\n"))
+}
+
+test "there's a summary even with no list" with scenarios {
+  with_empty_folder(() => {
+    sync_visit(1, ["100", "100", "100"])
+    sync_visit(2, ["100.5", "98.5", "150"])
+    result = run_command("--once sheets out")
+    expect result.exit_code == 0 and result.stdout == "" and result.stderr.contains("implausible")
+    expect flags() == ["C 2026-07-02 melt_too_fast"]
+    expect summary_rows() == ["A,,0.5,4,0,0,1", "B,,-1.5,-14,0,0,1", "C,,50.0,450,0,1,1"]
+  })
+}
+
+test "the summary follows the list, and is written again if it's changed or removed"
+    with scenarios {
+  with_first_visit(() => {
+    sync("2026-07-05_north.csv", "A,12:00,120,")
+    watcher = start_watching()
+    put("stakes.csv", "stake,density\nB,\nA,500\n1,\n")
+    wait(1s)
+    expected: List<Text> = ["1,,,,,,", "A,,20.0,100,0,0,1", "B,,,,,,"]
+    expect summary_rows() == expected
+    if each(false, true) {
+      remove_file("out/summary.csv")
+    } else {
+      main_host().write_file("out/summary.csv", "")
+    }
+
+    wait(3m)
+    expect summary_rows() == expected
+    expect watcher.stderr().count("wrote the melt table") == 1
+    expect watcher.stderr().count("wrote the summary") == 2
+  })
+}
+
 test "folders that won't do are refused" with scenarios {
   with_first_visit(() => {
     expect run_command(each("nowhere out", "--once nowhere out", "--once nowhere nowhere/out"))
@@ -272,11 +332,13 @@ test "folders that won't do are refused" with scenarios {
   })
 }
 
-test "whatever fails, the table is the old one or the new one" with scenarios {
+test "whatever fails, each table is the old one or the new one" with scenarios {
   with_first_visit(() => {
     expect run_command("--once sheets out").exit_code == 0
     sync("2026-07-05_north.csv", "A,12:00,120,")
-    check_all_or_nothing("--once sheets out")
+    check_all_or_nothing("--once sheets out", ignored_files: [
+      each("out/summary.csv", "out/melt.csv"),
+    ])
   })
 }
 
@@ -442,12 +504,12 @@ test "a sheet that's taken back after a failed save leaves no trace" with scenar
     _ = start_watching()
     sync("2026-07-05_north.csv", "A,12:00,120,")
 
-    // One of these fails the save after the new table is in place.
-    main_host().edit_disk(disk => { disk.failing_changes = [each(0..8)] })
+    // One of these fails the save after either new table is in place.
+    main_host().edit_disk(disk => { disk.failing_changes = [each(0..16)] })
     wait(1s)
     main_host().edit_disk(disk => { disk.failing_changes = [] })
     remove_file("sheets/2026-07-05_north.csv")
-    expect totals_soon() == "0.0"
+    expect totals_soon() == "0.0" and summary_rows() == ["A,,0.0,0,0,0,0"]
   })
 }
 
@@ -456,10 +518,12 @@ fn correct_during(faults: fn()) {
     sync("2026-07-09_north.csv", "A,12:00,240,")
     sync("2026-07-05_north.csv", "A,12:00,120,220")
     watcher = start_watching()
-    before = melt_table()
+    (before, summary_before) = (melt_table(), summary())
     sync("2026-07-05_north_r2.csv", "A,12:00,125,230")
     faults()
     expect melt_table() == before or totals() == "0.0 25.0 35.0"
+    expect summary() == summary_before
+      or (summary_rows() == ["A,,35.0,315,0,0,2"] and totals() == "0.0 25.0 35.0")
 
     // It may have been sent SIGKILL or SIGTERM, but it never gives up.
     if watcher.exit_code() is some(code) {
@@ -468,7 +532,7 @@ fn correct_during(faults: fn()) {
     }
 
     wait(6s)
-    expect totals() == "0.0 25.0 35.0"
+    expect totals() == "0.0 25.0 35.0" and summary_rows() == ["A,,35.0,315,0,0,2"]
   })
 }
 

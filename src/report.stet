@@ -97,4 +97,4 @@ fn Row.add_interval(edit self, entry: Entry, limits: Limits) {
 }
 
 // Sheets have no time zone, so neither does this.
-fn time_text(moment: Moment) -> Text { "{time.date(moment)} {time.time_of_day(moment)}" }
+pub fn time_text(moment: Moment) -> Text { "{time.date(moment)} {time.time_of_day(moment)}" }

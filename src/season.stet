@@ -4,7 +4,7 @@ import time { Date }
 import ./csv_file { Unreadable }
 import ./history { History, step_between, touches }
 import ./sheet { Fault, Row, Sheet }
-import ./stake_list { StakeList }
+import ./stake_list { Listing, StakeList }
 import ./stops { Stop }
 import ./visits { NameKind, Version }
 
@@ -18,8 +18,10 @@ pub type Warning =
 
 pub data Stake { name: Text, history: History }
 
-// The stakes are in the order of their names.
-pub data Season { stakes: List<Stake>, warnings: List<Warning> }
+// The stakes are in the order of their names. `listings` also has those with no rows.
+pub data Season { stakes: List<Stake>, listings: Map<Text, Listing>, warnings: List<Warning> }
+
+pub fn Season.listing(self, stake: Str) -> Listing { @listings.get(stake) else Listing {} }
 
 // Whether all that was meant to count was read.
 pub fn Season.is_complete(self) -> Bool { @warnings.all(warning => warning is :not_a_sheet(_)) }
@@ -179,7 +181,7 @@ fn assemble(files: [File], take sources: List<Source>, list: StakeList) -> Seaso
     gathered.add_sheet(source)
   }
 
-  Season { stakes: gathered.stakes(), warnings: gathered.warnings }
+  Season { stakes: gathered.stakes(), listings: list.listings(), warnings: gathered.warnings }
 }
 
 // Warns of files that may have been meant to count.

@@ -15,6 +15,13 @@ pub data Roster { listings: Map<Text, Listing> = Map(), names: Map<Text, Text> =
 
 pub type StakeList = absent | unreadable(Unreadable) | readable(Roster)
 
+pub fn StakeList.listings(self) -> Map<Text, Listing> {
+  match self {
+    :absent | :unreadable(_) => Map()
+    :readable(roster) => roster.listings
+  }
+}
+
 // Returns a sheet in the list's own names. Without a readable list, names are taken as typed.
 pub fn StakeList.apply(self, take typed: Sheet) -> Sheet {
   match self {

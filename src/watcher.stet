@@ -1,15 +1,16 @@
-// Keeps the melt table up to date as files arrive. A change is only a cue to read the whole folder
-// again, so an event that's lost, repeated or out of order does no harm.
+// Keeps the melt table and the summary up to date as files arrive. A change is only a cue to read
+// the whole folder again, so an event that's lost, repeated or out of order does no harm.
 import file_watch { TreeWatch }
 import io
 import logging
 import system
 import tasks
 import ./alerts { Alert }
-import ./folders { Folders, OutputLock }
+import ./folders { Folders, OutputLock, Table }
 import ./rates { Limits }
 import ./report
 import ./season { Season }
+import ./summary
 import ./visits
 
 // A tablet syncs in a burst, so we wait for a pause in it, but not without end.
@@ -25,7 +26,7 @@ pub type Watcher {
   lock: OutputLock,
   limits: Limits,
   // These three only keep us from saving or logging the same thing again.
-  saved: Text? = none,
+  saved: Map<Table, Text> = Map(),
   alerts: Set<Alert> = Set(),
   failure: Text? = none,
 }
@@ -34,25 +35,33 @@ pub fn Watcher.new(take folders: Folders, take lock: OutputLock, limits: Limits)
   Watcher { folders, lock, limits }
 }
 
-// Brings the table up to date, and logs what has newly gone wrong with the sheets.
+// Brings the tables up to date, and logs what has newly gone wrong with the sheets.
 pub fn Watcher.rebuild(edit self) -> Season {
-  // If this succeeds, the table that was last saved is that of the folder as it was just read.
+  // If this succeeds, the tables that were last saved are those of the folder as it was just read.
   claim if succeeds {
     last Folders.read_season returned season and identical(season, result)
   }
 
-  claim if succeeds { @saved == report.melt_table(result, @limits) }
+  claim if succeeds {
+    @saved.get(:melt) == report.melt_table(result, @limits)
+      and @saved.get(:summary) == summary.text(result, @limits)
+  }
 
-  // Others may write to the output folder, so that table has just been saved or seen on the disk.
-  claim if succeeds and @saved is some(text) {
-    (last io.save(_, contents, _) returned _ and contents == text.bytes)
-      or (last io.read(_, _) returned contents and contents == text.bytes)
+  // Others may write to the output folder, so each has just been saved or seen on the disk.
+  claim if succeeds {
+    last Watcher.refresh(_, :melt, contents) returned _ and @saved.get(:melt) == contents
+  }
+
+  claim if succeeds {
+    last Watcher.refresh(_, :summary, contents) returned _ and @saved.get(:summary) == contents
   }
 
   // Even if it fails, `saved` never names a table that the disk may not have.
-  claim if @saved is some(text) {
-    (last Folders.save_table(_, contents) returned _ and contents == text)
-      or (@saved == old @saved and not Folders.save_table called and not Folders.lock_output called)
+  claim every which, text in @saved {
+    (last Folders.save_table(_, which, contents) returned _ and contents == text)
+      or ((old @saved).get(which) == text
+        and not Folders.save_table(_, which, _) called
+        and not Folders.lock_output called)
   }
 
   current = @folders.read_season()
@@ -63,19 +72,34 @@ pub fn Watcher.rebuild(edit self) -> Season {
 
   @alerts = Set.of(found)
   if not @folders.is_locked_by(@lock) {
-    @saved = none  // Another run may have written to the new folder.
+    @saved.clear()  // Another run may have written to the new folder.
     @lock = @folders.lock_output()
   }
 
-  melt_table = report.melt_table(current, @limits)
-  if @saved != melt_table or not @folders.has_table(melt_table) {
-    @saved = none  // A save that fails may have left either table there.
-    @folders.save_table(melt_table)
-    @saved = melt_table
+  // The two can't be replaced in one step. This order never lets the summary get ahead.
+  wrote_melt = @refresh(:melt, report.melt_table(current, @limits))
+  wrote_summary = @refresh(:summary, summary.text(current, @limits))
+  if wrote_melt {
     logging.info("wrote the melt table", [("stakes", "{current.stakes.size}")])
+  } else if wrote_summary {
+    logging.info("wrote the summary")
   }
 
   current
+}
+
+// Saves a table unless the disk already has it, and returns whether it did.
+fn Watcher.refresh(edit self, which: Table, take text: Text) -> Bool {
+  claim if succeeds {
+    (last io.save(_, contents, _) returned _ and contents == (old text).bytes)
+      or (last io.read(_, _) returned contents and contents == (old text).bytes)
+  }
+
+  if @saved.get(which) == text and @folders.has_table(which, text) { return false }
+  _ = @saved.swap_remove(which)  // A save that fails may have left either table there.
+  @folders.save_table(which, text)
+  @saved[which] = text
+  true
 }
 
 // Runs until the task is canceled. Fails if the folder is removed or moved.

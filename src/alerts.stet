@@ -1,7 +1,7 @@
 // What the log says about a season.
 import logging
 import ./history { Entry }
-import ./rates { Limits }
+import ./rates { Hundredths, Limits }
 import ./season { Season, Stake, Warning }
 import ./stops { Stop }
 import ./visits
@@ -16,17 +16,23 @@ pub fn list(season: Season, limits: Limits) -> List<Alert> {
   // No warning about a file, and no alert about a stake, is left out.
   claim every warning in season.warnings { result.has(file_alert(warning)) }
   claim every stake in season.stakes {
-    every alert in stake_alerts(stake, limits) { result.has(alert) }
+    every alert in stake_alerts(stake, season, limits) { result.has(alert) }
   }
 
   season.warnings.map(warning => file_alert(warning))
-    + season.stakes.flat_map(stake => stake_alerts(stake, limits))
+    + season.stakes.flat_map(stake => stake_alerts(stake, season, limits))
 }
 
-fn stake_alerts(stake: Stake, limits: Limits) -> List<Alert> {
+fn stake_alerts(stake: Stake, season: Season, limits: Limits) -> List<Alert> {
   spec all = stake.history.entries
   claim every i in 1..all.size {
-    if interval_alert(stake.name, all[i - 1].stop, all[i], limits) returns some(alert) {
+    if interval_alert(
+      stake.name,
+      all[i - 1].stop,
+      all[i],
+      season.median(stake.name, i),
+      limits,
+    ) returns some(alert) {
       result.has(alert)
     }
   }
@@ -34,7 +40,8 @@ fn stake_alerts(stake: Stake, limits: Limits) -> List<Alert> {
   entries = stake.history.entries
   var alerts = List<Alert>()
   for i in 1..entries.size {
-    if interval_alert(stake.name, entries[i - 1].stop, entries[i], limits) is some(alert) {
+    median = season.median(stake.name, i)
+    if interval_alert(stake.name, entries[i - 1].stop, entries[i], median, limits) is some(alert) {
       alerts.push(alert)
     }
   }
@@ -72,21 +79,35 @@ fn file_alert(warning: Warning) -> Alert {
 }
 
 // Either end of the interval may be the wrong one, so this names both.
-fn interval_alert(stake: Str, earlier: Stop, entry: Entry, limits: Limits) -> Alert? {
+fn interval_alert(
+  stake: Str,
+  earlier: Stop,
+  entry: Entry,
+  median: Hundredths?,
+  limits: Limits,
+) -> Alert? {
   claim (result is not none)
-    == (limits.excess(entry) is not none
+    == (limits.suspicion(entry, median) is not none
       or (entry.elapsed == 0s and not entry.stop.agrees_with(earlier)))
 
   if entry.elapsed == 0s and not entry.stop.agrees_with(earlier) {
     return Alert { message: "conflicting rows", fields: ends(stake, earlier, entry.stop) }
   }
 
-  excess = try limits.excess(entry)
+  suspicion = try limits.suspicion(entry, median)
   var fields = ends(stake, earlier, entry.stop)
-  fields.push(("flag", "{excess.name}"))
+  fields.push(("flag", "{suspicion.flag()}"))
   fields.push(("melt_cm", "{entry.step.melt()}"))
-  fields.push(("cm_per_day", "{rates.per_day(entry.step.melt(), entry.elapsed)}"))
-  Alert { message: "implausible melt rate", fields }
+  match suspicion {
+    :too_fast(_) => {
+      fields.push(("cm_per_day", "{rates.per_day(entry.step.melt(), entry.elapsed)}"))
+      Alert { message: "implausible melt rate", fields }
+    }
+    :unlike_zone(usual) => {
+      fields.push(("median_cm", "{usual}"))
+      Alert { message: "melt unlike its neighbors'", fields }
+    }
+  }
 }
 
 fn ends(stake: Str, earlier: Stop, later: Stop) -> Fields {

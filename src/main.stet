@@ -15,12 +15,13 @@ claim never uses files except [files.read, io.save, Folders.lock_output]
 
 // Watches a folder of visit sheets, and keeps a table of each stake's melt.
 data Options {
-  sheets: cli.File,       // the folder that the tablets sync into
-  output: cli.File,       // the folder to write melt.csv and summary.csv in
-  once: Bool,             // write the tables and exit
-  max_melt: Length = 20,  // flag melt of more than this a day
-  max_gain: Length = 5,   // flag a surface that rises more than this a day
-  tolerance: Length = 2,  // allow this much more, for error in the readings
+  sheets: cli.File,         // the folder that the tablets sync into
+  output: cli.File,         // the folder to write melt.csv and summary.csv in
+  once: Bool,               // write the tables and exit
+  max_melt: Length = 20,    // flag melt of more than this a day
+  max_gain: Length = 5,     // flag a surface that rises more than this a day
+  tolerance: Length = 2,    // allow this much more, for error in the readings
+  max_spread: Length = 30,  // flag melt this far from its zone's, plus a quarter of that
 }
 
 Options is cli.Cli {
@@ -29,6 +30,7 @@ Options is cli.Cli {
   max_melt as "--max-melt CM"
   max_gain as "--max-gain CM"
   tolerance as "--tolerance CM"
+  max_spread as "--max-spread CM"
 }
 
 fn run(options: Options) -> u8 {
@@ -52,6 +54,7 @@ fn run(options: Options) -> u8 {
     max_melt: options.max_melt,
     max_gain: options.max_gain,
     tolerance: options.tolerance,
+    max_spread: options.max_spread,
   }
 
   var watcher = Watcher(folders, lock, limits)

@@ -31,8 +31,8 @@ pub fn melt_table(season: Season, limits: Limits) -> Text {
   var writer = csv.Writer.for_programs(',', line_ending: :lf)
   writer.write_header<Row>()
   for stake in season.stakes {
-    for entry in stake.history.entries {
-      row = row_for(stake.name, entry, limits)
+    for i, entry in stake.history.entries {
+      row = row_for(stake.name, entry, season.median(stake.name, i), limits)
       writer.write_record(row) catch e { panic("a Row fits its own header: {e}") }
     }
   }
@@ -40,7 +40,7 @@ pub fn melt_table(season: Season, limits: Limits) -> Text {
   writer.take_text()
 }
 
-fn row_for(stake: Str, entry: Entry, limits: Limits) -> Row {
+fn row_for(stake: Str, entry: Entry, median: Hundredths?, limits: Limits) -> Row {
   claim result.stake == stake
     and result.cumulative_cm == entry.cumulative
     and result.gaps == entry.gaps
@@ -51,15 +51,16 @@ fn row_for(stake: Str, entry: Entry, limits: Limits) -> Row {
     :repeat => result.melt_cm is none and result.flag == "repeat"
     :uncounted(gap) => result.melt_cm is none and result.flag == gap.name
     :melted(melt) => result.melt_cm == melt
-      and result.flag == match limits.excess(entry) {
+      and result.flag == match limits.suspicion(entry, median) {
         none => ""
-        some(:melt_too_fast) => "melt_too_fast"
-        some(:gain_too_fast) => "gain_too_fast"
+        some(:too_fast(:melt_too_fast)) => "melt_too_fast"
+        some(:too_fast(:gain_too_fast)) => "gain_too_fast"
+        some(:unlike_zone(_)) => "unlike_zone"
       }
   }
 
   var row = stop_row(stake, entry)
-  if entry.step is not :first { row.add_interval(entry, limits) }
+  if entry.step is not :first { row.add_interval(entry, median, limits) }
   row
 }
 
@@ -80,7 +81,7 @@ fn stop_row(stake: Str, entry: Entry) -> Row {
   }
 }
 
-fn Row.add_interval(edit self, entry: Entry, limits: Limits) {
+fn Row.add_interval(edit self, entry: Entry, median: Hundredths?, limits: Limits) {
   elapsed = entry.elapsed
   @since = time_text(entry.stop.time - elapsed)
   @days = Hundredths.from_ratio(elapsed.ms(), 24h.ms(), :half_even) else panic("a day isn't 0 ms")
@@ -89,7 +90,7 @@ fn Row.add_interval(edit self, entry: Entry, limits: Limits) {
     :repeat => @flag = "repeat"
     :uncounted(gap) => @flag = gap.name
     :melted(melt) => {
-      if limits.excess(entry) is some(excess) { @flag = excess.name }
+      if limits.suspicion(entry, median) is some(suspicion) { @flag = suspicion.flag() }
       @melt_cm = melt
       @cm_per_day = rates.per_day(melt, elapsed)
     }

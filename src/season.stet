@@ -3,6 +3,8 @@
 import time { Date }
 import ./csv_file { Unreadable }
 import ./history { History, step_between, touches }
+import ./neighbors { Medians }
+import ./rates { Hundredths }
 import ./sheet { Fault, Row, Sheet }
 import ./stake_list { Listing, StakeList }
 import ./stops { Stop }
@@ -19,9 +21,19 @@ pub type Warning =
 pub data Stake { name: Text, history: History }
 
 // The stakes are in the order of their names. `listings` also has those with no rows.
-pub data Season { stakes: List<Stake>, listings: Map<Text, Listing>, warnings: List<Warning> }
+pub data Season {
+  stakes: List<Stake>,
+  listings: Map<Text, Listing>,
+  medians: Medians,
+  warnings: List<Warning>,
+}
 
 pub fn Season.listing(self, stake: Str) -> Listing { @listings.get(stake) else Listing {} }
+
+// What the neighbors melted over the interval that ends at this entry, if it was compared.
+pub fn Season.median(self, stake: Str, position: Size) -> Hundredths? {
+  @medians.get(stake)?.get(position)
+}
 
 // Whether all that was meant to count was read.
 pub fn Season.is_complete(self) -> Bool { @warnings.all(warning => warning is :not_a_sheet(_)) }
@@ -181,7 +193,9 @@ fn assemble(files: [File], take sources: List<Source>, list: StakeList) -> Seaso
     gathered.add_sheet(source)
   }
 
-  Season { stakes: gathered.stakes(), listings: list.listings(), warnings: gathered.warnings }
+  (stakes, listings) = (gathered.stakes(), list.listings())
+  medians = neighbors.medians(stakes, listings)
+  Season { stakes, listings, medians, warnings: gathered.warnings }
 }
 
 // Warns of files that may have been meant to count.

@@ -1,6 +1,5 @@
 // The summary. It has a row for each stake, with its total for the season.
 import csv
-import ./history { Entry }
 import ./rates { Limits }
 import ./report
 import ./season { Season, Stake }
@@ -50,6 +49,13 @@ fn bare_row(name: Str, season: Season) -> Row {
 fn row_for(stake: Stake, season: Season, limits: Limits) -> Row {
   entries = stake.history.entries
   last = entries.last() else panic("a season has a history only for a stake with rows")
+  var suspect = 0, unchecked = 0
+  for i, entry in entries {
+    median = season.median(stake.name, i)
+    if limits.suspicion(entry, median) is not none { suspect += 1 }
+    if entry.step is :melted(_) and median is none { unchecked += 1 }
+  }
+
   Row {
     ..bare_row(stake.name, season),
     first: report.time_text(entries[0].stop.time),
@@ -57,8 +63,8 @@ fn row_for(stake: Stake, season: Season, limits: Limits) -> Row {
     melt_cm: last.cumulative,
     water_mm: water_mm(last.cumulative, season.listing(stake.name).density),
     gaps: last.gaps,
-    suspect: entries.count(entry => limits.excess(entry) is not none),
-    unchecked: entries.count(entry => entry.step is :melted(_)),
+    suspect,
+    unchecked,
   }
 }
 

@@ -5,7 +5,7 @@ import server/scenarios {
   CommandResult, HostProcess, check_all_or_nothing, check_concurrent, main_host, power_loss,
   read_file, remove_file, run_command, set_disk_fault, start_command, wait,
 }
-import ./model { Upload }
+import ./model { StakeList, Upload }
 
 const header = "stake,time,exposed_cm,extended_to_cm\n"
 
@@ -701,20 +701,33 @@ fn warnings_in(log: Str) -> List<Text> {
   warnings.map(warning => Text(warning.cut_text(" reason=").0)).sorted()
 }
 
-test "the table and the log of a busy season match a model" (seed: u64) with scenarios {
-  uploads = model.draw_uploads(seed)
-  expected = model.expected(uploads)
+fn expect_as_modeled(uploads: [Upload], list: StakeList?) {
+  expected = model.expected(uploads, list)
   with_empty_folder(() => {
     upload_each(uploads, 0s)
+    if list is some(stakes) { put("stakes.csv", stakes.contents()) }
     result = run_command("--once sheets out")
     expect table_rows() == expected.rows
+    expect summary().lines()[1..].map(row => Text(row)) == expected.summary
     expect warnings_in(result.stderr) == expected.warnings
     expect result.exit_code == expected.exit_code
   })
 }
 
+test "the table and the log of a busy season match a model" (seed: u64) with scenarios {
+  expect_as_modeled(model.draw_uploads(seed), none)
+}
+
+test "with a list, the tables and the log match a model" (seed: u64, list_seed: u64)
+    with scenarios {
+  expect_as_modeled(
+    each(model.draw_rounds(seed), model.draw_uploads(seed)),
+    model.draw_list(list_seed),
+  )
+}
+
 fn mended_unless(has_flaws: Bool, uploads: [Upload]) -> List<Upload> {
-  uploads.map(upload => if has_flaws { upload } else { upload.mended() })
+  uploads.map(upload => (if has_flaws { upload } else { upload.mended() }).with_two_stakes())
 }
 
 test "the table matches a model, even after a power cut" (

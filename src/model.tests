@@ -1,4 +1,4 @@
-// A slow, plain model of the melt table and the log. It's written from the rules, and calls none of
+// A slow, plain model of the tables and the log. It's written from the rules, and calls none of
 // the program. Lengths are in millimeters, and the limits are the default ones.
 import random
 
@@ -8,7 +8,8 @@ type Revision = Int where 1 <= it <= 3
 type Hour = Int where 10 <= it <= 13
 type Mm = Int where 0 <= it <= 2550
 pub type Party = north | south
-type StakeName = a | b
+type StakeName = a | b | c | d | e | f | g
+type Zone = low | high
 type Extension = no | unmeasured | to(Mm)
 
 type BadCell = stake | time | exposed | extension
@@ -33,6 +34,14 @@ pub data Upload {
 // Generated uploads have so many flaws that few intervals count, so tests also try them without.
 pub fn Upload.mended(self) -> Upload {
   Upload { ..self, lines: @lines.map(line => Line { ..line, flaw: none }), flaw: none }
+}
+
+// Among all the names, few generated rows would be about the same stake.
+pub fn Upload.with_two_stakes(self) -> Upload {
+  Upload {
+    ..self,
+    lines: @lines.map(line => Line { ..line, stake: StakeName.all[Int(line.stake) % 2] }),
+  }
 }
 
 pub fn Upload.name(self) -> Text {
@@ -89,6 +98,38 @@ fn Line.length_left(self) -> Mm? {
   }
 }
 
+data ListRow { stake: StakeName, zone: Zone?, also: List<StakeName>, density: Int? }
+pub data StakeList { rows: List<ListRow>, is_cut_short: Bool }
+
+pub fn StakeList.contents(self) -> Text {
+  rows = @rows.map(row => {
+    also = row.also.map(name => name.name).join(";")
+    "\n{row.stake.name},{row.zone?.name else ""},{also},{row.density.map(n => "{n}") else ""}"
+  })
+
+  "stake,zone,also,density{rows.join("")}{if @is_cut_short { "" } else { "\n" }}"
+}
+
+// The line on which the list goes wrong, if it does.
+fn StakeList.bad_line(self) -> Int? {
+  if @is_cut_short { return @rows.size + 1 }
+  var names = List<StakeName>()
+  for i, row in @rows {
+    names.append([row.stake] + row.also)
+    if Set.of(names).size < names.size or row.density == 0 { return i + 2 }
+  }
+
+  none
+}
+
+// The line under its listed name. One that isn't listed has no readable stake.
+fn Line.as_listed(self, rows: [ListRow]) -> Line {
+  if @flaw is none and @is_blank() { return self }
+  row = rows.first_where(row => row.stake == @stake or row.also.has(@stake))
+    else return Line { ..self, flaw: :stake }
+  Line { ..self, stake: row.stake }
+}
+
 // A line of a sheet that's in use.
 data Reading { line: Line, day: Day, sheet: Text, line_number: Int }
 
@@ -99,13 +140,31 @@ fn Reading.place(self) -> Text { "\"{@sheet}:{@line_number}\"" }
 // Something that can't be read. With no stake, it may be about any.
 data Doubt { day: Day, stake: StakeName? }
 
-// The rows come without the table's header. The warnings are sorted, and give no `reason`.
-pub data Outcome { rows: List<Text> = [], warnings: List<Text> = [], exit_code: Int = 0 }
+// What a row of the melt table says of the season so far.
+data Total { day: Day, melt: Int, gaps: Int }
+
+// The rows come without the tables' headers. The warnings are sorted, and give no `reason`.
+pub data Outcome {
+  rows: List<Text> = [],
+  summary: List<Text> = [],
+  warnings: List<Text> = [],
+  exit_code: Int = 0,
+}
 
 // What a run with --once should give after these uploads, in this order.
-pub fn expected(uploads: [Upload]) -> Outcome {
+pub fn expected(uploads: [Upload], list: StakeList? = none) -> Outcome {
   files = Map.of(uploads, upload => (upload.name(), upload)).values()
   var outcome = Outcome {}, readings = List<Reading>(), doubts = List<Doubt>()
+  var listed: List<ListRow>? = list?.rows
+  if list?.bad_line() is some(line) {
+    listed = none
+    for day in 1..=9 { doubts.push(Doubt { day, stake: none }) }
+    outcome.warnings.push(
+      "unreadable list of stakes, so no melt is counted file=\"stakes.csv\" line={line}"
+    )
+    outcome.exit_code = 3
+  }
+
   for file in files {
     sheet = "sheet=\"{file.name()}\""
     used = version_used(files, file)
@@ -121,7 +180,8 @@ pub fn expected(uploads: [Upload]) -> Outcome {
       place = if has_line { "{sheet} line={file.lines.size + 2}" } else { sheet }
       outcome.warnings.push("unreadable sheet {place}")
     } else {
-      for i, line in file.lines {
+      for i, typed in file.lines {
+        line = if listed is some(rows) { typed.as_listed(rows) } else { typed }
         if line.flaw == :stake {
           doubts.push(Doubt { day: file.day, stake: none })
           outcome.warnings.push("unreadable sheet {sheet} line={i + 2}")
@@ -138,12 +198,14 @@ pub fn expected(uploads: [Upload]) -> Outcome {
   }
 
   readings.sort_by(reading => (reading.hours(), reading.sheet[..], reading.line_number))
+  list_rows = listed else []
   for stake in StakeName.all {
-    outcome.add_stake(
-      stake.shown(),
-      readings.filter(reading => reading.line.stake == stake),
-      doubts.filter(doubt => doubt.stake is none or doubt.stake == stake),
-    )
+    row = list_rows.first_where(row => row.stake == stake)
+    neighbors = list_rows
+      .filter(other => other.stake != stake and other.zone is not none and other.zone == row?.zone)
+      .map(other => totals_of(other.stake, readings, doubts))
+
+    _ = outcome.add_stake(stake, row, readings, doubts, neighbors)
   }
 
   outcome.warnings.sort()
@@ -165,8 +227,39 @@ fn version_used(files: [Upload], file: Upload) -> Upload {
   versions.max_by(version => (version.revision, version.name())) else panic("it has the file")
 }
 
-fn Outcome.add_stake(edit self, stake: Str, readings: [Reading], doubts: [Doubt]) {
-  var total = 0, gaps = 0
+// These are worked out with no list, so no zone can change them.
+fn totals_of(name: StakeName, readings: [Reading], doubts: [Doubt]) -> List<Total> {
+  var scratch = Outcome {}
+  scratch.add_stake(name, none, readings, doubts, [])
+}
+
+// In hundredths of a centimeter.
+fn median_melt(neighbors: [List<Total>], first_day: Day, last_day: Day) -> Int? {
+  var melts = List<Int>()
+  for totals in neighbors {
+    start = totals.last_where(total => total.day == first_day) else continue
+    end = totals.last_where(total => total.day == last_day) else continue
+    if start.gaps == end.gaps { melts.push((end.melt - start.melt) * 10) }
+  }
+
+  if first_day == last_day or melts.size < 3 { return none }
+  melts.sort()
+  while melts.size > 2 { melts = copy melts[1..melts.size - 1] }
+  melts.sum() / melts.size
+}
+
+fn Outcome.add_stake(
+  edit self,
+  name: StakeName,
+  listing: ListRow?,
+  all_readings: [Reading],
+  all_doubts: [Doubt],
+  neighbors: [List<Total>],
+) -> List<Total> {
+  stake = name.shown()
+  readings = all_readings.filter(reading => reading.line.stake == name)
+  doubts = all_doubts.filter(doubt => doubt.stake is none or doubt.stake == name)
+  var total = 0, gaps = 0, suspect = 0, unchecked = 0, totals = List<Total>()
   for i, to in readings {
     var interval = ",,,", flag = ""
     if i > 0 {
@@ -193,6 +286,18 @@ fn Outcome.add_stake(edit self, stake: Str, readings: [Reading], doubts: [Doubt]
             "implausible melt rate {ends} flag=\"{flag}\" melt_cm={cm(melt)} cm_per_day={rate}"
           )
         }
+
+        match median_melt(neighbors, from.day, to.day) {
+          none => unchecked += 1
+          some(median) => if flag == ""
+              and F64((melt * 10 - median).abs()) > 3000 + F64(median.abs()) / 4 {
+            flag = "unlike_zone"
+            melts = "melt_cm={cm(melt)} median_cm={hundredths(median, 100)}"
+            @warnings.push("melt unlike its neighbors' {ends} flag=\"{flag}\" {melts}")
+          }
+        }
+
+        if flag != "" { suspect += 1 }
       } else {
         (flag, gaps) = ("not_measured", gaps + 1)
       }
@@ -202,7 +307,19 @@ fn Outcome.add_stake(edit self, stake: Str, readings: [Reading], doubts: [Doubt]
 
     stop = "{stake},{to.time()},{to.line.lengths()}"
     @rows.push("{stop},{interval},{cm(total)},{gaps},{flag},{to.sheet},{to.line_number}")
+    totals.push(Total { day: to.day, melt: total, gaps })
   }
+
+  zone = (listing?.zone?.name else "").upper_ascii()
+  if readings.last() is some(last) {
+    times = "{readings[0].time()},{last.time()}"
+    water = rounded(total * (listing?.density else 900), 1000)
+    @summary.push("{stake},{zone},{times},{cm(total)},{water},{gaps},{suspect},{unchecked}")
+  } else if listing is not none {
+    @summary.push("{stake},{zone},,,,,,,")
+  }
+
+  totals
 }
 
 fn is_disputed(readings: [Reading], reading: Reading) -> Bool {
@@ -213,12 +330,17 @@ fn cm(mm: Int) -> Text {
   "{if mm < 0 { "-" } else { "" }}{mm.abs() / 10}.{mm.abs() % 10}"
 }
 
-// A ratio to two places, with a half rounded to the even one.
-fn hundredths(top: Int, bottom: Int) -> Text {
-  var size = top.abs() * 100 / bottom
-  twice_the_rest = 2 * (top.abs() * 100 % bottom)
+// A ratio, with a half rounded to the even number.
+fn rounded(top: Int, bottom: Int) -> Int {
+  var size = top.abs() / bottom
+  twice_the_rest = 2 * (top.abs() % bottom)
   if twice_the_rest > bottom or (twice_the_rest == bottom and size % 2 == 1) { size += 1 }
-  "{if top < 0 and size > 0 { "-" } else { "" }}{size / 100}.{(size % 100).zero_pad(2)}"
+  top.sign() * size
+}
+
+fn hundredths(top: Int, bottom: Int) -> Text {
+  n = rounded(top * 100, bottom)
+  "{if n < 0 { "-" } else { "" }}{n.abs() / 100}.{(n.abs() % 100).zero_pad(2)}"
 }
 
 // A busy season with up to a few flaws. Generated lengths are seldom alike, and few of their
@@ -256,4 +378,51 @@ fn draw_lines(edit rng: random.Rng, flaws_in_16: Int) -> List<Line> {
   }
 
   lines
+}
+
+// A list of stakes A to F, most of them in one zone. G is usually a spelling of one of them.
+pub fn draw_list(seed: u64) -> StakeList {
+  var rng = random.new(seed)
+  var rows = StakeName.all[..6].map(stake => ListRow {
+    stake,
+    zone: match rng.below(12) {
+      0 => none
+      1 => :high
+      else => :low
+    },
+    also: [],
+    density: if rng.below(2) == 0 { none } else { 1 + rng.below(1000) },
+  })
+
+  rng.shuffle(edit rows)
+  rows[0].also = [:g]
+  match rng.below(16) {
+    0 => rows[0].also = []
+    1 => rows.remove_range(1, 2)
+    2 => rows[rng.below(6)].also.push(StakeName.all[rng.below(7)])
+    3 => rows[rng.below(6)].density = 0
+    else => {}
+  }
+
+  StakeList { rows, is_cut_short: rng.below(32) == 0 }
+}
+
+// Visits that reach most of the stakes, so that they have neighbors, and some of them twice.
+pub fn draw_rounds(seed: u64) -> List<Upload> {
+  var rng = random.new(seed), uploads = List<Upload>()
+  mm_per_day = rng.below(120) - 30
+  for day in 1..=9 {
+    if rng.below(2) == 0 { continue }
+    var lines = List<Line>()
+    for stake in StakeName.all {
+      if rng.below(8) >= (if stake == :g { 2 } else { 7 }) { continue }
+      exposed = 1000 + day * mm_per_day + rng.below(if rng.below(4) == 0 { 700 } else { 50 })
+      lines.push(Line { stake, hour: 10 + rng.below(4), exposed, extension: :no, flaw: none })
+    }
+
+    if rng.below(3) == 0 { lines.append(draw_lines(edit rng, 1)) }
+    uploads.push(Upload { day, party: :north, has_capital: false, revision: 1, lines, flaw: none })
+  }
+
+  uploads
 }

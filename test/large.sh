@@ -22,6 +22,18 @@ awk 'BEGIN {
 [ "$(cat log)" = 'info: wrote the melt table stakes=1000' ]
 [ "$(wc -l < out/melt.csv)" -eq 336001 ]
 [ "$(grep -c ',2.0,2.00,670.0,0,,2026-12-28_' out/melt.csv)" -eq 1000 ]
+[ "$(grep -c ',670.0,6030,0,0,335$' out/summary.csv)" -eq 1000 ]
+
+# With all the stakes in one zone, each interval has 999 neighbors. One reading is 40 cm out.
+awk 'BEGIN {
+  print "stake,zone,also,density"
+  for (n = 0; n < 1000; n++) print "S" n ",ice,P" int(n / 100) "-" n % 100 ",850"
+}' > sheets/stakes.csv
+sed -i 's/^P0-7,12:00,100,/P0-7,12:00,60,/' sheets/2026-01-01_party0.csv
+"$PROGRAM" --once --max-melt 50 sheets out 2> log
+[ "$(grep -c unlike_zone out/melt.csv)" -eq 1 ]
+grep -q 'stake="S7".*melt_cm=42.0 median_cm=2.00' log
+[ "$(grep -c ',ICE,.*,670.0,5695,0,0,0$' out/summary.csv)" -eq 999 ]
 
 # A sheet of just the largest size is read. A larger one is unreadable, however large it is.
 mkdir edge
@@ -42,3 +54,17 @@ for size in 10000001 200G; do
   grep -q 'unreadable sheet.*07-05_north.*too large' log
   tail -n 1 out/melt.csv | grep -q ',0.0,1,unreadable,'
 done
+
+# So is a list, here with 909,090 stakes.
+mkdir listed
+printf '%s\nS000000007,12:00,100,,\n' "$header" > listed/2026-07-01_north.csv
+{ printf '%-9s\n' stake; seq -f 'S%09g' 909090; } > listed/stakes.csv
+[ "$(wc -c < listed/stakes.csv)" -eq 10000000 ]
+"$PROGRAM" --once listed out 2> log
+[ "$(wc -l < out/summary.csv)" -eq 909091 ]
+
+echo >> listed/stakes.csv
+code=0
+"$PROGRAM" --once listed out 2> log || code=$?
+[ "$code" = 3 ]
+grep -q 'unreadable list.*too large' log

@@ -60,6 +60,14 @@ touch -r before sheets/2026-07-09_north.csv
 eventually last_row_is 140.0,melt_too_fast
 eventually has_logged 'implausible melt rate'
 
+# A list that's still being written holds back every interval, and the summary follows it.
+exec 3> sheets/stakes.csv
+printf 'stake,zone,density\nA,low,500\n' >&3
+eventually last_row_is 0.0,unreadable
+eventually has_logged 'unreadable list.*still being written'
+exec 3>&-
+eventually grep -q '^A,LOW,.*,140.0,700,0,1,2$' sheets/out/summary.csv
+
 # A pipe isn't waited for, a link isn't followed, and a name needn't be UTF-8.
 mkfifo sheets/2026-08-01_pipe.csv
 ln -s ../before sheets/2026-08-02_link.csv

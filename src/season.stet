@@ -6,7 +6,7 @@ import ./history { History, step_between, touches }
 import ./neighbors { Medians }
 import ./rates { Hundredths }
 import ./sheet { Fault, Row, Sheet }
-import ./stake_list { Listing, StakeList }
+import ./stake_list { Listing, Roster, StakeList }
 import ./stops { Stop }
 import ./visits { NameKind, Version }
 
@@ -23,8 +23,8 @@ pub data Stake { name: Text, history: History }
 // The stakes are in the order of their names. `listings` also has those with no rows.
 pub data Season {
   stakes: List<Stake>,
-  listings: Map<Text, Listing>,
-  medians: Medians,
+  listings: Map<Text, Listing> = Map(),
+  medians: Medians = Map(),
   warnings: List<Warning>,
 }
 
@@ -60,32 +60,44 @@ pub fn derive<E>(
   list: StakeList = :absent,
 ) -> Season {
   // The season is assembled from all the files, and from a sheet for each version that's chosen.
-  claim before assemble(files, sources, used_list) {
+  claim before assemble(files, sources, list_fault) {
     files == classify_all(file_names)
-      and identical(used_list, list)
       and sources.map(source => source.version) == choose_sheets(files)
+      and list_fault == list.fault()
   }
 
-  claim if succeeds { last assemble returned season and identical(season, result) }
+  claim if succeeds {
+    last assemble returned season and identical(season.with_listings(list.listings()), result)
+  }
 
   // Each sheet is what `load` gives for its version. This one can't cover a `load` that reads
   // files.
   claim if succeeds {
     files = classify_all(file_names)
-    identical(
-      result,
-      assemble(
-        files,
-        choose_sheets(files).map(version => Source { version, sheet: list.apply(load(version)) }),
-        list,
-      ),
-    )
+    season = assemble(files, load_sources(files, load, list), list.fault())
+    identical(result, season.with_listings(list.listings()))
   }
 
   files = classify_all(file_names)
-  sources =
-    choose_sheets(files).map(version => Source { version, sheet: list.apply(load(version)) })
-  assemble(files, sources, list)
+  assemble(files, load_sources(files, load, list), list.fault()).with_listings(list.listings())
+}
+
+fn load_sources<E>(
+  files: [File],
+  load: fn(Version) -> Sheet fails E,
+  list: StakeList,
+) -> List<Source> {
+  claim if succeeds { result.map(source => source.version) == choose_sheets(files) }
+
+  choose_sheets(files).map(version => Source { version, sheet: list.apply(load(version)) })
+}
+
+// The histories are finished before any zone is looked at.
+fn Season.with_listings(take self, take listings: Map<Text, Listing>) -> Season {
+  claim result.stakes == old @stakes and result.warnings == old @warnings
+
+  medians = neighbors.medians(@stakes, listings)
+  Season { stakes: @stakes, listings, medians, warnings: @warnings }
 }
 
 fn classify_all(file_names: [Text]) -> List<File> {
@@ -115,7 +127,7 @@ fn choose_sheets(files: [File]) -> List<Version> {
   visits.newest(versions_in(files)).values()
 }
 
-fn assemble(files: [File], take sources: List<Source>, list: StakeList) -> Season {
+fn assemble(files: [File], take sources: List<Source>, list_fault: Unreadable?) -> Season {
   claim has_just(result.stakes, rows_of(sources))
 
   // An interval is held back just when something that can't be read may be about its stake and
@@ -124,7 +136,7 @@ fn assemble(files: [File], take sources: List<Source>, list: StakeList) -> Seaso
     has_right_steps(
       stake,
       rows_of(sources),
-      day => is_in_doubt(stake.name, day, files, sources, list),
+      day => is_in_doubt(stake.name, day, files, sources, list_fault),
     )
   }
 
@@ -133,15 +145,31 @@ fn assemble(files: [File], take sources: List<Source>, list: StakeList) -> Seaso
     entries = stake.history.entries
     every i in 1..entries.size {
       every day: Date {
-        if entries[i].step is :melted(_) and is_in_doubt(stake.name, day, files, sources, list) {
+        if entries[i].step is :melted(_)
+            and is_in_doubt(stake.name, day, files, sources, list_fault) {
           day < time.date(entries[i - 1].stop.time) or time.date(entries[i].stop.time) < day
         }
       }
     }
   }
 
+  // With an unreadable list, no melt is counted at all.
+  claim if list_fault is not none {
+    not result.is_complete() and every stake in result.stakes {
+      entries = stake.history.entries
+      every i in 1..entries.size { entries[i].step is not :melted(_) }
+    }
+  } by {
+    prove every stake in result.stakes {
+      entries = stake.history.entries
+      every i in 1..entries.size {
+        touches(entries[i - 1].stop, entries[i].stop, time.date(entries[i].stop.time))
+      }
+    }
+  }
+
   // All that can't be read is reported.
-  claim if list is :unreadable(cause) { result.warnings.has(:unreadable_list(cause)) }
+  claim if list_fault is some(cause) { result.warnings.has(:unreadable_list(cause)) }
   claim every file in files {
     if file.kind is :misnamed(_) {
       result.warnings.has(:unreadable(file.name, Fault { reason: misnamed }))
@@ -161,7 +189,7 @@ fn assemble(files: [File], take sources: List<Source>, list: StakeList) -> Seaso
 
   var gathered = Gathered {}
   gathered.add_names(files)
-  if list is :unreadable(cause) {
+  if list_fault is some(cause) {
     gathered.is_list_unread = true
     gathered.warnings.push(:unreadable_list(cause))
   }
@@ -170,7 +198,8 @@ fn assemble(files: [File], take sources: List<Source>, list: StakeList) -> Seaso
     invariant gathered.rows == rows_of((old sources)[..i])
     invariant every stake: Text {
       every day: Date {
-        gathered.is_unread(stake, day) == is_in_doubt(stake, day, files, (old sources)[..i], list)
+        gathered.is_unread(stake, day)
+          == is_in_doubt(stake, day, files, (old sources)[..i], list_fault)
       }
     }
 
@@ -193,9 +222,7 @@ fn assemble(files: [File], take sources: List<Source>, list: StakeList) -> Seaso
     gathered.add_sheet(source)
   }
 
-  (stakes, listings) = (gathered.stakes(), list.listings())
-  medians = neighbors.medians(stakes, listings)
-  Season { stakes, listings, medians, warnings: gathered.warnings }
+  Season { stakes: gathered.stakes(), warnings: gathered.warnings }
 }
 
 // Warns of files that may have been meant to count.

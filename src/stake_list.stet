@@ -15,6 +15,10 @@ pub data Roster { listings: Map<Text, Listing> = Map(), names: Map<Text, Text> =
 
 pub type StakeList = absent | unreadable(Unreadable) | readable(Roster)
 
+pub fn StakeList.fault(self) -> Unreadable? {
+  if self is :unreadable(cause) { cause } else { none }
+}
+
 pub fn StakeList.listings(self) -> Map<Text, Listing> {
   match self {
     :absent | :unreadable(_) => Map()
@@ -31,6 +35,28 @@ pub fn StakeList.apply(self, take typed: Sheet) -> Sheet {
 }
 
 fn Roster.rename(self, typed: Sheet) -> Sheet {
+  // A row is kept under its listed name, or else casts doubt on every stake. Nothing else is kept.
+  claim every row in typed.rows {
+    match @names.get(row.stake) {
+      some(stake) => result.rows.has(Row { stake, stop: row.stop })
+      none => result.faults.any(fault => fault.stake is none and fault.line == row.stop.line)
+    }
+  }
+
+  claim result.rows.size == typed.rows.count(row => @names.has(row.stake))
+
+  // A row that can't be read still casts doubt on the stake that it names, or else on them all.
+  claim every fault in typed.faults {
+    any kept in result.faults {
+      kept.stake == if fault.stake is some(spelling) { @names.get(spelling) } else { none }
+    }
+  }
+
+  // A sheet that has only listed names is no worse for the list.
+  claim if typed.faults.is_empty() and typed.rows.all(row => @names.has(row.stake)) {
+    result.faults.is_empty()
+  }
+
   rows = typed.rows.filter_map(row => Row { stake: try @names.get(row.stake), stop: row.stop })
   unlisted = typed.rows
     .filter(row => not @names.has(row.stake))

@@ -34,6 +34,20 @@ pub fn text(season: Season, limits: Limits) -> Text {
 }
 
 fn rows(season: Season, limits: Limits) -> List<Row> {
+  // Every stake that has rows in the melt table is here, with its last row's total and gaps.
+  claim every stake in season.stakes {
+    any row in result { row.shows_total_of(stake) }
+  }
+
+  // No other total is shown.
+  claim every row in result {
+    row.melt_cm is none or any stake in season.stakes { row.shows_total_of(stake) }
+  }
+
+  claim every name, _ in season.listings {
+    any row in result { row.stake == name }
+  }
+
   visited = Set.of(season.stakes.map(stake => stake.name))
   unvisited = season.listings.keys().filter(name => not visited.has(name))
   all = season.stakes.map(stake => row_for(stake, season, limits))
@@ -42,11 +56,20 @@ fn rows(season: Season, limits: Limits) -> List<Row> {
   all.sorted_by(row => row.stake[..])
 }
 
+spec fn Row.shows_total_of(self, stake: Stake) -> Bool {
+  @stake == stake.name
+    and stake.history.entries.last() is some(last)
+    and @melt_cm == last.cumulative
+    and @gaps == last.gaps
+}
+
 fn bare_row(name: Str, season: Season) -> Row {
   Row { stake: name, zone: season.listing(name).zone }
 }
 
 fn row_for(stake: Stake, season: Season, limits: Limits) -> Row {
+  claim result.shows_total_of(stake)
+
   entries = stake.history.entries
   last = entries.last() else panic("a season has a history only for a stake with rows")
   var suspect = 0, unchecked = 0
@@ -70,5 +93,9 @@ fn row_for(stake: Stake, season: Season, limits: Limits) -> Row {
 
 // A Cm's units are millimeters, and water has a density of 1000.
 fn water_mm(melt: Cm, density: Density) -> Int {
+  // It's the nearest whole number, and of two that are as near, the even one.
+  spec error = (result * 1000 - melt.units * density).abs()
+  claim error < 500 or (error == 500 and result % 2 == 0)
+
   melt.units.mul_div(density, 1000, :half_even) else panic("the water is no deeper than the ice")
 }

@@ -50,9 +50,9 @@ spec fn is_in_doubt(
   day: Date,
   files: [File],
   sources: [Source],
-  list: StakeList,
+  list_fault: Unreadable?,
 ) -> Bool {
-  list is :unreadable(_)
+  list_fault is not none
     or (any file in files { file.kind == :misnamed(day) })
     or any source in sources { source.casts_doubt(stake, day) }
 }
@@ -96,4 +96,72 @@ pub proof fn order_of_names_is_ignored(
   }
 
   prove a.sorted() == b.sorted()
+}
+
+// With a list, a row is in the history of the stake that it's listed for, where any extension that
+// it notes starts a new baseline. If it isn't listed, no stake has any melt counted over its day.
+pub proof fn no_name_hides_a_row(
+  file_names: [Text],
+  load: fn(Version) -> Sheet,
+  roster: Roster,
+  version: Version,
+  row: Row,
+) {
+  require choose_sheets(classify_all(file_names)).has(version)
+  require load(version).rows.has(row)
+
+  claim if derive(file_names, load, :readable(roster)) returns season {
+    match roster.names.get(row.stake) {
+      some(name) => any stake in season.stakes {
+        stake.name == name and stake.history.entries.map(entry => entry.stop).has(row.stop)
+      }
+      none => not season.is_complete() and every stake in season.stakes {
+        entries = stake.history.entries
+        every i in 1..entries.size {
+          if touches(entries[i - 1].stop, entries[i].stop, version.visit.day) {
+            entries[i].step is not :melted(_)
+          }
+        }
+      }
+    }
+  }
+
+  spec files = classify_all(file_names)
+  if load_sources(files, load, :readable(roster)) returns sources
+      and StakeList.readable(roster).apply(load(version)) returns sheet
+      and assemble(files, sources, none) returns season {
+    spec source = Source { version, sheet }
+    prove sources.has(source)
+    match roster.names.get(row.stake) {
+      some(name) => {
+        rows_of_has(sources, source, Row { stake: name, stop: row.stop })
+        prove stops_at(name, rows_of(sources)).has(row.stop)
+      }
+      none => {
+        prove every name: Text { is_in_doubt(name, version.visit.day, files, sources, none) }
+        prove not season.is_complete()
+      }
+    }
+  }
+}
+
+proof fn rows_of_has(sources: [Source], source: Source, row: Row) {
+  require sources.has(source) and source.sheet.rows.has(row)
+
+  claim rows_of(sources).has(row)
+}
+
+// Whatever zones and densities a list gives, each stake has the same melts, totals and gaps.
+pub proof fn zones_change_no_history(
+  file_names: [Text],
+  load: fn(Version) -> Sheet,
+  a: Roster,
+  b: Roster,
+) {
+  require identical(a.names, b.names)
+
+  claim if derive(file_names, load, :readable(a)) returns with_a
+      and derive(file_names, load, :readable(b)) returns with_b {
+    with_a.stakes == with_b.stakes
+  }
 }

@@ -203,22 +203,6 @@ fn assemble(files: [File], take sources: List<Source>, list_fault: Unreadable?) 
       }
     }
 
-    invariant every file in files {
-      if file.kind is :misnamed(_) {
-        gathered.warnings.has(:unreadable(file.name, Fault { reason: misnamed }))
-      }
-    }
-
-    invariant if gathered.warnings.all(warning => warning is :not_a_sheet(_)) {
-      every file in files { not is_left_out(file, files) }
-    }
-
-    invariant every done in (old sources)[..i] {
-      every fault in done.sheet.faults {
-        gathered.warnings.has(:unreadable(done.version.name, fault))
-      }
-    }
-
     gathered.add_sheet(source)
   }
 

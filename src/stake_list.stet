@@ -16,6 +16,8 @@ pub data Roster { listings: Map<Text, Listing> = Map(), names: Map<Text, Text> =
 pub type StakeList = absent | unreadable(Unreadable) | readable(Roster)
 
 pub fn StakeList.fault(self) -> Unreadable? {
+  claim (result is not none) == (self is :unreadable(_))
+
   if self is :unreadable(cause) { cause } else { none }
 }
 
@@ -28,6 +30,8 @@ pub fn StakeList.listings(self) -> Map<Text, Listing> {
 
 // Returns a sheet in the list's own names. Without a readable list, names are taken as typed.
 pub fn StakeList.apply(self, take typed: Sheet) -> Sheet {
+  claim result == if self is :readable(roster) { roster.rename(old typed) } else { old typed }
+
   match self {
     :absent | :unreadable(_) => typed
     :readable(roster) => roster.rename(typed)
@@ -43,7 +47,8 @@ fn Roster.rename(self, typed: Sheet) -> Sheet {
     }
   }
 
-  claim result.rows.size == typed.rows.count(row => @names.has(row.stake))
+  claim result.rows.map(row => row.stop)
+    == typed.rows.filter(row => @names.has(row.stake)).map(row => row.stop)
 
   // A row that can't be read still casts doubt on the stake that it names, or else on them all.
   claim every fault in typed.faults {

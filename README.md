@@ -4,20 +4,21 @@ Watches the folder that field tablets sync into, and keeps a table of each stake
 arrive or are corrected. A reading just after a stake extension never counts as melt.
 
     stet build -o tmp/stakewatch
-    tmp/stakewatch --once example tmp/results    # writes tmp/results/melt.csv, and exits
-    tmp/stakewatch example tmp/results           # keeps it up to date until Ctrl-C
+    tmp/stakewatch --once example tmp/results    # writes melt.csv and summary.csv there, and exits
+    tmp/stakewatch example tmp/results           # keeps them up to date until Ctrl-C
 
 Warnings go to standard error. The exit code is 1 if a folder can't be used, 2 for a wrong command
-line, and 3 if `--once` wrote the table but couldn't read all of a sheet, or left out a CSV file
-because of its name. A temporary file, or one that a higher revision replaced, doesn't count.
+line, and 3 if `--once` wrote the tables but couldn't read the list or all of a sheet, met a stake
+that isn't listed, or left out a CSV file because of its name. A temporary file, or one that a higher
+revision replaced, doesn't count.
 
 ## Sheets
 A sheet is a CSV file named for its day and party, such as `2026-07-05_north.csv`. A party's name
 has only letters and digits. To correct a sheet, overwrite its highest revision, or add
 `2026-07-05_north_r2.csv`, then `_r3` and so on. The highest revision replaces the whole visit.
 
-Any other CSV file is reported as unreadable, and none of its rows are used. If its name has a date
-that's written year first, such as `20260705` or `2026-7-5`, no melt is counted over that day.
+Any other CSV file but the list is reported as unreadable, and none of its rows are used. If its name
+has a date that's written year first, such as `20260705` or `2026-7-5`, no melt is counted over that day.
 
     stake,time,exposed_cm,extended_to_cm,note
     S1,09:30,121.5,,
@@ -31,6 +32,20 @@ taken to be cut short, and is unreadable.
 
 Every time is on the sheet's own day, so a reading after midnight belongs on the next day's sheet.
 
+## The list of stakes
+The folder may have a list, in a file named exactly `stakes.csv`. It's watched like a sheet.
+
+    stake,zone,also,density
+    S1,tongue,S01;S 1,870
+
+Only `stake` is required, and other columns and empty rows are ignored. `also` has other spellings,
+separated by `;`, and a row under one is the listed stake's. `density` is a whole number from 1 to
+1000 kg/m³, and is 900 if it's blank. Spellings and zones follow the rules for a stake's name.
+
+A row for a stake that isn't listed is reported, and no stake's melt is counted over its day. If the
+list can't be read, or has a bad cell or a name twice, it's reported, names are taken as typed, and no
+melt is counted at all.
+
 ## The melt table
 `melt.csv` has a row for each row of the current sheets, by stake and then by time. Each has the
 interval that ends there (`since`, `days`, `melt_cm`, `cm_per_day`), the stake's `cumulative_cm`, and
@@ -41,33 +56,73 @@ counted, so a total is complete only if that's 0.
 |-|-|-|
 | `melt_too_fast` | More than `--max-melt` (20 cm) a day, plus `--tolerance` (2 cm) | yes |
 | `gain_too_fast` | The surface rose more than `--max-gain` (5 cm) a day, plus the tolerance | yes |
+| `unlike_zone` | Not too fast, but too far from what its neighbors melted | yes |
 | `repeat` | The row says the same as the one before, for the same time | once |
 | `not_measured` | The length at one end of the interval is missing | no |
 | `conflict` | Two rows for the same stake and time disagree | no |
-| `unreadable` | A row or sheet of those days can't be read, and may note an extension | no |
+| `unreadable` | The list, or a row or sheet of those days, can't be read, and may note an extension | no |
+
+A counted interval that starts and ends on different days is compared with its neighbors, if it has
+three or more. Those are the other stakes of its zone that have a row on both days, and no gap between
+their last rows on each. It's `unlike_zone` if its melt differs from the median of theirs by more than
+`--max-spread` (30 cm) plus a quarter of the median's size. That doesn't change the exit code.
+
+## The summary
+`summary.csv` has a row for each stake in melt.csv or in a readable list, in the same order. A stake
+with no rows has only its `stake` and `zone`.
+
+| Column | Meaning |
+|-|-|
+| `first`, `last` | The times of its first and last rows |
+| `melt_cm`, `gaps` | Its last row's total and gaps |
+| `water_mm` | `melt_cm` × density ÷ 100, to the nearest whole number, with halves to even |
+| `suspect` | How many of its intervals are too fast or `unlike_zone` |
+| `unchecked` | How many of its counted intervals weren't compared with neighbors |
+
+Each table is replaced in one step, melt.csv first. So the summary is behind for a moment, or until
+the next try if a crash or a failing disk comes between the two.
 
 ## What can still go unnoticed
-Each of these can leave a wrong total with no gap, and it's flagged only if its rate is impossible.
+Each of these can leave a wrong total with no gap, and it's flagged only if its rate is impossible or
+it's unlike its zone.
 - **A sheet that's cut just after a line break.** It looks whole, and its later rows are lost.
 - **An extension in a file that's missing, undated or not CSV.** An undated CSV file makes `--once`
   exit with 3, and a file that isn't CSV gets a warning, but neither holds back any melt. A misnamed
   file with several dates holds back only one of them.
-- **A mistyped stake or party.** There's no list of either. `S 1` for `S1` starts a new stake, which
-  takes that row's extension with it. `_north2.csv` is a second party's sheet, so both versions count.
+- **One listed name typed for another,** or a spelling that's listed under the wrong stake. The row goes
+  to that other stake, and takes its extension with it.
+- **Any mistyped stake, if there's no list.** `S 1` for `S1` starts a new stake. Nothing is said if the
+  list is missing or has been removed, and `Stakes.csv` is only reported as misnamed.
+- **A mistyped party.** `_north2.csv` is a second party's sheet, so both versions count.
+- **An unnoted extension of half or more of a zone.** It moves the median, so the extended stakes can
+  pass, and the sound ones may be flagged in their place.
+- **An unnoted extension that's within the limit, or in an `unchecked` interval.** The limit grows with
+  the median, so a long interval can hide a whole section.
 - **A correction that's overwritten, or made to a replaced revision.** A stale tablet can sync the old
   sheet over it. Once there's an `_r2`, an edit of the first file is ignored with no warning.
 
+A misspelled heading in the list is just another column. So `densty` leaves every stake at 900, and
+`zones` leaves every interval unchecked.
+
 ## What's proved, and what's tested
-Most proofs begin once names and sheets have been parsed, and end at the values in a row of the table.
+Most proofs begin once names, sheets and the list have been parsed, and end at the values in a row.
 They're about runs that don't panic or run out of memory.
 
 Proved, for any file:
 - A sheet that doesn't end with a line break gives no rows, and counts as unreadable for every stake.
-- A CSV file that isn't temporary is taken for a sheet or for a misnamed one, and no other file is.
+- A list that doesn't end with a line break is unreadable.
+- Only `stakes.csv` is taken for the list. Any other CSV file that isn't temporary is taken for a sheet
+  or for a misnamed one, and no other file is.
 
 Proved, for any folder:
 - One version of each visit is chosen. It has the highest revision, and of those, the last name.
-- Each row of the chosen sheets is in its own stake's history once, and no other row is in any.
+- Each row of the chosen sheets is in its own stake's history once, and no other row is in any. With
+  a readable list, that's the stake that its name is listed for. If it isn't listed, it's in none, no
+  stake's melt is counted over its sheet's day, and `--once` doesn't exit with 0.
+- With an unreadable list, no melt is counted, there's a warning, and `--once` doesn't exit with 0.
+- Zones and densities change no melt, total or gap.
+- The summary has each stake that has rows, with the total and gaps of its last row, and has no other
+  total. Water is rounded to the nearest millimeter, with halves to even.
 - However many rows, sheets or names can't be read, no melt is counted over a day on which one of
   them may be about the stake. For a misnamed file, that's just the day that was read from its name,
   if any. They hold back no other interval, and each gets a warning.
@@ -88,27 +143,31 @@ Proved, for any readings of a stake:
   were given, as long as each comes from a different line of a sheet.
 - A counted interval is flagged as too fast exactly when it's past a limit by more than the
   tolerance, and it then has an alert for the log.
+- Any other is flagged `unlike_zone` exactly when it's too far from the median that was found for it,
+  and it then has an alert. Finding the neighbors and their median is only tested.
 - A row is given its stop's own melt, total, gaps and flag.
 
 Proved, of the calls that reach the disk:
-- A sheet is checked for a writer before and after it's read, and isn't parsed if one is seen.
-- A rebuild that succeeds has either saved the table of the folder as just read, or read that same
-  table back from the disk. That it's the file melt.csv is only tested.
+- A sheet or the list is checked for a writer before and after it's read, and isn't parsed if one is
+  seen. If the folder's listing has `stakes.csv`, the season is never derived as if there were no list.
+- A rebuild that succeeds has either saved each table of the folder as just read, or read that same
+  table back from the disk. That the files are melt.csv and summary.csv is only tested.
 - Apart from making and locking the output folder, files are only changed by the library's `io.save`,
   which replaces one in a single step.
 
 Only tested:
-- Listing the folder, and the rest of parsing names and sheets, such as which day a name gives, and
-  that a good sheet is accepted.
+- Listing the folder, and the rest of parsing names, sheets and the list, such as which day a name
+  gives, which stake a spelling is listed for, and that a good sheet or list is accepted.
 - That each chosen version is paired with the sheet that was read for it. The proof of that step
   only covers a reader that doesn't use the disk.
-- The table's other columns, that every row is written, its text, and the writing of the log.
-- Watching, retrying, the lock, the rest of the exit codes, and that the table is whole after a crash.
+- The tables' other columns, which density is used, that every row is written and in what order, their
+  text, and the writing of the log.
+- Watching, retrying, the lock, the rest of the exit codes, and that each table is whole after a crash.
 
-The tests compare every column of the table, the warnings and the exit code with a plain model, on
+The tests compare every column of both tables, the warnings and the exit code with a plain model, on
 seasons with many faults at once. They also run the watcher on a simulated machine, through power
 cuts and a failing disk, and scripts run it on real files. A season of 336,000 readings takes about
-0.6 s and 150 MB to rebuild.
+0.6 s and 160 MB to rebuild, even with its 1,000 stakes in one zone.
 
-Checked at run time: a length is tested against its range as it's read. An overflow, or an index out
-of range, would stop the program and leave the last table.
+Checked at run time: a length or a density is tested against its range as it's read. An overflow, or
+an index out of range, would stop the program and leave the last tables.

@@ -1,9 +1,10 @@
 # Notes
 
 ## Open questions
-- **May summary.csv lag behind melt.csv?** Two files can't be replaced in one step, so melt.csv goes
-  first. If the run is killed or the disk fails between the two, the summary has the earlier totals
-  until the next try. Removing it first would close that, but it would go missing at every change.
+- **Should `x` ever strike out an extension?** Leaving out a row that notes one would make the new
+  section pass for melt, against rule 1. So such a row loses its `exposed_cm`, but its extension stands
+  (see "Struck rows"). An extension that was noted but never made can't be struck out, then, and still
+  needs a corrected sheet. Striking that out would take a mark of its own.
 
 ## Rules that must always hold
 1. A reading taken right after an extension starts a new baseline, and never counts as melt.
@@ -19,7 +20,23 @@
    and replaced revisions aside.
 10. With a list, a row under an unlisted name or another spelling never makes an extension pass for
     melt.
-11. Zones change no melt, total or gap, and the summary's totals are those of melt.csv.
+11. Zones change no melt, total or gap, and the summary's totals are those of melt.csv. But melt.csv
+    is replaced first, so after a crash or a disk failure the summary may lag until the next try.
+12. A struck `exposed_cm` never goes into any melt, total or median.
+13. Sheets with no `struck` column give the tables that they would if nothing could be struck out.
+
+## Struck rows
+- A row with `x` under `struck` and no extension is as if it weren't there, whatever its other cells say.
+- A struck row with anything under `extended_to_cm` stays, with no `exposed_cm`, if an interval between
+  its stake's unstruck rows would run over its time, or start or end at it. Otherwise it's left out. So
+  is one whose stake has an unstruck row for the same time that notes an extension too.
+- A struck extension's length is taken as `?`, with no warning, if it can't be read, or if it's the row's
+  only length and so must be what was struck.
+- A struck extension that stays conflicts with a row for the same time that has no extension, or with
+  another struck one of a different length.
+- A struck extension whose time or stake can't be read, or whose stake isn't listed, can't be placed.
+  It holds back its day, with a warning and exit code 3, as if it weren't struck (rules 6 and 10).
+- Any other mark counts like a bad length. The row's warning names `struck`, whatever else is wrong.
 
 ## Other rules
 - A season is all that's in the folder, and everyone who syncs into it is trusted.

@@ -387,6 +387,97 @@ test "a neighbor is left out for a missed visit or a gap" with scenarios {
   })
 }
 
+fn sync_marked(name: Str, rows: Str) {
+  put(name, "stake,time,exposed_cm,extended_to_cm,struck\n{rows}\n")
+}
+
+// The stake and day of each row.
+fn stops_shown() -> List<Text> { table_rows().map(row => row.cut(' ').0.replace("2026-", "")) }
+
+test "a misread length is struck out, then marked wrongly, and then struck again" with scenarios {
+  with_empty_folder(() => {
+    sync("2026-07-01_north.csv", "S1,09:30,100,")
+    sync_marked("2026-07-05_north.csv", "S1,09:30,212.5,,x")
+    sync_marked("2026-07-09_north.csv", "S1,09:30,144,,")
+    expect warnings_of_run() == []
+    struck = melt_table()
+    expect table_rows() == [
+      "S1,2026-07-01 09:30:00,100.0,,,,,,0.0,0,,2026-07-01_north.csv,2",
+      "S1,2026-07-09 09:30:00,144.0,,2026-07-01 09:30:00,8.00,44.0,5.50,44.0,0,,2026-07-09_north.csv,2",
+    ]
+    expect summary_rows() == ["S1,,44.0,396,0,0,1"]
+
+    sync_marked("2026-07-05_north_r2.csv", "S1,09:30,212.5,,no")
+    expect expect_run(3, "0.0,1,unreadable").contains(`stake="S1" reason="struck isn't x or empty"`)
+    expect stops_shown() == ["S1,07-01", "S1,07-09"] and flags() == ["S1 2026-07-09 unreadable"]
+    expect summary_rows() == ["S1,,0.0,0,1,0,0"]
+
+    put("2026-07-05_north_r3.csv", "Struck,{header} X ,S1,noon,12O,\n")
+    expect warnings_of_run() == [] and melt_table() == struck
+    expect summary_rows() == ["S1,,44.0,396,0,0,1"]
+  })
+}
+
+test "a struck reading conflicts with no other, and its stake needn't be listed" with scenarios {
+  with_empty_folder(() => {
+    put("stakes.csv", "stake\nS1\n")
+    sync("2026-07-01_north.csv", "S1,09:30,100,")
+    sync("2026-07-05_north.csv", "S1,09:30,120,")
+    sync_marked("2026-07-05_south.csv", "S1,09:30,170,,x\nS99,10:00,55,,x")
+    expect warnings_of_run() == [] and flags() == []
+    expect stops_shown() == ["S1,07-01", "S1,07-05"] and summary_rows() == ["S1,,20.0,180,0,0,1"]
+
+    sync_marked("2026-07-05_south.csv", "S99,10:00,55,,yes")
+    expect expect_run(3, "0.0,1,unreadable")
+      .contains("stake S99 is not listed, and struck isn't x or empty")
+  })
+}
+
+test "a first, a last and an only reading are struck out" with scenarios {
+  with_empty_folder(() => {
+    sync_marked("2026-07-01_north.csv", "A,09:00,900,,x\nB,09:30,50,,x\nC,10:00,,,maybe")
+    sync("2026-07-05_north.csv", "A,09:00,100,")
+    sync("2026-07-09_north.csv", "A,09:00,130,")
+    sync_marked("2026-07-13_north.csv", "A,09:00,16,,x")
+    expect warnings_of_run() == [] and flags() == [] and stops_shown() == ["A,07-05", "A,07-09"]
+    expect summary().lines()[1..] == ["A,,2026-07-05 09:00:00,2026-07-09 09:00:00,30.0,270,0,0,1"]
+  })
+}
+
+test "the neighbors go by the rows that remain" with scenarios {
+  with_empty_folder(() => {
+    put("stakes.csv", "stake,zone\nA,low\nB,low\nC,low\nD,low\n")
+    sync_visit(1, ["100", "100", "100", "100"])
+    sync_marked(
+      "2026-07-08_north.csv",
+      "A,09:30,140,,\nB,09:30,140,,\nC,09:30,140,,\nD,09:30,410,,x",
+    )
+    sync_visit(15, ["180", "180", "180", "240"])
+    expect warnings_of_run() is [warning]
+      and warning.ends_with(`flag="unlike_zone" melt_cm=140.0 median_cm=80.00`)
+    expect stops_shown().size == 11 and not stops_shown().has("D,07-08")
+    expect flags() == ["D 2026-07-15 unlike_zone"]
+    expect summary_rows() == [
+      "A,LOW,80.0,720,0,0,2",
+      "B,LOW,80.0,720,0,0,2",
+      "C,LOW,80.0,720,0,0,2",
+      "D,LOW,140.0,1260,0,1,0",
+    ]
+  })
+}
+
+test "striking out a row doesn't make its extension pass for melt" with scenarios {
+  with_visits_around(() => {
+    put("stakes.csv", "stake,also\nS1,S01\n")
+    sync_marked("2026-07-05_north.csv", "{each("S1", "S01")},09:30,912.5,220,x")
+    expect expect_run(0, "70.0,1,") == "info: wrote the melt table stakes=1\n"
+    expect flags() == ["S1 2026-07-05 not_measured"] and not melt_table().contains("912.5")
+
+    sync_marked("2026-07-05_north.csv", "{each("S1,noon", "S99,09:30", ",09:30")},912.5,220,x")
+    expect expect_run(3, "0.0,1,unreadable").contains("warn: unreadable")
+  })
+}
+
 test "folders that won't do are refused" with scenarios {
   with_first_visit(() => {
     expect run_command(each("nowhere out", "--once nowhere out", "--once nowhere nowhere/out"))

@@ -16,6 +16,11 @@ pub fn Sheet.unreadable(take reason: Text, line: Int? = none) -> Sheet {
   Sheet { faults: [Fault { reason, line }] }
 }
 
+// A bad stake hides a row's other faults, but not a bad mark, since a good one might clear it.
+pub fn Fault.noting_mark(take self, has_bad_mark: Bool) -> Fault {
+  if has_bad_mark { Fault { ..self, reason: "{@reason}, and {bad_mark}" } } else { self }
+}
+
 // A bad cell spoils only its own row. If the table itself is broken, no row can be trusted.
 pub fn parse(name: Str, day: Date, contents: [u8]) -> Sheet {
   // A sheet that stops partway through a line gives no rows, and casts doubt on every stake.
@@ -37,16 +42,27 @@ type Column = stake | time | exposed_cm | extended_to_cm
 
 type BadCell { reason: Text }
 
+// What a row has under `struck`. That column is optional.
+type Mark = blank | struck | bad
+
+pub const bad_mark = "struck isn't x or empty"
+
 fn Sheet.add_row(edit self, reader: csv.Reader, name: Str, day: Date) {
   // A prepared sheet lists stakes that the crew may never have reached.
   if cell(reader, :exposed_cm).is_empty() and cell(reader, :extended_to_cm).is_empty() { return }
 
+  // A reading can be struck out, but an extension can't, or it would pass for melt.
+  mark = read_mark(reader)
+  if mark == :struck and cell(reader, :extended_to_cm).is_empty() { return }
+
   stake = csv_file.read_name(cell(reader, :stake)) else {
-    @faults.push(Fault { reason: "stake isn't a name", line: reader.line })
+    @faults.push(
+      Fault { reason: "stake isn't a name", line: reader.line }.noting_mark(mark == :bad)
+    )
     return
   }
 
-  stop = read_stop(reader, name, day) catch bad {
+  stop = read_stop(reader, mark, name, day) catch bad {
     @faults.push(Fault { reason: bad.reason, line: reader.line, stake })
     return
   }
@@ -58,8 +74,23 @@ fn cell(reader: csv.Reader, column: Column) -> Str {
   unicode.trim(reader.get(column.name) else panic("the header has every column"))
 }
 
-fn read_stop(reader: csv.Reader, sheet: Str, day: Date) -> Stop {
-  time_of_day = read_time(cell(reader, :time))
+fn read_mark(reader: csv.Reader) -> Mark {
+  match unicode.trim(reader.get("struck") else "") {
+    "" => :blank
+    "x" | "X" => :struck
+    else => :bad
+  }
+}
+
+fn read_stop(reader: csv.Reader, mark: Mark, sheet: Str, day: Date) -> Stop {
+  if mark == :bad { fail BadCell { reason: bad_mark } }
+
+  moment = day.at(read_time(cell(reader, :time)))
+  if mark == :struck {
+    work = Work.extended(read_struck_extension(reader))
+    return Stop { time: moment, found: none, work, sheet, line: reader.line }
+  }
+
   found = read_length(reader, :exposed_cm)
   work: Work = match cell(reader, :extended_to_cm) {
     "" => :untouched
@@ -67,7 +98,13 @@ fn read_stop(reader: csv.Reader, sheet: Str, day: Date) -> Stop {
     else => :extended(read_length(reader, :extended_to_cm))
   }
 
-  Stop { time: day.at(time_of_day), found, work, sheet, line: reader.line }
+  Stop { time: moment, found, work, sheet, line: reader.line }
+}
+
+// A struck row's cells needn't be readable. If this is its only length, it's the one that's struck.
+fn read_struck_extension(reader: csv.Reader) -> Length? {
+  if cell(reader, :exposed_cm).is_empty() { return none }
+  read_length(reader, :extended_to_cm) catch _ { none }
 }
 
 // A spreadsheet writes 9:30 for 09:30.

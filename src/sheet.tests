@@ -79,6 +79,49 @@ test "however the words of a name are spaced, it never names a second stake" {
   }
 }
 
+const struck_header = "stake,time,exposed_cm,extended_to_cm,struck\n"
+
+test "a struck reading is left out, whatever its cells say" {
+  cells = "{each("A", "", "=A1")},{each("09:30", "noon", "")},{each("120", "12O")},{each("", " ")}"
+  mark = each("x", "X", " x ", "\u{a0}X")
+  expect parse_text("{struck_header}{cells},{mark}\nB,10:00,50,, \n")
+    == Sheet { rows: [row("B", "10:00:00", 50, :untouched, 3)] }
+}
+
+test "the struck column may stand anywhere" {
+  contents = sheet_with([" STRUCK ", "", "x", "no"], each(0..=4), "\r\n")
+  expect parse_text(contents).rows.map(row => row.stop.found) == [120, none]
+}
+
+test "any other mark is a bad cell, and is named whatever else is wrong with its row" {
+  mark = each("no", "xx", "x x", "0", "?", "\u{d7}")
+  cells = each("09:30,120,", "09:30,,220", "noon,12O,")
+  expect parse_text("{struck_header}a,{cells},{mark}\n")
+    == Sheet { faults: [Fault { reason: "struck isn't x or empty", line: 2, stake: "A" }] }
+  expect parse_text("{struck_header}?,{cells},{mark}\n")
+    == Sheet.unreadable("stake isn't a name, and struck isn't x or empty", 2)
+}
+
+expect parse_text("{struck_header}A,09:30,,,{each("x", "maybe")}\n") == Sheet {}
+
+test "a struck row keeps its extension, and that length unless it's unreadable or the only one" {
+  cases: List<(Text, Length?)> = [
+    ("212.5,220", 220),
+    ("12O,220", 220),
+    ("120,?", none),
+    ("120,22O", none),
+    (",220", none),
+  ]
+  (lengths, after) = each(cases)
+  expect parse_text("{struck_header}A,09:30,{lengths},x\n")
+    == Sheet { rows: [row("A", "09:30:00", none, :extended(after), 2)] }
+}
+
+test "a struck extension that can't be placed is a fault" {
+  sheet = parse_text("{struck_header}A,noon,120,220,x\n?,09:30,120,220,x\n")
+  expect sheet.rows == [] and sheet.faults.map(fault => fault.stake) == ["A", none]
+}
+
 test "a broken table gives no rows" {
   expect parse_text("\n") == Sheet.unreadable("there's no stake column")
   expect parse_text("stake,time,exposed_cm,extended\nA,09:30,120,220\n")

@@ -72,7 +72,8 @@ fn Roster.rename(self, typed: Sheet) -> Sheet {
 
 fn Roster.rename_fault(self, fault: Fault) -> Fault {
   spelling = fault.stake else return fault
-  stake = @names.get(spelling) else return not_listed(spelling, fault.line)
+  stake = @names.get(spelling)
+    else return not_listed(spelling, fault.line).noting_mark(fault.reason == sheet.bad_mark)
   Fault { ..fault, stake }
 }
 

@@ -478,6 +478,34 @@ test "striking out a row doesn't make its extension pass for melt" with scenario
   })
 }
 
+test "a struck extension is left out if another row notes it for the same time" with scenarios {
+  with_visits_around(() => {
+    sync("2026-07-05_north.csv", "S1,09:30,120,220")
+    sync_marked("2026-07-05_{each("east", "south")}.csv", "S1,09:30,912.5,{each("220", "22")},x")
+    expect expect_run(0, "90.0,0,") == "info: wrote the melt table stakes=1\n"
+    expect table_rows().size == 3 and flags() == []
+
+    // With no extension of its own, this may have been read right after the struck one.
+    sync("2026-07-05_north.csv", "S1,09:30,220,")
+    expect expect_run(0, "0.0,3,conflict").contains("conflicting rows")
+  })
+}
+
+test "a struck extension is left out if no interval touches it" with scenarios {
+  with_visits_around(() => {
+    sync_marked("2026-06-30_north.csv", "S1,09:30,900,95,x")
+    sync_marked("2026-07-05_north.csv", "S2,09:30,50,150,x")
+    sync_marked("2026-07-15_south.csv", "S1,09:31,16,40,x")
+    expect warnings_of_run() == [] and stops_shown() == ["S1,07-01", "S1,07-15"]
+    expect summary_rows() == ["S1,,190.0,1710,0,0,1"]
+
+    // It's back as soon as there's a reading after it.
+    sync("2026-07-20_north.csv", "S1,09:30,65,")
+    expect warnings_of_run() == [] and flags() == ["S1 2026-07-15 not_measured"]
+    expect summary_rows() == ["S1,,215.0,1935,1,0,2"]
+  })
+}
+
 test "folders that won't do are refused" with scenarios {
   with_first_visit(() => {
     expect run_command(each("nowhere out", "--once nowhere out", "--once nowhere nowhere/out"))

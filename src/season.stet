@@ -8,6 +8,7 @@ import ./rates { Hundredths }
 import ./sheet { Fault, Row, Sheet }
 import ./stake_list { Listing, Roster, StakeList }
 import ./stops { Stop }
+import ./strikes
 import ./visits { NameKind, Version }
 
 part proofs/season
@@ -206,6 +207,7 @@ fn assemble(files: [File], take sources: List<Source>, list_fault: Unreadable?) 
     gathered.add_sheet(source)
   }
 
+  gathered.rows = strikes.remaining(take gathered.rows)
   Season { stakes: gathered.stakes(), warnings: gathered.warnings }
 }
 

@@ -88,7 +88,7 @@ fn read_stop(reader: csv.Reader, mark: Mark, sheet: Str, day: Date) -> Stop {
   moment = day.at(read_time(cell(reader, :time)))
   if mark == :struck {
     work = Work.extended(read_struck_extension(reader))
-    return Stop { time: moment, found: none, work, sheet, line: reader.line }
+    return Stop { time: moment, found: none, work, sheet, line: reader.line, is_struck: true }
   }
 
   found = read_length(reader, :exposed_cm)

@@ -113,8 +113,9 @@ test "a struck row keeps its extension, and that length unless it's unreadable o
     (",220", none),
   ]
   (lengths, after) = each(cases)
-  expect parse_text("{struck_header}A,09:30,{lengths},x\n")
-    == Sheet { rows: [row("A", "09:30:00", none, :extended(after), 2)] }
+  var kept = row("A", "09:30:00", none, :extended(after), 2)
+  kept.stop.is_struck = true
+  expect parse_text("{struck_header}A,09:30,{lengths},x\n") == Sheet { rows: [kept] }
 }
 
 test "a struck extension that can't be placed is a fault" {

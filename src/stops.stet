@@ -8,8 +8,16 @@ pub type Length = Cm where 0 <= it <= 100_000
 // An extension holds the length that was exposed right after it, unless nobody measured that.
 pub type Work = untouched | extended(Length?)
 
-// One row of a sheet. `found` is the exposed length as the crew found it, before any work.
-pub data Stop { time: Moment, found: Length?, work: Work, sheet: Text, line: Int }
+// One row of a sheet. `found` is the exposed length as the crew found it, before any work. A
+// struck stop has none, and is only there for its extension.
+pub data Stop {
+  time: Moment,
+  found: Length?,
+  work: Work,
+  sheet: Text,
+  line: Int,
+  is_struck: Bool = false,
+}
 
 // The exposed length as the crew left it, which the next interval's melt is measured from.
 pub fn Stop.baseline(self) -> Length? {

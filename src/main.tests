@@ -845,6 +845,15 @@ test "with a list, the tables and the log match a model" (seed: u64, list_seed: 
   )
 }
 
+test "with struck rows, the tables and the log match a model" (
+  seed: u64,
+  list_seed: u64,
+  strike_seed: u64,
+) with scenarios {
+  uploads = model.draw_strikes(strike_seed, each(model.draw_rounds(seed), model.draw_uploads(seed)))
+  expect_as_modeled(uploads, if each(false, true) { model.draw_list(list_seed) } else { none })
+}
+
 fn mended_unless(has_flaws: Bool, uploads: [Upload]) -> List<Upload> {
   uploads.map(upload => (if has_flaws { upload } else { upload.mended() }).with_two_stakes())
 }

@@ -12,14 +12,21 @@ type StakeName = a | b | c | d | e | f | g
 type Zone = low | high
 type Extension = no | unmeasured | to(Mm)
 
-type BadCell = stake | time | exposed | extension
+type BadCell = stake | time | exposed | extension | mark
 type BadFile = cut_short | short_row | no_column | misnamed(BadName)
 type BadName = conflict_copy | no_dashes | no_zeros | dots | day_first
 
 const bad_files: List<BadFile> =
   [BadFile.cut_short, :short_row, :no_column] + BadName.all.map(name => BadFile.misnamed(name))
 
-data Line { stake: StakeName, hour: Hour, exposed: Mm?, extension: Extension, flaw: BadCell? }
+data Line {
+  stake: StakeName,
+  hour: Hour,
+  exposed: Mm?,
+  extension: Extension,
+  flaw: BadCell?,
+  has_x: Bool = false,
+}
 
 // One file that a tablet syncs. A capital gives a second name for the same visit and revision.
 pub data Upload {
@@ -31,9 +38,14 @@ pub data Upload {
   flaw: BadFile?,
 }
 
-// Generated uploads have so many flaws that few intervals count, so tests also try them without.
+// Generated uploads have so many flaws and strikes that few intervals count, so tests also try them
+// without.
 pub fn Upload.mended(self) -> Upload {
-  Upload { ..self, lines: @lines.map(line => Line { ..line, flaw: none }), flaw: none }
+  Upload {
+    ..self,
+    lines: @lines.map(line => Line { ..line, flaw: none, has_x: false }),
+    flaw: none,
+  }
 }
 
 // Among all the names, few generated rows would be about the same stake.
@@ -61,20 +73,31 @@ fn Upload.is_misnamed(self) -> Bool { @flaw is some(:misnamed(_)) }
 
 pub fn Upload.contents(self) -> Text {
   last_heading = if @flaw == :no_column { "extended" } else { "extended_to_cm" }
-  var text = "stake,time,exposed_cm,{last_heading}\n"
-  for line in @lines { text.add("{line.cells()}\n") }
+  has_marks = @lines.any(line => line.mark() != "")
+  var text = "{if has_marks { "struck," } else { "" }}stake,time,exposed_cm,{last_heading}\n"
+  for line in @lines {
+    if has_marks { text.add("{line.mark()},") }
+    text.add("{line.cells()}\n")
+  }
+
   if @flaw == :cut_short { text.add("a,12:00,100,") }
   if @flaw == :short_row { text.add("a,12:00,1\n") }
   text
 }
 
+fn Line.mark(self) -> Text {
+  if @flaw == :mark { "no" } else if @has_x { "x" } else { "" }
+}
+
 fn Line.cells(self) -> Text {
+  if @mark() == "x" and @flaw is not none and @extension == :no { return "?,noon,1OO," }
   match @flaw {
     none => "{@stake.name},{@hour}:00,{@lengths()}"
     some(:stake) => "?,{@hour}:00,100,200"
     some(:time) => "{@stake.name},noon,100,200"
     some(:exposed) => "{@stake.name},{@hour}:00,1OO,200"
     some(:extension) => "{@stake.name},{@hour}:00,100,yes"
+    some(:mark) => "{@stake.name},{@hour}:00,100,200"
   }
 }
 
@@ -89,6 +112,22 @@ fn Line.lengths(self) -> Text {
 }
 
 fn Line.is_blank(self) -> Bool { @exposed is none and @extension == :no }
+
+// All that's left of a struck line is its extension, if it has one.
+fn Line.after_strike(self) -> Line? {
+  if @mark() != "x" { return self }
+  if @extension == :no { return none }
+  match @flaw {
+    none => Line {
+      ..self,
+      exposed: none,
+      extension: if @exposed is none { :unmeasured } else { @extension },
+    }
+    some(:exposed) => Line { ..self, exposed: none, extension: :to(2000), flaw: none }
+    some(:extension) => Line { ..self, exposed: none, extension: :unmeasured, flaw: none }
+    else => self
+  }
+}
 
 fn Line.length_left(self) -> Mm? {
   match @extension {
@@ -137,6 +176,15 @@ fn Reading.hours(self) -> Int { @day * 24 + @line.hour }
 fn Reading.time(self) -> Text { "2026-07-0{@day} {@line.hour}:00:00" }
 fn Reading.place(self) -> Text { "\"{@sheet}:{@line_number}\"" }
 
+// Whether an interval that's made of unstruck readings would miss this struck one's extension.
+fn Reading.would_be_missed(self, readings: [Reading]) -> Bool {
+  others = readings.filter(other => other.line.stake == @line.stake and not other.line.has_x)
+  if others.any(other => other.hours() == @hours() and other.line.extension != :no) { return false }
+  others.any(
+    from => others.any(to => from.hours() < to.hours() and from.hours() <= @hours() <= to.hours())
+  )
+}
+
 // Something that can't be read. With no stake, it may be about any.
 data Doubt { day: Day, stake: StakeName? }
 
@@ -180,7 +228,8 @@ pub fn expected(uploads: [Upload], list: StakeList? = none) -> Outcome {
       place = if has_line { "{sheet} line={file.lines.size + 2}" } else { sheet }
       outcome.warnings.push("unreadable sheet {place}")
     } else {
-      for i, typed in file.lines {
+      for i, written in file.lines {
+        typed = written.after_strike() else continue
         line = if listed is some(rows) { typed.as_listed(rows) } else { typed }
         if line.flaw == :stake {
           doubts.push(Doubt { day: file.day, stake: none })
@@ -197,6 +246,7 @@ pub fn expected(uploads: [Upload], list: StakeList? = none) -> Outcome {
     }
   }
 
+  readings = readings.filter(reading => not reading.line.has_x or reading.would_be_missed(readings))
   readings.sort_by(reading => (reading.hours(), reading.sheet[..], reading.line_number))
   list_rows = listed else []
   for stake in StakeName.all {
@@ -378,6 +428,27 @@ fn draw_lines(edit rng: random.Rng, flaws_in_16: Int) -> List<Line> {
   }
 
   lines
+}
+
+// Strikes out some lines, and writes a few of them again, as a crew would.
+pub fn draw_strikes(seed: u64, take uploads: List<Upload>) -> List<Upload> {
+  var rng = random.new(seed)
+  strikes_in_8 = 1 + rng.below(4)
+  for edit upload in uploads {
+    var lines = List<Line>()
+    for line in upload.lines {
+      has_x = rng.below(8) < strikes_in_8
+      lines.push(Line { ..line, has_x })
+      if has_x and rng.below(4) == 0 {
+        extension: Extension = if rng.below(2) == 0 { line.extension } else { :to(1000) }
+        lines.push(Line { ..line, exposed: 1000 + rng.below(400), extension })
+      }
+    }
+
+    upload.lines = lines
+  }
+
+  uploads
 }
 
 // A list of stakes A to F, most of them in one zone. G is usually a spelling of one of them.

@@ -129,14 +129,14 @@ fn choose_sheets(files: [File]) -> List<Version> {
 }
 
 fn assemble(files: [File], take sources: List<Source>, list_fault: Unreadable?) -> Season {
-  claim has_just(result.stakes, rows_of(sources))
+  claim has_just(result.stakes, remaining_rows(sources))
 
   // An interval is held back just when something that can't be read may be about its stake and
   // days.
   claim every stake in result.stakes {
     has_right_steps(
       stake,
-      rows_of(sources),
+      remaining_rows(sources),
       day => is_in_doubt(stake.name, day, files, sources, list_fault),
     )
   }

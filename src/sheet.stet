@@ -48,6 +48,18 @@ type Mark = blank | struck | bad
 pub const bad_mark = "struck isn't x or empty"
 
 fn Sheet.add_row(edit self, reader: csv.Reader, name: Str, day: Date) {
+  // A struck row gives no exposed length. With no extension it gives nothing at all, and with one
+  // it's never dropped unreported. No other row is taken for struck.
+  spec is_struck = unicode.trim(reader.get("struck") else "") is "x" | "X"
+  claim @rows == old @rows
+    or (@rows.last() is some(row)
+      and @rows == old @rows + [row]
+      and row.stop.is_struck == is_struck
+      and if is_struck { row.stop.found is none and row.stop.work is :extended(_) })
+  claim if is_struck {
+    (self == old self) == cell(reader, :extended_to_cm).is_empty()
+  }
+
   // A prepared sheet lists stakes that the crew may never have reached.
   if cell(reader, :exposed_cm).is_empty() and cell(reader, :extended_to_cm).is_empty() { return }
 

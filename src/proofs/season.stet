@@ -29,6 +29,10 @@ spec fn is_replaced(version: Version, files: [File]) -> Bool {
 
 spec fn rows_of(sources: [Source]) -> [Row] { sources.flat_map(source => source.sheet.rows) }
 
+spec fn remaining_rows(sources: [Source]) -> [Row] {
+  rows_of(sources).filter(row => strikes.stays(row, rows_of(sources)))
+}
+
 spec fn stops_at(stake: Str, rows: [Row]) -> [Stop] {
   rows.filter(row => row.stake == stake).map(row => row.stop)
 }
@@ -100,6 +104,7 @@ pub proof fn order_of_names_is_ignored(
 
 // With a list, a row is in the history of the stake that it's listed for, where any extension that
 // it notes starts a new baseline. If it isn't listed, no stake has any melt counted over its day.
+// A struck row may be left out, so long as no interval is counted over its extension.
 pub proof fn no_name_hides_a_row(
   file_names: [Text],
   load: fn(Version) -> Sheet,
@@ -112,8 +117,14 @@ pub proof fn no_name_hides_a_row(
 
   claim if derive(file_names, load, :readable(roster)) returns season {
     match roster.names.get(row.stake) {
-      some(name) => any stake in season.stakes {
-        stake.name == name and stake.history.entries.map(entry => entry.stop).has(row.stop)
+      some(name) => if row.stop.is_struck {
+        every stake in season.stakes {
+          if stake.name == name { respects(stake, row.stop) }
+        }
+      } else {
+        any stake in season.stakes {
+          stake.name == name and stake.history.entries.map(entry => entry.stop).has(row.stop)
+        }
       }
       none => not season.is_complete() and every stake in season.stakes {
         entries = stake.history.entries
@@ -135,7 +146,12 @@ pub proof fn no_name_hides_a_row(
     match roster.names.get(row.stake) {
       some(name) => {
         rows_of_has(sources, source, Row { stake: name, stop: row.stop })
-        prove stops_at(name, rows_of(sources)).has(row.stop)
+        no_strike_hides_an_extension(files, sources, none, Row { stake: name, stop: row.stop })
+        stop_remains(sources, name, row.stop)
+        if not row.stop.is_struck {
+          prove remaining_rows(sources).has(Row { stake: name, stop: row.stop })
+          prove stops_at(name, remaining_rows(sources)).has(row.stop)
+        }
       }
       none => {
         prove every name: Text { is_in_doubt(name, version.visit.day, files, sources, none) }
@@ -143,6 +159,97 @@ pub proof fn no_name_hides_a_row(
       }
     }
   }
+}
+
+// If this stop notes an extension, no counted interval runs over it. One may start or end at its
+// time, but only on a stop that notes an extension too.
+spec fn respects(stake: Stake, stop: Stop) -> Bool {
+  every i in 1..stake.history.entries.size { interval_respects(stake, i, stop) }
+}
+
+spec fn interval_respects(stake: Stake, i: Int, stop: Stop) -> Bool {
+  entries = stake.history.entries
+  (earlier, later) = (entries[i - 1].stop, entries[i].stop)
+  if stop.work is :extended(_)
+      and entries[i].step is :melted(_)
+      and earlier.time <= stop.time <= later.time {
+    (earlier.time == stop.time and earlier.work is :extended(_))
+      or (later.time == stop.time and later.work is :extended(_))
+  }
+}
+
+// Whichever rows are struck, with a list or without, no extension passes for melt.
+proof fn no_strike_hides_an_extension(
+  files: [File],
+  sources: [Source],
+  list_fault: Unreadable?,
+  row: Row,
+) {
+  require rows_of(sources).has(row)
+
+  claim if assemble(files, sources, list_fault) returns season {
+    every stake in season.stakes {
+      if stake.name == row.stake { respects(stake, row.stop) }
+    }
+  }
+
+  if assemble(files, sources, list_fault) returns season {
+    prove every stake in season.stakes {
+      if stake.name == row.stake { respects(stake, row.stop) }
+    } by {
+      prove every i in 1..stake.history.entries.size { interval_respects(stake, i, row.stop) } by {
+        one_interval_respects(stake, i, sources, row)
+      }
+    }
+  }
+}
+
+proof fn one_interval_respects(stake: Stake, i: Int, sources: [Source], row: Row) {
+  spec entries = stake.history.entries
+  spec stops = stops_at(stake.name, remaining_rows(sources))
+
+  require rows_of(sources).has(row) and stake.name == row.stake and 1 <= i < entries.size
+  require is_permutation(entries.map(entry => entry.stop), stops)
+  require if entries[i].step is :melted(_) {
+    step_between(entries[i - 1].stop, entries[i].stop, stops, false) is :melted(_)
+  }
+
+  claim interval_respects(stake, i, row.stop)
+
+  spec earlier = entries[i - 1].stop
+  spec later = entries[i].stop
+  if row.stop.work is :extended(_)
+      and entries[i].step is :melted(_)
+      and earlier.time <= row.stop.time <= later.time {
+    prove stops.has(earlier) and stops.has(later)
+    stop_remains(sources, stake.name, earlier)
+    stop_remains(sources, stake.name, later)
+    strikes.extension_stays(
+      rows_of(sources),
+      row,
+      Row { stake: stake.name, stop: earlier },
+      Row { stake: stake.name, stop: later },
+    )
+    prove any noted in remaining_rows(sources) {
+      noted.stake == stake.name
+        and noted.stop.time == row.stop.time
+        and noted.stop.work is :extended(_)
+    }
+
+    prove any noted in stops { noted.time == row.stop.time and noted.work is :extended(_) }
+    prove any entry in entries { entry.stop.time == row.stop.time }
+    prove every j in 0..entries.size {
+      if j < i { entries[j].stop.time <= earlier.time } else { later.time <= entries[j].stop.time }
+    }
+
+    prove earlier.time == row.stop.time or later.time == row.stop.time
+  }
+}
+
+proof fn stop_remains(sources: [Source], stake: Text, stop: Stop) {
+  spec row = Row { stake, stop }
+  claim stops_at(stake, remaining_rows(sources)).has(stop)
+    == (rows_of(sources).has(row) and strikes.stays(row, rows_of(sources)))
 }
 
 proof fn rows_of_has(sources: [Source], source: Source, row: Row) {

@@ -35,6 +35,14 @@ sed -i 's/^P0-7,12:00,100,/P0-7,12:00,60,/' sheets/2026-01-01_party0.csv
 grep -q 'stake="S7".*melt_cm=42.0 median_cm=2.00' log
 [ "$(grep -c ',ICE,.*,670.0,5695,0,0,0$' out/summary.csv)" -eq 999 ]
 
+# Every row that notes a section is struck, and so is the reading that was out. No section is melt.
+sed -i -e '1s/$/,struck/' -e '1!s/[0-9]$/&,x/' -e 's/,$/,,/' -e 's/^P0-7,12:00,60,,$/&x/' sheets/2026-*
+"$PROGRAM" --once sheets out 2> log
+[ "$(cat log)" = 'info: wrote the melt table stakes=1000' ]
+[ "$(wc -l < out/melt.csv)" -eq 336000 ]
+[ "$(grep -c ',ICE,.*,604.0,5134,33,0,0$' out/summary.csv)" -eq 999 ]
+grep -q '^S7,ICE,2026-01-02 .*,602.0,5117,33,0,0$' out/summary.csv
+
 # A sheet of just the largest size is read. A larger one is unreadable, however large it is.
 mkdir edge
 header=stake,time,exposed_cm,extended_to_cm,note

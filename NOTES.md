@@ -26,17 +26,16 @@
 13. Sheets with no `struck` column give the tables that they would if nothing could be struck out.
 
 ## Struck rows
-- A row with `x` under `struck` and no extension is as if it weren't there, whatever its other cells say.
 - A struck row with anything under `extended_to_cm` stays, with no `exposed_cm`, if an interval between
-  its stake's unstruck rows would run over its time, or start or end at it. Otherwise it's left out. So
-  is one whose stake has an unstruck row for the same time that notes an extension too.
+  its stake's unstruck rows would run over its time, or start or end at it. So before the stake's first
+  reading or after its last, it's left out, until a reading arrives on its other side.
 - A struck extension's length is taken as `?`, with no warning, if it can't be read, or if it's the row's
   only length and so must be what was struck.
 - A struck extension that stays conflicts with a row for the same time that has no extension, or with
   another struck one of a different length.
-- A struck extension whose time or stake can't be read, or whose stake isn't listed, can't be placed.
-  It holds back its day, with a warning and exit code 3, as if it weren't struck (rules 6 and 10).
-- Any other mark counts like a bad length. The row's warning names `struck`, whatever else is wrong.
+- A struck extension with a bad time, or an unreadable or unlisted stake, makes `--once` exit with 3,
+  even if no interval touches its day (rules 6 and 10).
+- The warning for a mark other than `x` names `struck`, whatever else is wrong with its row.
 
 ## Other rules
 - A season is all that's in the folder, and everyone who syncs into it is trusted.

@@ -26,11 +26,30 @@ has a date that's written year first, such as `20260705` or `2026-7-5`, no melt 
 
 `exposed_cm` is the length as the crew found it. If they then drill the stake deeper or add a
 section, `extended_to_cm` is the length exposed right afterward, or `?` if nobody measured it. It's
-never the amount that was added. The first four columns are required, in any order, and others are
-ignored. No two may have the same heading. A sheet must end with a line break (LF or CRLF), or it's
-taken to be cut short, and is unreadable.
+never the amount that was added. The first four columns are required, in any order, and any others but
+`struck` are ignored. No two may have the same heading. A sheet must end with a line break (LF or
+CRLF), or it's taken to be cut short, and is unreadable.
 
 Every time is on the sheet's own day, so a reading after midnight belongs on the next day's sheet.
+
+## Striking out a reading
+If a reading is plainly wrong, add a column headed `struck` to its sheet, anywhere, and put `x` in
+its row. Every other row needs an empty cell there.
+
+    stake,time,exposed_cm,extended_to_cm,struck
+    S1,09:30,212.5,,x
+    S2,10:15,188,40,
+
+The row is left out of both tables, so S1's interval runs from its row before to its row after. It
+gets no warning, even if its cells can't be read or its stake isn't listed. Case and spaces don't
+matter, but any other mark, such as `no`, is reported like a bad length.
+
+**An extension can't be struck out,** or it would pass for melt. If S2's row were struck, it would
+lose its 188 but stay in melt.csv. The interval before it would be `not_measured`, and the next would
+run from 40. Such a row is only left out if no interval touches it, or if an unstruck row notes an
+extension for the same stake and time. So to replace a wrong `extended_to_cm`, strike the row and
+write it again, with the right length or `?`. If a struck extension has a bad time, or a stake that's
+unreadable or unlisted, it's reported and holds back its day, like any other row.
 
 ## The list of stakes
 The folder may have a list, in a file named exactly `stakes.csv`. It's watched like a sheet.
@@ -47,10 +66,10 @@ list can't be read, or has a bad cell or a name twice, it's reported, names are 
 melt is counted at all.
 
 ## The melt table
-`melt.csv` has a row for each row of the current sheets, by stake and then by time. Each has the
-interval that ends there (`since`, `days`, `melt_cm`, `cm_per_day`), the stake's `cumulative_cm`, and
-the `sheet` and `line` that it came from. `gaps` is the number of intervals so far that weren't
-counted, so a total is complete only if that's 0.
+`melt.csv` has a row for each row of the current sheets that isn't struck out, by stake and then by
+time. Each has the interval that ends there (`since`, `days`, `melt_cm`, `cm_per_day`), the stake's
+`cumulative_cm`, and the `sheet` and `line` that it came from. `gaps` is the number of intervals so far
+that weren't counted, so a total is complete only if that's 0.
 
 | `flag` | Meaning | Counted |
 |-|-|-|
@@ -102,7 +121,7 @@ it's unlike its zone.
   sheet over it. Once there's an `_r2`, an edit of the first file is ignored with no warning.
 
 A misspelled heading in the list is just another column. So `densty` leaves every stake at 900, and
-`zones` leaves every interval unchecked.
+`zones` leaves every interval unchecked. Likewise, an `x` under a sheet's `struk` strikes nothing out.
 
 ## What's proved, and what's tested
 Most proofs begin once names, sheets and the list have been parsed, and end at the values in a row.
@@ -111,14 +130,21 @@ They're about runs that don't panic or run out of memory.
 Proved, for any file:
 - A sheet that doesn't end with a line break gives no rows, and counts as unreadable for every stake.
 - A list that doesn't end with a line break is unreadable.
+- A row that's marked `x` is read with no exposed length. It's skipped without a word just if its
+  `extended_to_cm` is empty, and no other row is taken for struck. That's proved of each row's cells,
+  and splitting a sheet into rows is only tested.
 - Only `stakes.csv` is taken for the list. Any other CSV file that isn't temporary is taken for a sheet
   or for a misnamed one, and no other file is.
 
 Proved, for any folder:
 - One version of each visit is chosen. It has the highest revision, and of those, the last name.
-- Each row of the chosen sheets is in its own stake's history once, and no other row is in any. With
-  a readable list, that's the stake that its name is listed for. If it isn't listed, it's in none, no
-  stake's melt is counted over its sheet's day, and `--once` doesn't exit with 0.
+- Each unstruck row of the chosen sheets is in its own stake's history once. With a readable list,
+  that's the stake that its name is listed for. If it isn't listed, it's in none, no stake's melt is
+  counted over its sheet's day, and `--once` doesn't exit with 0.
+- The same goes for a struck row that notes an extension, but it's in the history just if an interval
+  between unstruck rows would touch it, and none of those notes an extension for its time. No other
+  row is in any history.
+- Whichever rows are struck, no counted interval runs over an extension that was read for its stake.
 - With an unreadable list, no melt is counted, there's a warning, and `--once` doesn't exit with 0.
 - Zones and densities change no melt, total or gap.
 - The summary has each stake that has rows, with the total and gaps of its last row, and has no other
@@ -157,7 +183,9 @@ Proved, of the calls that reach the disk:
 
 Only tested:
 - Listing the folder, and the rest of parsing names, sheets and the list, such as which day a name
-  gives, which stake a spelling is listed for, and that a good sheet or list is accepted.
+  gives, which stake a spelling is listed for, the length of a struck extension, what a bad mark does,
+  and that a good sheet or list is accepted.
+- That sheets with no `struck` column give the tables that they always did.
 - That each chosen version is paired with the sheet that was read for it. The proof of that step
   only covers a reader that doesn't use the disk.
 - The tables' other columns, which density is used, that every row is written and in what order, their

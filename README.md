@@ -124,72 +124,74 @@ A misspelled heading in the list is just another column. So `densty` leaves ever
 `zones` leaves every interval unchecked. Likewise, an `x` under a sheet's `struk` strikes nothing out.
 
 ## What's proved, and what's tested
-Most proofs begin once names, sheets and the list have been parsed, and end at the values in a row.
-They're about runs that don't panic or run out of memory.
+The proofs start from what was read, and end at the values in a table's row. So a mistake in reading
+a file, such as a missed extension or a bad sheet that's taken for good, is caught only by the tests,
+apart from the first four rules below. The proofs are about runs that don't panic or run out of memory.
 
-Proved, for any file:
+Proved, of reading a file:
 - A sheet that doesn't end with a line break gives no rows, and counts as unreadable for every stake.
 - A list that doesn't end with a line break is unreadable.
-- A row that's marked `x` is read with no exposed length. It's skipped without a word just if its
-  `extended_to_cm` is empty, and no other row is taken for struck. That's proved of each row's cells,
-  and splitting a sheet into rows is only tested.
+- A row is taken for struck only if it's marked `x`, and then its exposed length isn't kept. If it has
+  anything under `extended_to_cm`, it's read as an extension or reported. If not, it's skipped.
 - Only `stakes.csv` is taken for the list. Any other CSV file that isn't temporary is taken for a sheet
   or for a misnamed one, and no other file is.
 
-Proved, for any folder:
-- One version of each visit is chosen. It has the highest revision, and of those, the last name.
-- Each unstruck row of the chosen sheets is in its own stake's history once. With a readable list,
-  that's the stake that its name is listed for. If it isn't listed, it's in none, no stake's melt is
-  counted over its sheet's day, and `--once` doesn't exit with 0.
-- The same goes for a struck row that notes an extension, but it's in the history just if an interval
-  between unstruck rows would touch it, and none of those notes an extension for its time. No other
-  row is in any history.
+Proved, of putting the sheets together:
+- One version of each visit is chosen. It has the highest revision, or in a tie, the name that sorts last.
+- Each unstruck row that was read from those sheets is in its own stake's history once. With a readable
+  list, that's the stake that its name is listed for.
+- A struck row that notes an extension is in the history exactly when an interval between unstruck rows
+  would touch it, and no unstruck row notes an extension for that stake and time. Histories have no
+  other rows.
+- A row of either kind whose stake isn't in a readable list is in no history. No stake's melt is
+  counted over its day, and `--once` doesn't exit with 0.
 - Whichever rows are struck, no counted interval runs over an extension that was read for its stake.
+- No melt is counted over a day on which an unreadable row or sheet may be about the stake, or over the
+  day that was read from a misnamed file's name. These hold back no other interval, and each gets a warning.
 - With an unreadable list, no melt is counted, there's a warning, and `--once` doesn't exit with 0.
-- Zones and densities change no melt, total or gap.
-- The summary has each stake that has rows, with the total and gaps of its last row, and has no other
-  total. Water is rounded to the nearest millimeter, with halves to even.
-- However many rows, sheets or names can't be read, no melt is counted over a day on which one of
-  them may be about the stake. For a misnamed file, that's just the day that was read from its name,
-  if any. They hold back no other interval, and each gets a warning.
-- `--once` doesn't exit with 0 if a listed file is misnamed, or loses a tie for a visit's highest
-  revision.
-- The season is the same, with its melts and totals, in whatever order the files are listed, as long
-  as they read the same.
+- As long as the list is readable, its zones and densities change no melt, total or gap.
+- `--once` doesn't exit with 0 if it finds a misnamed CSV file, or a tie for a visit's highest revision.
+- The order in which the files are found changes no melt, total or warning.
 
-Proved, for any readings of a stake:
-- An interval's melt runs from the length after any extension at one stop to the length before any
+Proved, of each stake's history:
+- An interval's melt runs from the length after any extension at one row to the length before any
   at the next. So if the readings are right and every extension is noted, it's just what the ice lost.
 - An interval is counted unless it takes no time, lacks a length, has conflicting rows at one end,
   or touches a day that can't be read. Its flag says which.
 - Cumulative melt is the sum of the interval melts, and `gaps` is the number of intervals that are
-  flagged `not_measured`, `conflict` or `unreadable`. If `gaps` is 0, the readings are right and every
-  extension is noted, the total is all that the ice has lost since the first stop.
-- A history is in the order of time. Its order, melts and totals are the same however the readings
-  were given, as long as each comes from a different line of a sheet.
-- A counted interval is flagged as too fast exactly when it's past a limit by more than the
-  tolerance, and it then has an alert for the log.
-- Any other is flagged `unlike_zone` exactly when it's too far from the median that was found for it,
-  and it then has an alert. Finding the neighbors and their median is only tested.
-- A row is given its stop's own melt, total, gaps and flag.
+  flagged `not_measured`, `conflict` or `unreadable`.
+- If `gaps` is 0, the readings are right and every extension is noted, the total is all that the ice
+  lost between the stake's first and last rows. An unreadable sheet from an earlier or later day adds
+  no gap, so check `first` and `last` too.
+- A history is in the order of time, and is the same in whatever order its rows arrived.
+- A counted interval is flagged as too fast, with a warning, exactly when it's past a limit by more
+  than the tolerance.
+- Any other counted interval is flagged `unlike_zone`, with a warning, exactly when it's too far from
+  the median that was found for it. Finding the neighbors and their median is only tested.
+- A row of melt.csv is given the melt, total, gaps and flag that its history has for it.
+- The summary has each stake that has rows, with the total and gaps of its last row, and has no other
+  total. Water is rounded to the nearest millimeter, with halves to even.
 
-Proved, of the calls that reach the disk:
-- A sheet or the list is checked for a writer before and after it's read, and isn't parsed if one is
-  seen. If the folder's listing has `stakes.csv`, the season is never derived as if there were no list.
-- A rebuild that succeeds has either saved each table of the folder as just read, or read that same
-  table back from the disk. That the files are melt.csv and summary.csv is only tested.
-- Apart from making and locking the output folder, files are only changed by the library's `io.save`,
-  which replaces one in a single step.
+Proved, of using the disk:
+- A sheet or the list is checked for a writer before and after it's read, and isn't used if one is
+  seen. Linux only shows a writer for a local file, and only to the file's owner or root.
+- If `stakes.csv` is found in the folder, the sheets are never treated as if there were no list.
+- A rebuild that succeeds has saved each table, or has found that same table already on the disk.
+- Apart from making and locking the output folder, the program only changes a file by the library's
+  `io.save`, which replaces it in a single step.
 
 Only tested:
-- Listing the folder, and the rest of parsing names, sheets and the list, such as which day a name
-  gives, which stake a spelling is listed for, the length of a struck extension, what a bad mark does,
-  and that a good sheet or list is accepted.
+- Finding the files, and which day, party and revision a name gives.
+- The rest of reading a sheet or the list: splitting it into rows, its names, times and lengths,
+  whether an unstruck row notes an extension, which stake a spelling is listed for, and what a bad
+  mark does.
+- That a good file is accepted, and that one counts as unreadable if it's broken, too large, a link,
+  still being written or may not be opened.
+- That the proved code is handed each sheet as it was read from the disk, under the list's names, and
+  the limits as they were given on the command line.
 - That sheets with no `struck` column give the tables that they always did.
-- That each chosen version is paired with the sheet that was read for it. The proof of that step
-  only covers a reader that doesn't use the disk.
-- The tables' other columns, which density is used, that every row is written and in what order, their
-  text, and the writing of the log.
+- The tables' other columns, which density is used, and that every row is written, in order, to the
+  right file. Also what a warning says, and that it reaches the log.
 - Watching, retrying, the lock, the rest of the exit codes, and that each table is whole after a crash.
 
 The tests compare every column of both tables, the warnings and the exit code with a plain model, on

@@ -63,3 +63,77 @@ These follow the documented rules, but could hurt. S1 reads 100 on 1 July and 29
 
 Also noticed: while runs of `--once` followed each other without pause, a writer that opened sheets
 with `O_NONBLOCK` was refused 8 times in 25 s, with `EAGAIN`.
+
+## 2027-01-07, second review, of 02419bf
+Two bugs, both rare, and each can give a wrong total with no warning. No panic. The code hasn't changed
+since the review above, so its bug and its points still stand.
+
+### What was tried, on the built program
+- Sheets replaced during a run in four ways, in folders of up to 1,500 files, on a disk and in memory.
+  Renaming a new copy over the same name, as rsync does, was always safe.
+- 1,500 random seasons with no `struck` column, against the build of b1755a0. The tables, the log and
+  the exit code were identical (rule 13).
+- About 790 runs with one failed system call each (`EIO`, `ESTALE`, `ENOSPC` or `EACCES`), and limits
+  on file size and open files. None exited with 0 over a wrong or old table.
+- Sheets that another program holds a lease on, as a file server does. The answers were right, though
+  a holder that never lets go stalls the run for Linux's 45 s.
+- The watcher with SHEETS as `.`, hidden, not UTF-8, or removed with OUT inside it, and with OUT
+  repointed or replaced by a file. Four minutes of constant corrections leaked no memory or open files.
+- Other line endings, inch marks, two sheets in one file, case in other alphabets, the options' edges,
+  900,000 columns, and 1.5 million bad rows (under 5 s).
+- Still not tried: a real network share, a really full disk, or a user other than root.
+
+In the cases below, as above, S1 reads 100 on 1 July and 290 on 15 July, and 5 July's sheet has
+`S1,09:30,120,220`, unless the case says otherwise.
+
+### Bug 1: a visit can vanish if its correction arrives during a run
+Put 300 sheets for other stakes in the folder too, on a local disk. While `stakewatch --once sheets out`
+is starting, move a whole `2026-07-05_north_r2.csv` with the same row into the folder, and then remove
+`2026-07-05_north.csv`. Renaming the first sheet to `_r2` does as well. Either way, the folder has a
+whole version of the visit at every moment.
+
+- **Right:** 90 cm, from either version. Or else a gap, a warning and exit code 3, since NOTES.md says
+  that a sheet that goes while the folder is being read is unreadable until the next reading.
+- **Seen:** 190 cm, with no gap or warning, and exit code 0. Neither version is used, so the extension
+  counts as melt, against rules 1 and 2. The watcher wrote the same total, and was right again once the
+  corrections stopped. After `--once`, it stays until the next run.
+- **How often:** the window is short. With a new revision every 2 ms, it was 3 of 922 runs among 300
+  sheets, and 20 of 501 among 1,500. It was seen with 200 sheets, but never with 100 or fewer, or on tmpfs.
+
+To see it with a single correction, make that during the pause that this command adds. About one party
+name in four shows it, so try `north0` to `north29`.
+
+    strace -f -o /dev/null -e inject=getdents64:delay_exit=1000000:when=3 stakewatch --once sheets out
+
+### Bug 2: case matters in a Turkish name, so a correction is counted beside its sheet
+Take just these three sheets. `IŞIK` is `Işık` in capitals.
+
+| File | Row |
+|-|-|
+| `2026-07-01_Işık.csv` | `S1,09:30,100,` |
+| `2026-07-15_Işık.csv` | `S1,16:00,160,` |
+| `2026-07-15_IŞIK_r2.csv` | `S1,09:30,158,` |
+
+- **Right:** two rows and 58 cm, as when the last file is named `_Işık_r2`. NOTES.md says that case
+  doesn't matter in a party's name, and rule 2 that only the newer readings remain. As names of stakes,
+  `Işık` and `IŞIK` are already the same.
+- **Seen:** all three rows and 60 cm, with no flag or warning, and exit code 0.
+- **Likewise:** `2026-07-05_İzmir.csv` is refused as misnamed, though its party has only letters. And
+  with no list, `İz1` and `iz1` are two stakes, so an extension under one gives the other 190 cm.
+
+### For the owner to decide
+1. **An overwrite can slip between the two checks for a writer.** If it begins after the first and ends
+   before the second, and the sheet is read at a line break, the total is 190 cm with exit code 0. That
+   happened once in about 10,000 runs under constant overwriting, and again with the run paused there.
+   README.md only promises to refuse a writer that's seen, but it also suggests overwriting to correct.
+2. **A correction that has only the corrected row drops all the others,** with no warning. An `_r2` with
+   just S2's row gives S1 190 cm. Should a revision that loses an extension get a warning?
+3. **A row that's all in one cell is skipped as a stake that wasn't reached.** So the pasted row
+   `S1;09:30;120;220,,,` gives 190 cm with no warning, even though it has both lengths.
+4. **A number that means something else under `extended_to_cm` is believed.** `0` for "none" turns
+   100 then 150 into 150 cm of melt. The amount that was added, as in `120,100`, gives 210 cm for 90.
+   Neither was flagged, and README.md doesn't list them among what can go unnoticed.
+5. **If the folder is emptied, both tables are emptied too,** with no warning. A sync tool that starts
+   afresh could do that. The tables come back with the sheets.
+6. **If a folder above SHEETS is moved, the watcher doesn't exit.** It logs one error and keeps the old
+   tables, so nothing that waits for exit code 1 will notice.

@@ -394,6 +394,8 @@ fn sync_marked(name: Str, rows: Str) {
 // The stake and day of each row.
 fn stops_shown() -> List<Text> { table_rows().map(row => row.cut(' ').0.replace("2026-", "")) }
 
+const all_three_visits: List<Text> = ["S1,07-01", "S1,07-05", "S1,07-15"]
+
 test "a misread length is struck out, then marked wrongly, and then struck again" with scenarios {
   with_empty_folder(() => {
     sync("2026-07-01_north.csv", "S1,09:30,100,")
@@ -503,6 +505,27 @@ test "a struck extension is left out if no interval touches it" with scenarios {
     sync("2026-07-20_north.csv", "S1,09:30,65,")
     expect warnings_of_run() == [] and flags() == ["S1 2026-07-15 not_measured"]
     expect summary_rows() == ["S1,,215.0,1935,1,0,2"]
+  })
+}
+
+test "a zero for no extension is a bad length" with scenarios {
+  with_empty_folder(() => {
+    sync("2026-07-01_north.csv", "S1,09:30,100,")
+    sync("2026-07-05_north.csv", "S1,09:30,120,0")
+    sync("2026-07-15_north.csv", "S1,09:30,190,")
+    expect expect_run(3, "0.0,1,unreadable").contains("extended_to_cm")
+    expect stops_shown() == ["S1,07-01", "S1,07-15"] and flags() == ["S1 2026-07-15 unreadable"]
+    expect summary_rows() == ["S1,,0.0,0,1,0,0"]
+  })
+}
+
+test "a stake may be found at 0, and drilled to 0.1" with scenarios {
+  with_empty_folder(() => {
+    sync("2026-07-01_north.csv", "S1,09:30,0,")
+    sync("2026-07-05_north.csv", "S1,09:30,20,0.1")
+    sync("2026-07-15_north.csv", "S1,09:30,70.1,")
+    expect warnings_of_run() == [] and flags() == [] and stops_shown() == all_three_visits
+    expect summary_rows() == ["S1,,90.0,810,0,0,2"]
   })
 }
 

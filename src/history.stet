@@ -159,9 +159,8 @@ fn measure(earlier: Stop, later: Stop) -> Step {
   // Melt runs from the length after any extension at one stop, to the length before any at the
   // next.
   claim match (earlier.found, earlier.work, later.found) {
-    (some(start), :untouched, some(end)) | (_, :extended(some(start)), some(end)) => {
-      result is :melted(melt) and melt == end - start
-    }
+    (some(start), :untouched, some(end)) => result is :melted(melt) and melt == end - start
+    (_, :extended(some(start)), some(end)) => result is :melted(melt) and melt == end - start
     else => result == :uncounted(:not_measured)
   }
 

@@ -1,4 +1,4 @@
-import ./stops { Length, Work }
+import ./stops { Length, NewLength, Work }
 
 fn stop_on(days: Int, found: Length?, work: Work = :untouched) -> Stop {
   Stop { time: Moment.epoch() + days * 24h, found, work, sheet: "sheet", line: days }
@@ -16,7 +16,7 @@ test "melt is how much more of the stake is exposed, in the order of time" {
 }
 
 test "drilling deeper or adding a section starts a new baseline" {
-  after: Length = each(20, 220)
+  after: NewLength = each(20, 220)
   history = History([stop_on(1, 100), stop_on(5, 120, :extended(after)), stop_on(9, after + 15)])
   expect history.steps() == [:first, :melted(20), :melted(15)]
   expect history.totals() == [0, 20, 35]

@@ -41,8 +41,8 @@ test "a bad cell spoils only its row, and names its stake" {
     "09:30,100001,",
     "09:30,1,yes",
   )
-  sheet = parse_text("{header}a,{bad}\nB,10:00,100000,0\n")
-  expect sheet.rows == [row("B", "10:00:00", 100_000, :extended(0), 3)]
+  sheet = parse_text("{header}a,{bad}\nB,10:00,100000,0.1\n")
+  expect sheet.rows == [row("B", "10:00:00", 100_000, :extended(0.1), 3)]
   expect sheet.faults is [Fault { line: some(2), stake: some("A"), .. }]
 }
 
@@ -86,6 +86,21 @@ test "a struck reading is left out, whatever its cells say" {
   mark = each("x", "X", " x ", "\u{a0}X")
   expect parse_text("{struck_header}{cells},{mark}\nB,10:00,50,, \n")
     == Sheet { rows: [row("B", "10:00:00", 50, :untouched, 3)] }
+}
+
+test "however zero is written, a stake may be found at it, but is never extended to it" {
+  zero = "{each("", " ")}{each("0", "00", "0.", "0.0", "000.0")}{each("", "\u{a0}")}"
+  expect parse_text("{header}A,09:30,{zero},\n").rows == [row("A", "09:30:00", 0, :untouched, 2)]
+
+  written = each(zero[..], ".0", "0.00", "-0", "+0", "0e0")
+  sheet = parse_text("{header}A,09:30,{each("120", "")},{written}\n")
+  expect sheet.rows == []
+  expect sheet.faults is [Fault { stake: some("A"), reason, .. }]
+    and reason.contains("extended_to_cm")
+
+  // A struck row's bad length is taken as `?`.
+  struck = parse_text("{struck_header}A,09:30,120,{written},x\n")
+  expect struck.faults == [] and struck.rows.map(row => row.stop.work) == [:extended(none)]
 }
 
 test "the struck column may stand anywhere" {

@@ -5,8 +5,12 @@ pub type Cm = Decimal(1)
 // No stake is a kilometer long. The bound is only there so that arithmetic can't overflow.
 pub type Length = Cm where 0 <= it <= 100_000
 
-// An extension holds the length that was exposed right after it, unless nobody measured that.
-pub type Work = untouched | extended(Length?)
+// The length that's exposed right after an extension. A zero there may mean "drilled flush" or "no
+// extension", so melt is never measured from one.
+pub type NewLength = Length where it > 0
+
+// An extension has no length if nobody measured it.
+pub type Work = untouched | extended(NewLength?)
 
 // One row of a sheet. `found` is the exposed length as the crew found it, before any work. A
 // struck stop has none, and is only there for its extension.

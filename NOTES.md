@@ -29,8 +29,8 @@
 - A struck row with anything under `extended_to_cm` stays, with no `exposed_cm`, if an interval between
   its stake's unstruck rows would run over its time, or start or end at it. So before the stake's first
   reading or after its last, it's left out, until a reading arrives on its other side.
-- A struck extension's length is taken as `?`, with no warning, if it can't be read, or if it's the row's
-  only length and so must be what was struck.
+- A struck extension's length is taken as `?`, with no warning, if it's zero or can't be read, or if
+  it's the row's only length and so must be what was struck.
 - A struck extension that stays conflicts with a row for the same time that has no extension, or with
   another struck one of a different length.
 - A struck extension with a bad time, or an unreadable or unlisted stake, makes `--once` exit with 3,
@@ -43,7 +43,7 @@
 - A time is HH:MM or HH:MM:SS on the sheet's day, and may have a fraction that's kept to the
   millisecond. It has no zone, so all tablets must keep one clock.
 - A length is from 0 to 100,000 cm, with at most one decimal place, and no sign or exponent. So `+100`
-  is a bad length. A shorter reading is negative melt.
+  is a bad length, and so is any zero under `extended_to_cm`. A shorter reading is negative melt.
 - Case doesn't matter in names of stakes, parties or columns. A stake's name begins with a letter or
   a digit, has no invisible characters, and is shown in capitals. Any run of spaces in it is one space.
 - A row with neither length is skipped, as a stake that wasn't reached, whatever its name or note.

@@ -26,9 +26,13 @@ has a date that's written year first, such as `20260705` or `2026-7-5`, no melt 
 
 `exposed_cm` is the length as the crew found it. If they then drill the stake deeper or add a
 section, `extended_to_cm` is the length exposed right afterward, or `?` if nobody measured it. It's
-never the amount that was added. The first four columns are required, in any order, and any others but
-`struck` are ignored. No two may have the same heading. A sheet must end with a line break (LF or
-CRLF), or it's taken to be cut short, and is unreadable.
+never the amount that was added. **Leave the cell empty for no extension, and write 0.1 for a stake
+that was drilled flush.** A zero could mean either, so there it's a bad length. An `exposed_cm` of 0
+is good.
+
+The first four columns are required, in any order, and any others but `struck` are ignored. No two may
+have the same heading. A sheet must end with a line break (LF or CRLF), or it's taken to be cut short,
+and is unreadable.
 
 Every time is on the sheet's own day, so a reading after midnight belongs on the next day's sheet.
 

@@ -113,6 +113,12 @@ fn Line.lengths(self) -> Text {
 
 fn Line.is_blank(self) -> Bool { @exposed is none and @extension == :no }
 
+// A zero under extended_to_cm is a bad length, so a struck line's is taken as unmeasured.
+fn Line.refusing_zero(self) -> Line {
+  if @flaw is not none or @extension != :to(0) { return self }
+  Line { ..self, flaw: :extension }
+}
+
 // All that's left of a struck line is its extension, if it has one.
 fn Line.after_strike(self) -> Line? {
   if @mark() != "x" { return self }
@@ -229,7 +235,7 @@ pub fn expected(uploads: [Upload], list: StakeList? = none) -> Outcome {
       outcome.warnings.push("unreadable sheet {place}")
     } else {
       for i, written in file.lines {
-        typed = written.after_strike() else continue
+        typed = written.refusing_zero().after_strike() else continue
         line = if listed is some(rows) { typed.as_listed(rows) } else { typed }
         if line.flaw == :stake {
           doubts.push(Doubt { day: file.day, stake: none })
@@ -417,7 +423,7 @@ fn draw_lines(edit rng: random.Rng, flaws_in_16: Int) -> List<Line> {
       exposed: if rng.below(8) == 0 { none } else { 1000 + rng.below(400) },
       extension: match rng.below(8) {
         0 => :unmeasured
-        1 | 2 => :to(800 + rng.below(600))
+        1 | 2 => :to(if rng.below(16) < flaws_in_16 { 0 } else { 800 + rng.below(600) })
         else => :no
       },
       flaw: if rng.below(16) < flaws_in_16 { rng.choice(BadCell.all) } else { none },

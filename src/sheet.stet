@@ -3,7 +3,7 @@ import csv
 import time { Date, TimeOfDay }
 import unicode
 import ./csv_file
-import ./stops { Cm, Length, Stop, Work }
+import ./stops { Cm, Length, NewLength, Stop, Work }
 
 pub data Row { stake: Text, stop: Stop }
 
@@ -107,16 +107,23 @@ fn read_stop(reader: csv.Reader, mark: Mark, sheet: Str, day: Date) -> Stop {
   work: Work = match cell(reader, :extended_to_cm) {
     "" => :untouched
     "?" => :extended(none)
-    else => :extended(read_length(reader, :extended_to_cm))
+    else => :extended(read_new_length(reader))
   }
 
   Stop { time: moment, found, work, sheet, line: reader.line }
 }
 
 // A struck row's cells needn't be readable. If this is its only length, it's the one that's struck.
-fn read_struck_extension(reader: csv.Reader) -> Length? {
+fn read_struck_extension(reader: csv.Reader) -> NewLength? {
   if cell(reader, :exposed_cm).is_empty() { return none }
-  read_length(reader, :extended_to_cm) catch _ { none }
+  read_new_length(reader) catch _ { none }
+}
+
+fn read_new_length(reader: csv.Reader) -> NewLength? {
+  length = try read_length(reader, :extended_to_cm)
+  NewLength.of(length) else fail BadCell {
+    reason: "extended_to_cm is zero: leave it empty for no extension, or write 0.1 for flush",
+  }
 }
 
 // A spreadsheet writes 9:30 for 09:30.
@@ -137,7 +144,8 @@ fn read_length(reader: csv.Reader, column: Column) -> Length? {
     return length
   }
 
+  least = if column == :extended_to_cm { "0.1" } else { "0" }
   fail BadCell {
-    reason: "{column.name} isn't a plain number from 0 to 100000, to one decimal place",
+    reason: "{column.name} isn't a plain number from {least} to 100000, to one decimal place",
   }
 }

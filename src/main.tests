@@ -579,6 +579,30 @@ test "whatever becomes of a sheet, at any point in a run, the table is written" 
   })
 }
 
+test "a sheet that's replaced at any point in a run is used, or its day is held back"
+    with scenarios {
+  with_visits_around(() => {
+    put("2026-07-05_north.csv", header + extension)
+    operation = each(1..=100)
+    (result, change) = sim.pause_at_file_operation(
+      operation,
+      1m,
+      () => run_command("--once sheets out"),
+      _ => {
+        put("2026-07-05_north_r2.csv", header + extension)
+        remove_file("sheets/2026-07-05_north.csv")
+      },
+    )
+
+    if operation == 100 { expect change is none }  // So no operation was left out.
+    expect (result.exit_code, summary_rows()[0], warnings_in(result.stderr).size) is (
+      0,
+      "S1,,90.0,810,0,0,2",
+      0,
+    ) | (3, "S1,,0.0,0,1,0,0", 1)
+  })
+}
+
 fn start_watching() -> HostProcess {
   watcher = start_command("sheets out")
   wait(1s)

@@ -24,6 +24,8 @@
     is replaced first, so after a crash or a disk failure the summary may lag until the next try.
 12. A struck `exposed_cm` never goes into any melt, total or median.
 13. Sheets with no `struck` column give the tables that they would if nothing could be struck out.
+14. Replacing a visit's sheet with a whole new revision, at any moment, never makes its extension pass
+    for melt.
 
 ## Struck rows
 - A struck row with anything under `extended_to_cm` stays, with no `exposed_cm`, if an interval between
@@ -67,7 +69,10 @@
 - Subfolders, and names that begin with `.` or `~` or end with `~`, are ignored. Any other file that
   isn't CSV only gets a warning.
 - Removing a sheet removes its readings. If it goes while the folder is being read, it's unreadable
-  until the next reading.
+  until the next reading, unless a higher revision was found.
+- If the folder changes while it's listed, and no events say how, as on a network share, it's listed
+  again, up to 20 times in about a second. Then the reading fails as it does for a failing disk: the
+  last tables stay, and `--once` exits with 1.
 - Only `stakes.csv`, in just those letters, is the list. `Stakes.csv` is a misnamed file.
 - With a list, a row whose name isn't in it has no readable stake, even if it also has a bad time or
   length. So a list that has only its headings leaves out every row.

@@ -7,15 +7,17 @@ arrive or are corrected. A reading just after a stake extension never counts as 
     tmp/stakewatch --once example tmp/results    # writes melt.csv and summary.csv there, and exits
     tmp/stakewatch example tmp/results           # keeps them up to date until Ctrl-C
 
-Warnings go to standard error. The exit code is 1 if a folder can't be used, 2 for a wrong command
-line, and 3 if `--once` wrote the tables but couldn't read the list or all of a sheet, met a stake
-that isn't listed, or left out a CSV file because of its name. A temporary file, or one that a higher
-revision replaced, doesn't count.
+Warnings go to standard error. The exit code is 1 if a folder can't be used, or changes too fast for
+`--once` to list it, and 2 for a wrong command line. It's 3 if `--once` wrote the tables but couldn't
+read the list or all of a sheet, met a stake that isn't listed, or left out a CSV file because of its
+name. A temporary file, or one that a higher revision replaced, doesn't count.
 
 ## Sheets
 A sheet is a CSV file named for its day and party, such as `2026-07-05_north.csv`. A party's name
 has only letters and digits. To correct a sheet, overwrite its highest revision, or add
 `2026-07-05_north_r2.csv`, then `_r3` and so on. The highest revision replaces the whole visit.
+It may arrive at any moment, so long as it's there before the old one is removed. A run that finds the
+sheet gone as it reads says so, and counts no melt over that day.
 
 Any other CSV file but the list is reported as unreadable, and none of its rows are used. If its name
 has a date that's written year first, such as `20260705` or `2026-7-5`, no melt is counted over that day.
@@ -123,6 +125,8 @@ it's unlike its zone.
   the median, so a long interval can hide a whole section.
 - **A correction that's overwritten, or made to a replaced revision.** A stale tablet can sync the old
   sheet over it. Once there's an `_r2`, an edit of the first file is ignored with no warning.
+- **Two corrections of one visit within a tick of the folder's clock, where there are no events,** as on
+  a network share. If both come just as a run lists the folder, that run can miss the visit.
 
 A misspelled heading in the list is just another column. So `densty` leaves every stake at 900, and
 `zones` leaves every interval unchecked. Likewise, an `x` under a sheet's `struk` strikes nothing out.
@@ -185,7 +189,7 @@ Proved, of using the disk:
   `io.save`, which replaces it in a single step.
 
 Only tested:
-- Finding the files, and which day, party and revision a name gives.
+- Finding the files, even as they're being replaced, and which day, party and revision a name gives.
 - The rest of reading a sheet or the list: splitting it into rows, its names, times and lengths,
   whether an unstruck row notes an extension, which stake a spelling is listed for, and what a bad
   mark does.

@@ -1,6 +1,7 @@
 // The folder that the tablets sync into, and the folder that gets the tables.
 import io
 import ./csv_file { Unreadable }
+import ./folder_names
 import ./season { Season }
 import ./sheet { Sheet }
 import ./stake_list { StakeList }
@@ -12,7 +13,7 @@ const max_sheet_bytes = 10_000_000
 pub data Folders { sheets: Path, output: Path }
 
 // A sheet that can't be read is only a warning. But this fails if the machine is at fault, as when
-// a share is down, so that the last good table is kept.
+// a share is down, or if the folder can't be listed for sure, so that the last good table is kept.
 pub fn Folders.read_season(self) -> Season {
   // No sheet is parsed unless it has passed the checks for a writer.
   claim before sheet.parse(name, _, contents) {
@@ -30,7 +31,7 @@ pub fn Folders.read_season(self) -> Season {
 
   // Others fill this folder, so it's opened in the way that follows no link.
   folder = io.Folder.open_to_read(@sheets)
-  names = folder.list_names().filter(name => not is_subfolder(folder, name))
+  names = folder_names.list(folder, @sheets).filter(name => not is_subfolder(folder, name))
   list: StakeList = if names.has(visits.list_name) { read_list(folder) } else { :absent }
   season.derive(names, version => read_sheet(folder, version), list)
 }

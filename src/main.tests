@@ -775,10 +775,14 @@ test "a watch that fails once doesn't end the watcher" with scenarios {
 }
 
 test "whichever step of starting the watch fails, the table keeps up" with scenarios {
-  step = each("open", "add", "read")
+  step = each("open", "add", "remove", "read")
+
+  // The watcher has a watch of its own, and so does each listing of the folder.
+  call = if step == "remove" { 1 } else { each(1, 2) }
   reason = each("too_many", "full", "unsupported", "other")
   with_first_visit(() => {
-    watcher = simulate(replay: "error(Watch.{step}, 1, failed({reason}))", () => start_watching())
+    watcher =
+      simulate(replay: "error(Watch.{step}, {call}, failed({reason}))", () => start_watching())
     expect totals() == "0.0"
     sync("2026-07-05_north.csv", "A,12:00,120,")
     wait(6s)

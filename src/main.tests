@@ -508,6 +508,39 @@ test "a struck extension is left out if no interval touches it" with scenarios {
   })
 }
 
+test "a struck extension that's written again at another time holds back its day" with scenarios {
+  rows = each("S1,09:30,820,220,x\nS1,09:35,120,220,", "S1,19:30,120,200,x\nS1,09:35,120,220,")
+  with_visits_around(() => {
+    sync_marked("2026-07-05_north.csv", rows)
+    expect expect_run(3, "0.0,2,unreadable").contains("same time")
+    expect stops_shown() == all_three_visits and table_rows()[1].starts_with("S1,2026-07-05 09:35")
+    expect flags() == ["S1 2026-07-05 unreadable", "S1 2026-07-15 unreadable"]
+    expect summary_rows() == ["S1,,0.0,0,2,0,0"]
+
+    // Giving both rows the same time clears it.
+    sync_marked("2026-07-05_north_r2.csv", "S1,09:35,820,220,x\nS1,09:35,120,220,")
+    expect warnings_of_run() == [] and flags() == [] and summary_rows() == ["S1,,90.0,810,0,0,2"]
+    expect stops_shown() == all_three_visits and table_rows()[1].starts_with("S1,2026-07-05 09:35")
+  })
+}
+
+test "so does one in another sheet and spelling, and just for its own stake" with scenarios {
+  with_empty_folder(() => {
+    put("stakes.csv", "stake,also\nS1,S01\nS2,\n")
+    sync("2026-07-01_north.csv", "S1,09:30,100,\nS2,10:00,160,")
+    sync_marked("2026-07-05_north.csv", "S1,09:30,120,220,\nS2,10:00,880,40,x")
+    sync_marked("2026-07-05_south.csv", "S01,19:30,120,200,x")
+    sync("2026-07-15_north.csv", "S1,09:30,290,\nS2,10:00,110,")
+    log = expect_run(3, "0.0,2,unreadable")
+    expect warnings_in(log) == [`unreadable row sheet="2026-07-05_south.csv" line=2 stake="S1"`]
+    expect log.contains("same time") and table_rows()[1].starts_with("S1,2026-07-05 09:30")
+    expect stops_shown() == all_three_visits + ["S2,07-01", "S2,07-05", "S2,07-15"]
+    expect flags()
+      == ["S1 2026-07-05 unreadable", "S1 2026-07-15 unreadable", "S2 2026-07-05 not_measured"]
+    expect summary_rows() == ["S1,,0.0,0,2,0,0", "S2,,70.0,630,1,0,1"]
+  })
+}
+
 test "a zero for no extension is a bad length" with scenarios {
   with_empty_folder(() => {
     sync("2026-07-01_north.csv", "S1,09:30,100,")

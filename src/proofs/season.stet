@@ -246,6 +246,27 @@ proof fn one_interval_respects(stake: Stake, i: Int, sources: [Source], row: Row
   }
 }
 
+// A struck extension and an unstruck one of the same day may be a slip and its correction, so they
+// are never both in a history.
+pub proof fn no_extension_is_used_twice(
+  files: [File],
+  sources: [Source],
+  list_fault: Unreadable?,
+  row: Row,
+) {
+  require rows_of(sources).has(row) and not row.stop.is_struck and row.stop.work is :extended(_)
+
+  claim if assemble(files, sources, list_fault) returns season {
+    every stake in season.stakes {
+      every entry in stake.history.entries {
+        if stake.name == row.stake and entry.stop.is_struck {
+          time.date(entry.stop.time) != time.date(row.stop.time)
+        }
+      }
+    }
+  }
+}
+
 proof fn stop_remains(sources: [Source], stake: Text, stop: Stop) {
   spec row = Row { stake, stop }
   claim stops_at(stake, remaining_rows(sources)).has(stop)

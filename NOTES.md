@@ -29,8 +29,11 @@
 
 ## Struck rows
 - A struck row with anything under `extended_to_cm` stays, with no `exposed_cm`, if an interval between
-  its stake's unstruck rows would run over its time, or start or end at it. So before the stake's first
-  reading or after its last, it's left out, until a reading arrives on its other side.
+  its stake's unstruck rows would run over its time, or start or end at it, and none of those notes
+  an extension on its day. So before the stake's first reading or after its last, it's left out, until
+  a reading arrives on its other side.
+- Only rows that can be read are looked at for the `same time` warning. One with a bad time or length
+  holds back the day anyway.
 - A struck extension's length is taken as `?`, with no warning, if it's zero or can't be read, or if
   it's the row's only length and so must be what was struck.
 - A struck extension that stays conflicts with a row for the same time that has no extension, or with

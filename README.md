@@ -54,8 +54,15 @@ matter, but any other mark, such as `no`, is reported like a bad length.
 lose its 188 but stay in melt.csv. The interval before it would be `not_measured`, and the next would
 run from 40. Such a row is only left out if no interval touches it, or if an unstruck row notes an
 extension for the same stake and time. So to replace a wrong `extended_to_cm`, strike the row and
-write it again, with the right length or `?`. If a struck extension has a bad time, or a stake that's
-unreadable or unlisted, it's reported and holds back its day, like any other row.
+write it again for the same time, with the right length or `?`. If a struck extension has a bad time,
+or a stake that's unreadable or unlisted, it's reported and holds back its day, like any other row.
+
+If unstruck rows note an extension for that stake and day, on any sheet, but none at the struck one's
+time, nobody can tell whether that's one extension or two. The struck row is then reported like a bad
+length, with the words `same time`, and none of the stake's melt is counted over that day. To clear it:
+- If it was one extension, give both rows the same time, or delete the struck row.
+- If there were two, write the struck one again, unstruck, for its own time. Leave `exposed_cm` empty
+  if it isn't known.
 
 ## The list of stakes
 The folder may have a list, in a file named exactly `stakes.csv`. It's watched like a sheet.
@@ -85,7 +92,7 @@ that weren't counted, so a total is complete only if that's 0.
 | `repeat` | The row says the same as the one before, for the same time | once |
 | `not_measured` | The length at one end of the interval is missing | no |
 | `conflict` | Two rows for the same stake and time disagree | no |
-| `unreadable` | The list, or a row or sheet of those days, can't be read, and may note an extension | no |
+| `unreadable` | The list, or a row or sheet of those days, can't be used, and may note an extension | no |
 
 A counted interval that starts and ends on different days is compared with its neighbors, if it has
 three or more. Those are the other stakes of its zone that have a row on both days, and no gap between
@@ -149,13 +156,15 @@ Proved, of putting the sheets together:
 - Each unstruck row that was read from those sheets is in its own stake's history once. With a readable
   list, that's the stake that its name is listed for.
 - A struck row that notes an extension is in the history exactly when an interval between unstruck rows
-  would touch it, and no unstruck row notes an extension for that stake and time. Histories have no
+  would touch it, and no unstruck row notes an extension for that stake and day. Histories have no
   other rows.
+- If unstruck rows note an extension on a struck one's day, but none at its time, there's a warning,
+  none of the stake's melt is counted over that day, and `--once` doesn't exit with 0.
 - A row of either kind whose stake isn't in a readable list is in no history. No stake's melt is
   counted over its day, and `--once` doesn't exit with 0.
 - Whichever rows are struck, no counted interval runs over an extension that was read for its stake.
 - No melt is counted over a day on which an unreadable row or sheet may be about the stake, or over the
-  day that was read from a misnamed file's name. These hold back no other interval, and each gets a warning.
+  day that was read from a misnamed file's name. Each gets a warning, and holds back no other interval.
 - With an unreadable list, no melt is counted, there's a warning, and `--once` doesn't exit with 0.
 - As long as the list is readable, its zones and densities change no melt, total or gap.
 - `--once` doesn't exit with 0 if it finds a misnamed CSV file, or a tie for a visit's highest revision.

@@ -541,6 +541,18 @@ test "so does one in another sheet and spelling, and just for its own stake" wit
   })
 }
 
+test "it's refused even if no interval touches it, and two extensions can be told so"
+    with scenarios {
+  with_visits_around(() => {
+    sync("2026-07-05_north.csv", "S1,09:30,120,220")
+    sync_marked("2026-07-15_south.csv", "S1,10:00,290,50,\nS1,11:00,950,150,x")
+    expect expect_run(3, "20.0,2,unreadable").contains("same time")
+
+    sync_marked("2026-07-15_west.csv", "S1,11:00,,150,")
+    expect expect_run(0, "90.0,1,not_measured") == "info: wrote the melt table stakes=1\n"
+  })
+}
+
 test "a zero for no extension is a bad length" with scenarios {
   with_empty_folder(() => {
     sync("2026-07-01_north.csv", "S1,09:30,100,")

@@ -191,6 +191,16 @@ fn Reading.would_be_missed(self, readings: [Reading]) -> Bool {
   )
 }
 
+// Whether unstruck readings note an extension on this struck one's day, but none at its time.
+fn Reading.is_at_odds(self, readings: [Reading]) -> Bool {
+  that_day = readings.filter(other => {
+    other.line.stake == @line.stake and other.day == @day and not other.line.has_x
+  })
+
+  hours = that_day.filter(other => other.line.extension != :no).map(other => other.line.hour)
+  @line.has_x and not hours.is_empty() and not hours.has(@line.hour)
+}
+
 // Something that can't be read. With no stake, it may be about any.
 data Doubt { day: Day, stake: StakeName? }
 
@@ -252,6 +262,13 @@ pub fn expected(uploads: [Upload], list: StakeList? = none) -> Outcome {
     }
   }
 
+  for struck in readings.filter(reading => reading.is_at_odds(readings)) {
+    doubts.push(Doubt { day: struck.day, stake: struck.line.stake })
+    place = "sheet=\"{struck.sheet}\" line={struck.line_number}"
+    outcome.warnings.push("unreadable row {place} stake=\"{struck.line.stake.shown()}\"")
+  }
+
+  readings = readings.filter(reading => not reading.is_at_odds(readings))
   readings = readings.filter(reading => not reading.line.has_x or reading.would_be_missed(readings))
   readings.sort_by(reading => (reading.hours(), reading.sheet[..], reading.line_number))
   list_rows = listed else []
@@ -436,7 +453,7 @@ fn draw_lines(edit rng: random.Rng, flaws_in_16: Int) -> List<Line> {
   lines
 }
 
-// Strikes out some lines, and writes a few of them again, as a crew would.
+// Strikes out some lines, and writes a few of them again, though not always for the same time.
 pub fn draw_strikes(seed: u64, take uploads: List<Upload>) -> List<Upload> {
   var rng = random.new(seed)
   strikes_in_8 = 1 + rng.below(4)
@@ -447,7 +464,8 @@ pub fn draw_strikes(seed: u64, take uploads: List<Upload>) -> List<Upload> {
       lines.push(Line { ..line, has_x })
       if has_x and rng.below(4) == 0 {
         extension: Extension = if rng.below(2) == 0 { line.extension } else { :to(1000) }
-        lines.push(Line { ..line, exposed: 1000 + rng.below(400), extension })
+        hour: Hour = if rng.below(2) == 0 { line.hour } else { 10 + rng.below(4) }
+        lines.push(Line { ..line, hour, exposed: 1000 + rng.below(400), extension })
       }
     }
 

@@ -131,8 +131,8 @@ fn choose_sheets(files: [File]) -> List<Version> {
 fn assemble(files: [File], take sources: List<Source>, list_fault: Unreadable?) -> Season {
   claim has_just(result.stakes, remaining_rows(sources))
 
-  // An interval is held back just when something that can't be read may be about its stake and
-  // days.
+  // An interval is held back just when something that's unreadable or ambiguous may be about its
+  // stake and days.
   claim every stake in result.stakes {
     has_right_steps(
       stake,
@@ -183,6 +183,12 @@ fn assemble(files: [File], take sources: List<Source>, list_fault: Unreadable?) 
     }
   }
 
+  claim every row in rows_of(sources) {
+    if strikes.is_ambiguous(row, rows_of(sources)) {
+      not result.is_complete() and result.warnings.has(:unreadable(row.stop.sheet, ambiguity(row)))
+    }
+  }
+
   // A complete season has left out no file for its name, unless a higher revision replaced it.
   claim if result.is_complete() {
     every file in files { not is_left_out(file, files) }
@@ -200,14 +206,15 @@ fn assemble(files: [File], take sources: List<Source>, list_fault: Unreadable?) 
     invariant every stake: Text {
       every day: Date {
         gathered.is_unread(stake, day)
-          == is_in_doubt(stake, day, files, (old sources)[..i], list_fault)
+          == is_unreadable(stake, day, files, (old sources)[..i], list_fault)
       }
     }
 
     gathered.add_sheet(source)
   }
 
-  gathered.rows = strikes.remaining(take gathered.rows)
+  ambiguous = strikes.settle(edit gathered.rows)
+  gathered.add_ambiguous(ambiguous)
   Season { stakes: gathered.stakes(), warnings: gathered.warnings }
 }
 
@@ -284,6 +291,33 @@ fn Gathered.add_sheet(edit self, take source: Source) {
     }
 
     @add_fault(version.name, version.visit.day, fault)
+  }
+}
+
+// Each of these struck rows counts like one with a bad length.
+fn Gathered.add_ambiguous(edit self, struck: [Row]) {
+  claim @rows == old @rows
+  claim every stake: Text {
+    every day: Date {
+      @is_unread(stake, day)
+        == ((old self).is_unread(stake, day)
+          or any row in struck { row.stake == stake and time.date(row.stop.time) == day })
+    }
+  }
+
+  claim @warnings
+    == old @warnings + struck.map(row => Warning.unreadable(row.stop.sheet, ambiguity(row)))
+
+  for row in struck {
+    @add_fault(row.stop.sheet, time.date(row.stop.time), ambiguity(row))
+  }
+}
+
+fn ambiguity(struck: Row) -> Fault {
+  Fault {
+    reason: "its extension is struck, and that day has another, but none at the same time",
+    line: struck.stop.line,
+    stake: struck.stake,
   }
 }
 

@@ -48,8 +48,23 @@ spec fn has_just(stakes: [Stake], rows: [Row]) -> Bool {
     }
 }
 
-// Whether something that can't be read may note an extension of this stake on this day.
+// Whether nobody can tell just how this stake was extended on this day.
 spec fn is_in_doubt(
+  stake: Text,
+  day: Date,
+  files: [File],
+  sources: [Source],
+  list_fault: Unreadable?,
+) -> Bool {
+  is_unreadable(stake, day, files, sources, list_fault) or any row in rows_of(sources) {
+    row.stake == stake
+      and time.date(row.stop.time) == day
+      and strikes.is_ambiguous(row, rows_of(sources))
+  }
+}
+
+// Whether something that can't be read may note an extension of this stake on this day.
+spec fn is_unreadable(
   stake: Text,
   day: Date,
   files: [File],
@@ -211,7 +226,9 @@ proof fn one_interval_respects(stake: Stake, i: Int, sources: [Source], row: Row
   require rows_of(sources).has(row) and stake.name == row.stake and 1 <= i < entries.size
   require is_permutation(entries.map(entry => entry.stop), stops)
   require if entries[i].step is :melted(_) {
-    step_between(entries[i - 1].stop, entries[i].stop, stops, false) is :melted(_)
+    is_held_back = strikes.is_ambiguous(row, rows_of(sources))
+      and touches(entries[i - 1].stop, entries[i].stop, time.date(row.stop.time))
+    step_between(entries[i - 1].stop, entries[i].stop, stops, is_held_back) is :melted(_)
   }
 
   claim interval_respects(stake, i, row.stop)
@@ -263,6 +280,17 @@ pub proof fn no_extension_is_used_twice(
           time.date(entry.stop.time) != time.date(row.stop.time)
         }
       }
+    }
+  }
+
+  if assemble(files, sources, list_fault) returns season {
+    prove every stake in season.stakes {
+      every entry in stake.history.entries {
+        strikes.stays(Row { stake: stake.name, stop: entry.stop }, rows_of(sources))
+      }
+    } by {
+      prove stops_at(stake.name, remaining_rows(sources)).has(entry.stop)
+      stop_remains(sources, stake.name, entry.stop)
     }
   }
 }

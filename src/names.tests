@@ -1,0 +1,76 @@
+// What makes two names the same, for a party and for a stake. A zone is read as a stake is.
+import unicode
+import ./csv_file
+import ./visits
+
+fn party(name: Str) -> Text? {
+  :sheet(version) = visits.classify("2026-07-14_{name}.csv") else return none
+  version.visit.party
+}
+
+fn stake(name: Str) -> Text? { csv_file.read_name(name) }
+
+fn chars_where(is_wanted: fn(Char) -> Bool) -> List<Char> {
+  List.filled_by(0x20000, code => code).filter_map(code => Char.of(u32(code))).filter(is_wanted)
+}
+
+fn marks() -> List<Char> {
+  chars_where(c => unicode.category(c) is :nonspacing_mark | :spacing_mark)
+}
+
+// The name in each case, by the usual rules and by the Turkish ones, and in each normal form.
+fn spellings(name: Str) -> List<Text> {
+  cases: List<Text> = [
+    unicode.upper(name),
+    unicode.lower(name),
+    unicode.upper(name.replace("i", "İ")),
+    unicode.lower(name.replace("I", "ı").replace("İ", "i")),
+  ]
+
+  cases.flat_map(text => [unicode.nfc(text), unicode.nfd(text)])
+}
+
+fn expect_same(name: Str, other: Str) {
+  expect party(name) is not none and (name, party(other)) == (name, party(name))
+  expect stake(name) is not none and (name, stake(other)) == (name, stake(name))
+}
+
+test "every letter that has a case is the same letter in all of them" {
+  for c in chars_where(c => unicode.is_letter(c) and (unicode.is_upper(c) or unicode.is_lower(c))) {
+    for name in ["{c}", "a{c}", "{c}a"] {
+      for other in spellings(name) { expect_same(name, other) }
+    }
+  }
+}
+
+test "the four forms of i are one letter, under any accent, and it's shown as I" {
+  letter = each("I", "ı", "İ", "i")
+  expect stake("{letter}z1") == "IZ1"
+  for mark in marks().filter(c => not unicode.is_default_ignorable(c)) {
+    expect_same("i{mark}z", "{letter}{mark}z")
+  }
+}
+
+test "every accent and vowel sign is part of its letter, and tells it from the bare one" {
+  (letter, dot_above) = (each("a", "i", "न"), '\u{307}')
+  for mark in marks().filter(c => not unicode.is_default_ignorable(c)) {
+    name = "{letter}{mark}z"
+    for other in spellings(name) { expect_same(name, other) }
+    is_bare = letter == "i" and mark == dot_above
+    expect (name, party(name) == party("{letter}z")) == (name, is_bare)
+    expect (name, stake(name) == stake("{letter}z")) == (name, is_bare)
+  }
+}
+
+test "a dot on another letter stays, even after an i" {
+  expect stake("iżi") == "IŻI" and party("iżi") != party("izi")
+}
+
+test "a mark that's invisible, or on no letter, doesn't make a second party" {
+  for mark in marks().filter(c => unicode.is_default_ignorable(c)) {
+    expect party("north{mark}") is none and stake("north{mark}") is none
+  }
+
+  mark = each("\u{301}", "\u{93e}")
+  expect party(each("{mark}north", "north2{mark}")) is none
+}

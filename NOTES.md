@@ -26,6 +26,7 @@
 13. Sheets with no `struck` column give the tables that they would if nothing could be struck out.
 14. Replacing a visit's sheet with a whole new revision, at any moment, never makes its extension pass
     for melt.
+15. Two names that differ only in case are the same party, stake or zone.
 
 ## Struck rows
 - A struck row with anything under `extended_to_cm` stays, with no `exposed_cm`, if an interval between
@@ -49,8 +50,11 @@
   millisecond. It has no zone, so all tablets must keep one clock.
 - A length is from 0 to 100,000 cm, with at most one decimal place, and no sign or exponent. So `+100`
   is a bad length, and so is any zero under `extended_to_cm`. A shorter reading is negative melt.
-- Case doesn't matter in names of stakes, parties or columns. A stake's name begins with a letter or
-  a digit, has no invisible characters, and is shown in capitals. Any run of spaces in it is one space.
+- Case doesn't matter in a column's heading, but there `İ` and `ı` aren't `i`.
+- A stake's name begins with a letter or a digit, has no invisible characters, and is shown in capitals.
+  Any run of spaces in it is one space.
+- Accents tell names apart, except for a dot above an `i`. So a list with both `İZ1` and `IZ1` has a name
+  twice. A party whose name has an invisible mark, or a mark that's on no letter, is misnamed.
 - A row with neither length is skipped, as a stake that wasn't reached, whatever its name or note.
 - A bad time or length holds back that stake's intervals that touch that day. The other rows are used.
 - A row with no readable stake holds back every stake's intervals that touch that day.

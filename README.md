@@ -14,10 +14,13 @@ name. A temporary file, or one that a higher revision replaced, doesn't count.
 
 ## Sheets
 A sheet is a CSV file named for its day and party, such as `2026-07-05_north.csv`. A party's name
-has only letters and digits. To correct a sheet, overwrite its highest revision, or add
-`2026-07-05_north_r2.csv`, then `_r3` and so on. The highest revision replaces the whole visit.
-It may arrive at any moment, so long as it's there before the old one is removed. A run that finds the
-sheet gone as it reads says so, and counts no melt over that day.
+has only digits and letters, of any alphabet, with their accents and vowel signs. Case doesn't matter
+in the name of a party, a stake or a zone, and `I`, `ı`, `İ` and `i` are one letter, shown as `I`.
+
+To correct a sheet, overwrite its highest revision, or add `2026-07-05_north_r2.csv`, then `_r3` and so
+on. The highest revision replaces the whole visit. It may arrive at any moment, so long as it's there
+before the old one is removed. A run that finds the sheet gone as it reads says so, and counts no melt
+over that day.
 
 Any other CSV file but the list is reported as unreadable, and none of its rows are used. If its name
 has a date that's written year first, such as `20260705` or `2026-7-5`, no melt is counted over that day.
@@ -199,6 +202,7 @@ Proved, of using the disk:
 
 Only tested:
 - Finding the files, even as they're being replaced, and which day, party and revision a name gives.
+- Which names are the same, whatever their case.
 - The rest of reading a sheet or the list: splitting it into rows, its names, times and lengths,
   whether an unstruck row notes an extension, which stake a spelling is listed for, and what a bad
   mark does.

@@ -1,6 +1,7 @@
 // The rules that hold for any CSV file that's synced into the folder.
 import csv
 import unicode
+import ./names
 
 // Why a file can't be read at all.
 pub data Unreadable { reason: Text, line: Int? = none }
@@ -59,7 +60,7 @@ pub fn read_name(text: Str) -> Text? {
   first = try text.chars.first()
   if not (unicode.is_letter(first) or first.is_digit()) { return none }
   if text.chars.any(c => spoils_name(c)) { return none }
-  unicode.upper(unicode.name_key(unicode.words(text).join(" ")))
+  unicode.upper(names.key(unicode.words(text).join(" ")))
 }
 
 // An invisible character would make a second stake that looks like the first, and takes its

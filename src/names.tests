@@ -52,11 +52,11 @@ test "the four forms of i are one letter, under any accent, and it's shown as I"
 }
 
 test "every accent and vowel sign is part of its letter, and tells it from the bare one" {
-  (letter, dot_above) = (each("a", "i", "न"), '\u{307}')
+  letter = each("a", "i", "न")
   for mark in marks().filter(c => not unicode.is_default_ignorable(c)) {
     name = "{letter}{mark}z"
     for other in spellings(name) { expect_same(name, other) }
-    is_bare = letter == "i" and mark == dot_above
+    is_bare = letter == "i" and mark == '\u{307}'
     expect (name, party(name) == party("{letter}z")) == (name, is_bare)
     expect (name, stake(name) == stake("{letter}z")) == (name, is_bare)
   }

@@ -1,4 +1,5 @@
 // These tests run the real main on a simulated machine.
+import file_details
 import sim
 import tasks
 import server/scenarios {
@@ -920,6 +921,41 @@ test "if another run has taken the output folder over, the first waits for it" w
     second.signal(:kill)
     wait(6s)
     expect totals() == "0.0 20.0" and not melt_table().contains("melt_too_fast")
+  })
+}
+
+// Does what someone else at the machine would, with events for whatever is watched.
+fn on_the_machine(act: fn() fails io.Error) {
+  main_host().run_function(() => act() catch e { panic("that can be done: {e}") })
+}
+
+// Makes a folder of sheets in which A has melted this much.
+fn fill_folder(folder: Str, melt: Int) {
+  main_host().write_file("{folder}/2026-07-01_north.csv", "{header}A,12:00,100,\n")
+  main_host().write_file("{folder}/2026-07-05_north.csv", "{header}A,12:00,{100 + melt},\n")
+}
+
+fn point_sheets_at(folder: Str) {
+  on_the_machine(() => {
+    file_details.make_symlink_below(io.Folder.open_to_edit("."), "link", folder)
+    io.rename("link", "sheets")
+  })
+}
+
+test "the watcher follows a link to a new folder, and outlasts the old one" with scenarios {
+  scenarios.run(main, autostart: false, () => {
+    fill_folder("old", 20)
+    point_sheets_at("old")
+    watcher = start_watching()
+    fill_folder("new", 21)
+    point_sheets_at("new")
+    wait(1m)
+    expect totals() == "0.0 21.0"
+    if each(true, false) { on_the_machine(() => io.remove_tree("old")) }
+    wait(1s)
+    expect watcher.exit_code() is none
+    fill_folder("new", 22)
+    expect totals_soon() == "0.0 22.0"
   })
 }
 

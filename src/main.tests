@@ -959,6 +959,75 @@ test "the watcher follows a link to a new folder, and outlasts the old one" with
   })
 }
 
+// The ways for SHEETS to come to lead to another folder, and for an old one to go.
+type Move = repoint | swap | remove_and_restore | remove_old | move_old | wait_a_minute
+
+// SHEETS leads to the folder that `current` names. Those in `past` are no longer read.
+type Site { current: Text = "first", past: List<Text> = [] }
+
+// Any folder that this makes is called `fresh`, or has that melt.
+fn Site.make(edit self, move: Move, fresh: Str, melt: Int) {
+  match move {
+    :repoint => {
+      fill_folder(fresh, melt)
+      point_sheets_at(fresh)
+      @past.push(replace(edit @current, fresh))
+    }
+    :swap => {
+      on_the_machine(() => io.rename("./{@current}", "./{fresh}"))
+      wait(100ms)
+      fill_folder(@current, melt)
+      @past.push(fresh)
+    }
+    :remove_and_restore => {
+      on_the_machine(() => io.remove_tree("./{@current}"))
+      fill_folder(@current, melt)
+    }
+    :remove_old => if @past.pop() is some(folder) {
+      on_the_machine(() => io.remove_tree("./{folder}"))
+    }
+    :move_old => if @past.pop() is some(folder) {
+      on_the_machine(() => io.rename("./{folder}", "./{fresh}"))
+      @past.push(fresh)
+    }
+    :wait_a_minute => wait(1m)
+  }
+}
+
+test "wherever SHEETS comes to lead, the watcher follows it, and quits only once it's gone"
+    with scenarios {
+  moves = [each(Move.all), each(Move.all), each(Move.all)]
+  scenarios.run(main, autostart: false, () => {
+    var site = Site {}, melt = 10
+    fill_folder(site.current, melt)
+    point_sheets_at(site.current)
+    watcher = start_watching()
+    for i, move in moves {
+      melt += 1
+      site.make(move, "folder{i}", melt)
+      wait(2s)
+      expect watcher.exit_code() is none
+
+      // Once the tables follow a folder, they keep up with it.
+      if totals() == "0.0 {melt}.0" {
+        melt += 1
+        fill_folder(site.current, melt)
+        expect totals_soon() == "0.0 {melt}.0"
+      }
+    }
+
+    fill_folder(site.current, 30)
+    wait(62s)
+    expect totals() == "0.0 30.0"
+    fill_folder(site.current, 31)
+    expect totals_soon() == "0.0 31.0"
+
+    on_the_machine(() => io.remove_tree("./{site.current}"))
+    wait(2s)
+    expect watcher.exit_code() == 1 and watcher.stderr().contains("no such file or folder")
+  })
+}
+
 fn with_empty_folder(scene: fn()) {
   scenarios.run(main, autostart: false, files: [("sheets/.keep", "")], scene)
 }

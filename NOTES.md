@@ -27,6 +27,7 @@
 14. Replacing a visit's sheet with a whole new revision, at any moment, never makes its extension pass
     for melt.
 15. Two names that differ only in case are the same party, stake or zone.
+16. The watcher never quits for a missing folder while the folder that was named is there.
 
 ## Struck rows
 - A struck row with anything under `extended_to_cm` stays, with no `exposed_cm`, if an interval between
@@ -99,7 +100,10 @@
   logged again if its median changes.
 - If the disk or the share fails, the last table stays, an error is logged, and the watcher tries
   again every 5 s. If only the watch for changes fails, or can't be started, it reads the folder every
-  5 s meanwhile. If the folder of sheets itself is removed or moved, it exits with 1.
+  5 s meanwhile.
+- If the folder of sheets itself is removed or moved, and SHEETS leads to no folder 250 ms later, the
+  watcher exits with 1. If SHEETS comes to lead to another folder, as when a link is repointed, that one
+  is watched from the next reading, which may be a minute away.
 - The output folder is created if it's missing. It may be inside the folder of sheets, but can't be
   that folder. Only one run at a time may write to it. If it's removed and another run takes it over,
   the watcher logs an error and waits for that run to end.

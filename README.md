@@ -197,6 +197,8 @@ Proved, of using the disk:
   seen. Linux only shows a writer for a local file, and only to the file's owner or root.
 - If `stakes.csv` is found in the folder, the sheets are never treated as if there were no list.
 - A rebuild that succeeds has saved each table, or has found that same table already on the disk.
+- Once it's running, the watcher only gives up if its latest check said that SHEETS is gone. That check
+  itself is only tested.
 - Apart from making and locking the output folder, the program only changes a file by the library's
   `io.save`, which replaces it in a single step.
 
@@ -213,7 +215,7 @@ Only tested:
 - That sheets with no `struck` column give the tables that they always did.
 - The tables' other columns, which density is used, and that every row is written, in order, to the
   right file. Also what a warning says, and that it reaches the log.
-- Watching, retrying, the lock, the rest of the exit codes, and that each table is whole after a crash.
+- Watching, following a link, retrying, the lock, the rest of the exit codes, and that each table is whole after a crash.
 
 The tests compare every column of both tables, the warnings and the exit code with a plain model, on
 seasons with many faults at once. They also run the watcher on a simulated machine, through power

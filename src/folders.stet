@@ -90,6 +90,18 @@ fn read_finished(folder: io.Folder, name: Str) -> List<u8> {
   contents
 }
 
+// The device and inode of the folder that `sheets` leads to now, if that can be told.
+pub fn Folders.sheets_identity(self) -> (Int, Int)? {
+  stat = try (io.stat(@sheets) catch _ { none })
+  if stat.kind == :folder { (stat.device, stat.inode) } else { none }
+}
+
+// A disk that fails to answer may still have the folder.
+pub fn Folders.are_sheets_gone(self) -> Bool {
+  stat = io.stat(@sheets) catch _ { return false }
+  stat?.kind != :folder
+}
+
 // Keeps out a second run, which could save an older table over a newer one.
 pub type OutputLock { lock: io.Lock, folder: io.Stat }
 

@@ -102,12 +102,34 @@ fn Watcher.refresh(edit self, which: Table, take text: Text) -> Bool {
   true
 }
 
-// Runs until the task is canceled. Fails if the folder is removed or moved.
+// Runs until the task is canceled. Fails if the folder is removed or moved, and no other takes its
+// place.
 pub fn Watcher.run(edit self) {
+  // It only gives up when it has just looked for the folder by its name, and found none.
+  claim if fails { last Folders.are_sheets_gone returned true }
+
+  while not tasks.is_canceled() {
+    @follow_one_folder() catch e {
+      _ = tasks.sleep(pause)  // It takes two steps to swap one folder for another.
+      if @folders.are_sheets_gone() { fail e }
+    }
+  }
+}
+
+// A watch stays with its folder, so this fails if that goes, or if the name leads to another.
+fn Watcher.follow_one_folder(edit self) {
+  watched = @folders.sheets_identity()
+
   // The watch begins before the first look, so that no sheet can arrive unseen between the two.
   var watch = @poll_until_watched() else return
   while not tasks.is_canceled() {
     @try_to_rebuild()
+
+    // This comes after the look, so that the tables never follow a folder that isn't watched.
+    if @folders.sheets_identity() is some(now) and now != watched {
+      fail io.error(@folders.sheets, :missing)
+    }
+
     if @changes_within(edit watch, if @failure is none { poll_interval } else { retry_interval }) {
       deadline = Clock.monotonic() + longest_burst
       while Clock.monotonic() < deadline and @changes_within(edit watch, pause) {}

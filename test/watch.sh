@@ -95,3 +95,28 @@ mv sheets moved
 eventually has_logged 'no such file or folder'
 expect_end 1
 tail -n 1 moved/out/melt.csv | grep -q _r2.csv
+
+# SHEETS is a link. It's pointed at a copy, and an event in the old folder makes the watcher look.
+rm -r moved/out moved/*_pipe.csv log
+ln -s moved sheets
+start
+cp -r moved copy
+ln -sfn copy sheets
+sheet 2026-07-09_north_r2.csv A,12:00,251,
+touch moved/stakes.csv
+eventually last_row_is 51.0,
+sheet 2026-07-09_north_r2.csv A,12:00,252,
+eventually grep -q ',52.0,260,' copy/out/summary.csv
+
+# The old folder may go, even before the watcher has looked at the new one.
+rm -r moved
+cp -r copy newest
+ln -sfn newest sheets
+rm -r copy
+sheet 2026-07-09_north_r2.csv A,12:00,253,
+eventually last_row_is 53.0,
+sheet 2026-07-09_north_r2.csv A,12:00,254,
+eventually last_row_is 54.0,
+
+mv newest gone
+expect_end 1

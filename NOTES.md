@@ -1,11 +1,5 @@
 # Notes
 
-## Open questions
-- **Should `x` ever strike out an extension?** Leaving out a row that notes one would make the new
-  section pass for melt, against rule 1. So such a row loses its `exposed_cm`, but its extension stands
-  (see "Struck rows"). An extension that was noted but never made can't be struck out, then, and still
-  needs a corrected sheet. Striking that out would take a mark of its own.
-
 ## Rules that must always hold
 1. A reading taken right after an extension starts a new baseline, and never counts as melt.
 2. When a visit's sheet is corrected, only the newer readings remain, never both.
@@ -30,6 +24,7 @@
 16. The watcher never quits for a missing folder while the folder that was named is there.
 
 ## Struck rows
+- `x` never strikes out an extension. One that was noted but never made needs a corrected sheet.
 - A struck row with anything under `extended_to_cm` stays, with no `exposed_cm`, if an interval between
   its stake's unstruck rows would run over its time, or start or end at it, and none of those notes
   an extension on its day. So before the stake's first reading or after its last, it's left out, until

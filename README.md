@@ -129,6 +129,13 @@ it's unlike its zone.
 - **Any mistyped stake, if there's no list.** `S 1` for `S1` starts a new stake. Nothing is said if the
   list is missing or has been removed, and `Stakes.csv` is only reported as misnamed.
 - **A mistyped party.** `_north2.csv` is a second party's sheet, so both versions count.
+- **A correction that has only the corrected row.** It replaces the whole visit, so the other rows go,
+  along with their extensions.
+- **A row that's all in one cell, or has only a note.** `S1;09:30;120;220,,,` has neither length, and nor
+  does a row that just says `added 1 m`. Each is skipped, as a stake that wasn't reached.
+- **The amount added, under `extended_to_cm`.** `120,100` for a new 100 cm section is taken to mean that
+  100 cm was left exposed, and not 220.
+- **A sheet that's named for the wrong day.** Its readings and extensions all move to that day.
 - **An unnoted extension of half or more of a zone.** It moves the median, so the extended stakes can
   pass, and the sound ones may be flagged in their place.
 - **An unnoted extension that's within the limit, or in an `unchecked` interval.** The limit grows with

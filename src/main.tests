@@ -525,7 +525,7 @@ test "a struck extension that's written again at another time holds back its day
   })
 }
 
-test "so does one in another sheet and spelling, and just for its own stake" with scenarios {
+test "a struck extension in another sheet and spelling holds back just its stake" with scenarios {
   with_empty_folder(() => {
     put("stakes.csv", "stake,also\nS1,S01\nS2,\n")
     sync("2026-07-01_north.csv", "S1,09:30,100,\nS2,10:00,160,")
@@ -542,7 +542,7 @@ test "so does one in another sheet and spelling, and just for its own stake" wit
   })
 }
 
-test "it's refused even if no interval touches it, and two extensions can be told so"
+test "a second, struck extension after the last reading is refused until it's written again"
     with scenarios {
   with_visits_around(() => {
     sync("2026-07-05_north.csv", "S1,09:30,120,220")

@@ -32,6 +32,8 @@ pub proof fn total_without_gaps_is_complete(
   if History(stops, unread_days, is_all_unread) returns history
       and is_truthful(history.entries, ice, top) {
     spec entries = history.entries
+
+    // Each counted interval is what the ice lost, so with no gaps they add up to the whole.
     prove every i in 1..entries.size {
       entries[i].step is :uncounted(_)
         or entries[i].step.melt().units == ice(entries[i - 1].stop.time) - ice(entries[i].stop.time)

@@ -184,7 +184,7 @@ Proved, of each stake's history:
 - An interval's melt runs from the length after any extension at one row to the length before any
   at the next. So if the readings are right and every extension is noted, it's just what the ice lost.
 - An interval is counted unless it takes no time, lacks a length, has conflicting rows at one end,
-  or touches a day that can't be read. Its flag says which.
+  or touches a day that's held back. Its flag says which.
 - Cumulative melt is the sum of the interval melts, and `gaps` is the number of intervals that are
   flagged `not_measured`, `conflict` or `unreadable`.
 - If `gaps` is 0, the readings are right and every extension is noted, the total is all that the ice
@@ -222,7 +222,8 @@ Only tested:
 - That sheets with no `struck` column give the tables that they always did.
 - The tables' other columns, which density is used, and that every row is written, in order, to the
   right file. Also what a warning says, and that it reaches the log.
-- Watching, following a link, retrying, the lock, the rest of the exit codes, and that each table is whole after a crash.
+- Watching, following a link, retrying, the lock, the rest of the exit codes, and that each table is
+  whole after a crash.
 
 The tests compare every column of both tables, the warnings and the exit code with a plain model, on
 seasons with many faults at once. They also run the watcher on a simulated machine, through power

@@ -1,34 +1,30 @@
 # Notes
 
 ## Rules that must always hold
-1. A reading taken right after an extension starts a new baseline, and never counts as melt.
+1. An extension never passes for melt: a reading taken right after one starts a new baseline. That
+   holds even if its sheet can't be read, is cut anywhere but just after a line break, or is replaced
+   at any moment by a whole new revision. With a list, it also holds if its row is under an unlisted
+   name or another spelling.
 2. When a visit's sheet is corrected, only the newer readings remain, never both.
 3. A stake's cumulative melt is the sum of its interval melts.
 4. A history is in the order of its readings' times, whatever order the files arrived in.
 5. A reading that implies an impossible rate is flagged.
-6. A sheet that can't be read is reported, doesn't stop the watcher, and can't make an extension
-   pass for melt.
-7. The melt table and the summary are never half written, and catch up with every change to the folder.
-8. A sheet that's cut anywhere but just after a line break never makes an extension pass for melt.
-9. `--once` never exits with 0 when it has left out a CSV file because of its name, temporary files
-   and replaced revisions aside.
-10. With a list, a row under an unlisted name or another spelling never makes an extension pass for
-    melt.
-11. Zones change no melt, total or gap, and the summary's totals are those of melt.csv. But melt.csv
-    is replaced first, so after a crash or a disk failure the summary may lag until the next try.
-12. A struck `exposed_cm` never goes into any melt, total or median.
-13. Sheets with no `struck` column give the tables that they would if nothing could be struck out.
-14. Replacing a visit's sheet with a whole new revision, at any moment, never makes its extension pass
-    for melt.
-15. Two names that differ only in case are the same party, stake or zone.
-16. The watcher never quits for a missing folder while the folder that was named is there.
+6. A sheet that can't be read is reported, and `--once` never exits with 0 when it has left out a CSV
+   file because of its name, temporary files and replaced revisions aside.
+7. The two tables are never half written, have the same totals, and catch up with every change to the
+   folder. But melt.csv is replaced first, so after a crash or a disk failure the summary may lag until
+   the next try.
+8. Zones change no melt, total or gap.
+9. A struck `exposed_cm` never goes into any melt, total or median.
+10. Two names that differ only in case are the same party, stake or zone.
+11. The watcher never quits for a sheet that can't be read, or for a missing folder while the folder
+    that was named is there.
 
 ## Struck rows
-- `x` never strikes out an extension. One that was noted but never made needs a corrected sheet.
-- A struck row with anything under `extended_to_cm` stays, with no `exposed_cm`, if an interval between
-  its stake's unstruck rows would run over its time, or start or end at it, and none of those notes
-  an extension on its day. So before the stake's first reading or after its last, it's left out, until
-  a reading arrives on its other side.
+- Anything under a struck row's `extended_to_cm` is an extension. One that was noted but never made
+  needs a corrected sheet.
+- A struck extension before its stake's first reading or after its last is left out only until a
+  reading arrives on its other side. An interval that starts or ends at its time touches it.
 - Only rows that can be read are looked at for the `same time` warning. One with a bad time or length
   holds back the day anyway.
 - A struck extension's length is taken as `?`, with no warning, if it's zero or can't be read, or if
@@ -36,7 +32,7 @@
 - A struck extension that stays conflicts with a row for the same time that has no extension, or with
   another struck one of a different length.
 - A struck extension with a bad time, or an unreadable or unlisted stake, makes `--once` exit with 3,
-  even if no interval touches its day (rules 6 and 10).
+  even if no interval touches its day (rule 1).
 - The warning for a mark other than `x` names `struck`, whatever else is wrong with its row.
 
 ## Other rules
@@ -45,7 +41,7 @@
 - A time is HH:MM or HH:MM:SS on the sheet's day, and may have a fraction that's kept to the
   millisecond. It has no zone, so all tablets must keep one clock.
 - A length is from 0 to 100,000 cm, with at most one decimal place, and no sign or exponent. So `+100`
-  is a bad length, and so is any zero under `extended_to_cm`. A shorter reading is negative melt.
+  is a bad length. A shorter reading is negative melt.
 - Case doesn't matter in a column's heading, but there `İ` and `ı` aren't `i`.
 - A stake's name begins with a letter or a digit, has no invisible characters, and is shown in capitals.
   Any run of spaces in it is one space.
@@ -67,27 +63,24 @@
   so `2026-07-35` is no date. Other digits may stand on either side, as in `202607050930`.
 - A sheet that was cut just after a row's line break is taken as it is, unless it's known to be open
   for writing. Linux only tells that of a local file, and only to its owner or root.
-- Of two names for one revision, such as `_north.csv` and `_north_r1.csv`, the one that sorts last is
-  used, with a warning, and `--once` exits with 3 until the other goes or a higher revision arrives.
+- Two names for one revision, such as `_north.csv` and `_north_r1.csv`, get a warning, and `--once` exits
+  with 3 until one goes or a higher revision arrives.
 - Subfolders, and names that begin with `.` or `~` or end with `~`, are ignored. Any other file that
   isn't CSV only gets a warning.
-- Removing a sheet removes its readings. If it goes while the folder is being read, it's unreadable
-  until the next reading, unless a higher revision was found.
+- Removing a sheet removes its readings. One that goes while the folder is being read holds back its
+  day only until the next reading, and not at all if a higher revision was found.
 - If the folder changes while it's listed, and no events say how, as on a network share, it's listed
   again, up to 20 times in about a second. Then the reading fails as it does for a failing disk: the
   last tables stay, and `--once` exits with 1.
-- Only `stakes.csv`, in just those letters, is the list. `Stakes.csv` is a misnamed file.
 - With a list, a row whose name isn't in it has no readable stake, even if it also has a bad time or
   length. So a list that has only its headings leaves out every row.
-- The list is unreadable for the same causes as a sheet, or for a bad cell, or for a name that's there
-  twice, even in one row. An empty spelling, as in `S01;`, is a bad cell, and so is a density of `870.0`.
+- The list is unreadable for the same causes as a sheet. A name can be in it twice even in one row. An
+  empty spelling, as in `S01;`, is a bad cell, and so is a density of `870.0`.
 - A row of the list is ignored if its `stake`, `zone`, `also` and `density` are all empty.
-- An unreadable list gives no spellings, zones or densities, and holds back every interval. A `repeat`
-  or a `conflict` keeps its own flag, as on a day that can't be read.
-- A neighbor that's left out for a gap isn't one of the three that a comparison needs. One whose own
-  interval is flagged as too fast or `unlike_zone` still counts.
+- An unreadable list gives no zones or densities. A `repeat` or a `conflict` keeps its own flag, as it
+  does on any day that's held back.
+- A neighbor whose own interval is flagged as too fast or `unlike_zone` still counts.
 - An interval that's too fast is compared like any other, so it may be `suspect` and `unchecked` both.
-  A counted interval within one day is `unchecked`. A `repeat` or a gap is neither.
 - The table is rebuilt when the folder has been quiet for 250 ms, or after 5 s of constant change. The
   folder is also read every minute, since a network share may report no changes.
 - If melt.csv or summary.csv is removed or changed by anyone else, it's written again at the next reading.

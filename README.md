@@ -219,7 +219,6 @@ Only tested:
   still being written or may not be opened.
 - That the proved code is handed each sheet as it was read from the disk, under the list's names, and
   the limits as they were given on the command line.
-- That sheets with no `struck` column give the tables that they always did.
 - The tables' other columns, which density is used, and that every row is written, in order, to the
   right file. Also what a warning says, and that it reaches the log.
 - Watching, following a link, retrying, the lock, the rest of the exit codes, and that each table is

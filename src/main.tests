@@ -7,6 +7,10 @@ import server/scenarios {
   read_file, remove_file, run_command, set_disk_fault, start_command, wait,
 }
 import ./model { StakeList, Upload }
+import ./testing/output {
+  ending_of, flags, melt_rows, melt_table, rows_of, stops_shown, summary, summary_rows, totals,
+  warnings_in,
+}
 
 const header = "stake,time,exposed_cm,extended_to_cm\n"
 
@@ -17,16 +21,6 @@ fn with_first_visit(scene: fn()) {
 }
 
 fn sync(name: Str, rows: Str) { main_host().write_file("sheets/{name}", "{header}{rows}\n") }
-fn melt_table() -> Text { read_file("out/melt.csv") else "" }
-fn summary() -> Text { read_file("out/summary.csv") else "" }
-
-// The summary's rows, without `first` and `last`.
-fn summary_rows() -> List<Text> {
-  summary().lines()[1..].map(row => {
-    cells = row.split(',').list()
-    "{cells[..2].join(",")},{cells[4..].join(",")}"
-  })
-}
 
 test "the table has each stop, and the interval that ends there" with scenarios {
   with_first_visit(() => {
@@ -124,8 +118,7 @@ fn put(name: Str, contents: Str) { main_host().write_file("sheets/{name}", conte
 // Runs with --once, and checks the cumulative_cm, gaps and flag of S1's last row. Returns the log.
 fn expect_run(exit_code: Int, last_row: Str) -> Text {
   result = run_command("--once sheets out")
-  row = melt_table().lines().last_where(row => row.starts_with("S1,")) else panic("S1 has rows")
-  expect row.split(',').list()[8..=10].join(",") == last_row
+  expect ending_of("S1") == last_row
   expect result.exit_code == exit_code and result.stdout == ""
   result.stderr
 }
@@ -216,14 +209,6 @@ fn with_misspelled_extension(list: Str, scene: fn()) {
 
 const full_list =
   "stake,zone,also,density,note\nS1,tongue,S01;S 1,870,\n,,,,\nS2,tongue,,,not yet drilled\n"
-
-// The stake, day and flag of each row that has a flag.
-fn flags() -> List<Text> {
-  table_rows().filter_map(row => {
-    cells = row.split(',').list()
-    if cells[10] == "" { none } else { "{cells[0]} {cells[1].cut(' ').0} {cells[10]}" }
-  })
-}
 
 test "an extension under another spelling is the listed stake's" with scenarios {
   with_misspelled_extension(full_list, () => {
@@ -392,9 +377,6 @@ fn sync_marked(name: Str, rows: Str) {
   put(name, "stake,time,exposed_cm,extended_to_cm,struck\n{rows}\n")
 }
 
-// The stake and day of each row.
-fn stops_shown() -> List<Text> { table_rows().map(row => row.cut(' ').0.replace("2026-", "")) }
-
 const all_three_visits: List<Text> = ["S1,07-01", "S1,07-05", "S1,07-15"]
 
 test "a misread length is struck out, then marked wrongly, and then struck again" with scenarios {
@@ -404,7 +386,7 @@ test "a misread length is struck out, then marked wrongly, and then struck again
     sync_marked("2026-07-09_north.csv", "S1,09:30,144,,")
     expect warnings_of_run() == []
     struck = melt_table()
-    expect table_rows() == [
+    expect melt_rows() == [
       "S1,2026-07-01 09:30:00,100.0,,,,,,0.0,0,,2026-07-01_north.csv,2",
       "S1,2026-07-09 09:30:00,144.0,,2026-07-01 09:30:00,8.00,44.0,5.50,44.0,0,,2026-07-09_north.csv,2",
     ]
@@ -443,7 +425,7 @@ test "a first, a last and an only reading are struck out" with scenarios {
     sync("2026-07-09_north.csv", "A,09:00,130,")
     sync_marked("2026-07-13_north.csv", "A,09:00,16,,x")
     expect warnings_of_run() == [] and flags() == [] and stops_shown() == ["A,07-05", "A,07-09"]
-    expect summary().lines()[1..] == ["A,,2026-07-05 09:00:00,2026-07-09 09:00:00,30.0,270,0,0,1"]
+    expect rows_of(summary()) == ["A,,2026-07-05 09:00:00,2026-07-09 09:00:00,30.0,270,0,0,1"]
   })
 }
 
@@ -486,7 +468,7 @@ test "a struck extension is left out if another row notes it for the same time" 
     sync("2026-07-05_north.csv", "S1,09:30,120,220")
     sync_marked("2026-07-05_{each("east", "south")}.csv", "S1,09:30,912.5,{each("220", "22")},x")
     expect expect_run(0, "90.0,0,") == "info: wrote the melt table stakes=1\n"
-    expect table_rows().size == 3 and flags() == []
+    expect melt_rows().size == 3 and flags() == []
 
     // With no extension of its own, this may have been read right after the struck one.
     sync("2026-07-05_north.csv", "S1,09:30,220,")
@@ -514,14 +496,14 @@ test "a struck extension that's written again at another time holds back its day
   with_visits_around(() => {
     sync_marked("2026-07-05_north.csv", rows)
     expect expect_run(3, "0.0,2,unreadable").contains("same time")
-    expect stops_shown() == all_three_visits and table_rows()[1].starts_with("S1,2026-07-05 09:35")
+    expect stops_shown() == all_three_visits and melt_rows()[1].starts_with("S1,2026-07-05 09:35")
     expect flags() == ["S1 2026-07-05 unreadable", "S1 2026-07-15 unreadable"]
     expect summary_rows() == ["S1,,0.0,0,2,0,0"]
 
     // Giving both rows the same time clears it.
     sync_marked("2026-07-05_north_r2.csv", "S1,09:35,820,220,x\nS1,09:35,120,220,")
     expect warnings_of_run() == [] and flags() == [] and summary_rows() == ["S1,,90.0,810,0,0,2"]
-    expect stops_shown() == all_three_visits and table_rows()[1].starts_with("S1,2026-07-05 09:35")
+    expect stops_shown() == all_three_visits and melt_rows()[1].starts_with("S1,2026-07-05 09:35")
   })
 }
 
@@ -534,7 +516,7 @@ test "a struck extension in another sheet and spelling holds back just its stake
     sync("2026-07-15_north.csv", "S1,09:30,290,\nS2,10:00,110,")
     log = expect_run(3, "0.0,2,unreadable")
     expect warnings_in(log) == [`unreadable row sheet="2026-07-05_south.csv" line=2 stake="S1"`]
-    expect log.contains("same time") and table_rows()[1].starts_with("S1,2026-07-05 09:30")
+    expect log.contains("same time") and melt_rows()[1].starts_with("S1,2026-07-05 09:30")
     expect stops_shown() == all_three_visits + ["S2,07-01", "S2,07-05", "S2,07-15"]
     expect flags()
       == ["S1 2026-07-05 unreadable", "S1 2026-07-15 unreadable", "S2 2026-07-05 not_measured"]
@@ -581,11 +563,11 @@ test "a correction that's named in Turkish capitals replaces its sheet" with sce
     sync("2026-07-15_Işık.csv", "S1,16:00,160,")
     sync("2026-07-15_IŞIK_r2.csv", "S1,09:30,158,")
     expect warnings_of_run() == [] and flags() == [] and summary_rows() == ["S1,,58.0,522,0,0,1"]
-    expect table_rows() is [_, last] and last.starts_with("S1,2026-07-15 09:30")
+    expect melt_rows() is [_, last] and last.starts_with("S1,2026-07-15 09:30")
 
     sync("2026-07-15_Işık_r2.csv", "S1,09:30,158,")
     expect expect_run(3, "58.0,0,").contains("same revision")
-    expect table_rows() is [_, last] and last.starts_with("S1,2026-07-15 09:30")
+    expect melt_rows() is [_, last] and last.starts_with("S1,2026-07-15 09:30")
     expect summary_rows() == ["S1,,58.0,522,0,0,1"]
   })
 }
@@ -679,15 +661,6 @@ fn start_watching() -> HostProcess {
   watcher = start_command("sheets out")
   wait(1s)
   watcher
-}
-
-// Stake A's cumulative melt at each of its stops.
-fn totals() -> Text {
-  melt_table()
-    .lines()
-    .filter(row => row.starts_with("A,"))
-    .map(row => row.split(',').list()[8])
-    .join(" ")
 }
 
 fn totals_soon() -> Text {
@@ -1039,22 +1012,14 @@ fn upload_each(uploads: [Upload], delay: Duration) {
   }
 }
 
-fn table_rows() -> List<Text> { melt_table().lines()[1..].map(row => Text(row)) }
-
-// The warnings of a log, in the form that the model gives them.
-fn warnings_in(log: Str) -> List<Text> {
-  warnings = log.lines().filter_map(line => line.strip_prefix("warn: "))
-  warnings.map(warning => Text(warning.cut_text(" reason=").0)).sorted()
-}
-
 fn expect_as_modeled(uploads: [Upload], list: StakeList?) {
   expected = model.expected(uploads, list)
   with_empty_folder(() => {
     upload_each(uploads, 0s)
     if list is some(stakes) { put("stakes.csv", stakes.contents()) }
     result = run_command("--once sheets out")
-    expect table_rows() == expected.rows
-    expect summary().lines()[1..].map(row => Text(row)) == expected.summary
+    expect melt_rows() == expected.rows
+    expect rows_of(summary()) == expected.summary
     expect warnings_in(result.stderr) == expected.warnings
     expect result.exit_code == expected.exit_code
   })
@@ -1099,7 +1064,7 @@ test "the table matches a model, even after a power cut" (
     _ = start_watching()
     upload_each(after, Int(delay_ms) * 2ms)
     wait(1s)
-    expect table_rows() == model.expected(before + after).rows
+    expect melt_rows() == model.expected(before + after).rows
   })
 }
 

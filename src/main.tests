@@ -11,21 +11,23 @@ import ./testing/output {
   ending_of, flags, melt_rows, melt_table, rows_of, stops_shown, summary, summary_rows, totals,
   warnings_in,
 }
-
-const header = "stake,time,exposed_cm,extended_to_cm\n"
+import ./testing/samples { header, lettered_sheet, marked_sheet, plain_sheet }
 
 // Runs a scene on a machine that has the first visit's sheet.
 fn with_first_visit(scene: fn()) {
-  first = header + "A,12:00,100,\n"
+  first = plain_sheet("A,12:00,100,")
   scenarios.run(main, autostart: false, files: [("sheets/2026-07-01_north.csv", first)], scene)
 }
 
-fn sync(name: Str, rows: Str) { main_host().write_file("sheets/{name}", "{header}{rows}\n") }
+// Writes a file into the folder of sheets, as a tablet would.
+fn sync(name: Str, contents: [u8], folder: Str = "sheets") {
+  main_host().write_file("{folder}/{name}", contents)
+}
 
 test "the table has each stop, and the interval that ends there" with scenarios {
   with_first_visit(() => {
-    sync("2026-07-05_north.csv", "a,00:00,120.5,220\nB,09:30,50,?\nA,00:00,120.5,220")
-    sync("2026-07-08_south.csv", "B,09:30,150,\nA,00:00,219,")
+    sync("2026-07-05_north.csv", plain_sheet("a,00:00,120.5,220\nB,09:30,50,?\nA,00:00,120.5,220"))
+    sync("2026-07-08_south.csv", plain_sheet("B,09:30,150,\nA,00:00,219,"))
     expect run_command("--once sheets out")
       == CommandResult { stderr: "info: wrote the melt table stakes=2\n" }
     expect melt_table() == """
@@ -43,8 +45,8 @@ test "the table has each stop, and the interval that ends there" with scenarios 
 
 test "an impossible rate is flagged and still counted, by limits that can be set" with scenarios {
   with_first_visit(() => {
-    sync("2026-07-02_north.csv", "A,12:00,130,")
-    sync("2026-07-03_north.csv", "A,12:00,110,")
+    sync("2026-07-02_north.csv", plain_sheet("A,12:00,130,"))
+    sync("2026-07-03_north.csv", plain_sheet("A,12:00,110,"))
     expect run_command("--once sheets out").exit_code == 0
     expect melt_table().contains(",30.0,30.00,30.0,0,melt_too_fast,")
     expect melt_table().contains(",-20.0,-20.00,10.0,0,gain_too_fast,")
@@ -58,11 +60,11 @@ test "an impossible rate is flagged and still counted, by limits that can be set
 
 test "the log says what's wrong and where, and the rest of the season is written" with scenarios {
   with_first_visit(() => {
-    sync("2026-07-02_north.csv", "A,12:00,130,\nB,12:00,50,\nB,12:00,150,\nC,noon,70,")
-    main_host().write_file("sheets/2026-07-03_north.csv", [0xff, 1, '\n'])
-    sync("2026-07-04_North.csv", "")
-    sync("2026-07-04_north.csv", "")
-    main_host().write_file("sheets/map.pdf", "")
+    sync("2026-07-02_north.csv", plain_sheet("A,12:00,130,\nB,12:00,50,\nB,12:00,150,\nC,noon,70,"))
+    sync("2026-07-03_north.csv", [0xff, 1, '\n'])
+    sync("2026-07-04_North.csv", plain_sheet(""))
+    sync("2026-07-04_north.csv", plain_sheet(""))
+    sync("map.pdf", "")
     result = run_command("--once sheets out")
     expect result.exit_code == 3 and melt_table().lines().size == 5
     expect result.stderr == """
@@ -80,8 +82,8 @@ test "the log says what's wrong and where, and the rest of the season is written
 
 test "a sheet that may not be opened is a warning" with scenarios {
   with_first_visit(() => {
-    sync("2026-07-05_north.csv", "A,12:00,120,220")
-    sync("2026-07-09_north.csv", "A,12:00,240,")
+    sync("2026-07-05_north.csv", plain_sheet("A,12:00,120,220"))
+    sync("2026-07-09_north.csv", plain_sheet("A,12:00,240,"))
     main_host().edit_disk(disk => { disk.denied = ["sheets/2026-07-05_north.csv"] })
     result = run_command("--once sheets out")
     expect result.exit_code == 3 and result.stderr.contains("warn: unreadable sheet")
@@ -91,10 +93,10 @@ test "a sheet that may not be opened is a warning" with scenarios {
 
 test "subfolders are ignored, and a file that isn't CSV is only a warning" with scenarios {
   with_first_visit(() => {
-    sync("2026-07-05_north.csv/2026-07-05_north.csv", "A,12:00,120,220")
-    sync("old/2026-07-06_north.csv", "A,12:00,120,220")
-    sync("2026-07-09_north.csv", "A,12:00,140,")
-    sync("stakes.txt", "")
+    sync("2026-07-05_north.csv/2026-07-05_north.csv", plain_sheet("A,12:00,120,220"))
+    sync("old/2026-07-06_north.csv", plain_sheet("A,12:00,120,220"))
+    sync("2026-07-09_north.csv", plain_sheet("A,12:00,140,"))
+    sync("stakes.txt", plain_sheet(""))
     result = run_command("--once sheets out")
     expect result.exit_code == 0 and totals() == "0.0 40.0"
     expect warnings_in(result.stderr)
@@ -103,17 +105,15 @@ test "subfolders are ignored, and a file that isn't CSV is only a warning" with 
 }
 
 // S1 read 120 on 5 July and was extended to 220, so it melts 90 cm between these two visits.
-const extension = "S1,09:30,120,220\n"
+const extension_sheet = plain_sheet("S1,09:30,120,220")
 
 fn with_visits_around(scene: fn()) {
   with_empty_folder(() => {
-    sync("2026-07-01_north.csv", "S1,09:30,100,")
-    sync("2026-07-15_north.csv", "S1,09:30,290,")
+    sync("2026-07-01_north.csv", plain_sheet("S1,09:30,100,"))
+    sync("2026-07-15_north.csv", plain_sheet("S1,09:30,290,"))
     scene()
   })
 }
-
-fn put(name: Str, contents: Str) { main_host().write_file("sheets/{name}", contents) }
 
 // Runs with --once, and checks the cumulative_cm, gaps and flag of S1's last row. Returns the log.
 fn expect_run(exit_code: Int, last_row: Str) -> Text {
@@ -125,26 +125,26 @@ fn expect_run(exit_code: Int, last_row: Str) -> Text {
 
 test "a sheet that's cut before its extension is unreadable until it's whole" with scenarios {
   with_visits_around(() => {
-    put("2026-07-05_north.csv", header + "S1,09:30,120,")
+    sync("2026-07-05_north.csv", header + "S1,09:30,120,")
     log = expect_run(3, "0.0,1,unreadable")
     expect log.contains("may be cut short") and log.contains("last line needs a line break")
-    put("2026-07-05_north.csv", header + extension)
+    sync("2026-07-05_north.csv", extension_sheet)
     _ = expect_run(0, "90.0,0,")
   })
 }
 
 test "a correction that's cut in a note is unreadable" with scenarios {
   with_visits_around(() => {
-    put("2026-07-05_north.csv", header + extension)
-    put("2026-07-05_north_r2.csv", "{header.trim()},note\nS2,09:00,80,,firm i")
+    sync("2026-07-05_north.csv", extension_sheet)
+    sync("2026-07-05_north_r2.csv", "{header.trim()},note\nS2,09:00,80,,firm i")
     expect expect_run(3, "0.0,1,unreadable").contains("2026-07-05_north_r2.csv")
   })
 }
 
 test "a whole correction replaces a sheet that was cut" with scenarios {
   with_visits_around(() => {
-    put("2026-07-05_north.csv", header + "S1,09:30,120,")
-    put("2026-07-05_north_r2.csv", (header + extension).replace("\n", "\r\n"))
+    sync("2026-07-05_north.csv", header + "S1,09:30,120,")
+    sync("2026-07-05_north_r2.csv", extension_sheet.replace("\n", "\r\n"))
     _ = expect_run(0, "90.0,0,")
   })
 }
@@ -152,23 +152,23 @@ test "a whole correction replaces a sheet that was cut" with scenarios {
 test "a sheet whose date has no dashes or no zeros holds back its day" with scenarios {
   name = each("20260705_north.csv", "2026-7-5_north.csv")
   with_visits_around(() => {
-    put(name, header + extension)
+    sync(name, extension_sheet)
     expect expect_run(3, "0.0,1,unreadable").contains(name)
   })
 }
 
 test "a day's second digit is never left out" with scenarios {
   with_visits_around(() => {
-    put("2026-07-05_north.csv", header + extension)
-    sync("north 2026.7.12.csv", "S1,09:30,270,")
+    sync("2026-07-05_north.csv", extension_sheet)
+    sync("north 2026.7.12.csv", plain_sheet("S1,09:30,270,"))
     expect expect_run(3, "20.0,1,unreadable").contains("2026.7.12")
   })
 }
 
 test "a CSV file with no real date is unreadable, but holds back nothing" with scenarios {
   with_visits_around(() => {
-    put("2026-07-05_north.csv", header + extension)
-    sync("2026-07-35_north.csv", "S2,10:00,80,")
+    sync("2026-07-05_north.csv", extension_sheet)
+    sync("2026-07-35_north.csv", plain_sheet("S2,10:00,80,"))
     expect expect_run(3, "90.0,0,").contains("2026-07-35_north.csv")
     expect not melt_table().contains("S2")
   })
@@ -176,11 +176,11 @@ test "a CSV file with no real date is unreadable, but holds back nothing" with s
 
 test "a photo, a subfolder, a temporary file and bare headings hold back nothing" with scenarios {
   with_visits_around(() => {
-    put("2026-07-05_north.csv", header + extension)
-    put("20260705_north.jpg", "a photo")
-    put("old/20260705_north.csv", header + extension)
-    put("~20260705_north.csv", header + "S1,09:30,120,")
-    put("2026-07-05_south.csv", header)
+    sync("2026-07-05_north.csv", extension_sheet)
+    sync("20260705_north.jpg", "a photo")
+    sync("old/20260705_north.csv", extension_sheet)
+    sync("~20260705_north.csv", header + "S1,09:30,120,")
+    sync("2026-07-05_south.csv", header)
     expect warnings_in(expect_run(0, "90.0,0,"))
       == [`ignoring a file that isn't named DAY_PARTY.csv file="20260705_north.jpg"`]
   })
@@ -188,12 +188,12 @@ test "a photo, a subfolder, a temporary file and bare headings hold back nothing
 
 test "a sheet that's left out for another of the same revision is no success" with scenarios {
   with_visits_around(() => {
-    put("2026-07-05_north.csv", header + extension)
-    put("2026-07-05_north_r1.csv", header)
+    sync("2026-07-05_north.csv", extension_sheet)
+    sync("2026-07-05_north_r1.csv", header)
     expect expect_run(3, "190.0,0,").contains("same revision")
 
     // A higher revision replaces them both.
-    put("2026-07-05_north_r2.csv", header + extension)
+    sync("2026-07-05_north_r2.csv", extension_sheet)
     _ = expect_run(0, "90.0,0,")
   })
 }
@@ -201,8 +201,8 @@ test "a sheet that's left out for another of the same revision is no success" wi
 // The extension of S1 is noted under another name.
 fn with_misspelled_extension(list: Str, scene: fn()) {
   with_visits_around(() => {
-    put("stakes.csv", list)
-    sync("2026-07-05_north.csv", "s01,09:30,120,220")
+    sync("stakes.csv", list)
+    sync("2026-07-05_north.csv", plain_sheet("s01,09:30,120,220"))
     scene()
   })
 }
@@ -252,34 +252,24 @@ test "a list that may not be opened holds back every interval" with scenarios {
 
 test "the table follows the list as it's changed and removed" with scenarios {
   with_first_visit(() => {
-    sync("2026-07-05_north.csv", "A1,12:00,120,220")
-    sync("2026-07-09_north.csv", "A,12:00,240,")
+    sync("2026-07-05_north.csv", plain_sheet("A1,12:00,120,220"))
+    sync("2026-07-09_north.csv", plain_sheet("A,12:00,240,"))
     _ = start_watching()
-    put("stakes.csv", "stake\nA\n")
+    sync("stakes.csv", "stake\nA\n")
     expect totals_soon() == "0.0 0.0"
-    put("stakes.csv", "stake,also\nA,A1\n")
+    sync("stakes.csv", "stake,also\nA,A1\n")
     expect totals_soon() == "0.0 20.0 40.0"
-    put("stakes.csv", "stake,also\nA,A1")
+    sync("stakes.csv", "stake,also\nA,A1")
     expect totals_soon() == "0.0 0.0"
     remove_file("sheets/stakes.csv")
     expect totals_soon() == "0.0 140.0"
   })
 }
 
-// A visit at 09:30 to stakes A, B, C and so on. A stake's cells are a length and any extension.
-fn sync_visit(day: Int, readings: [Str]) {
-  var rows = List<Text>()
-  for i, cells in readings {
-    rows.push("{"ABCDEF"[i..i + 1]},09:30,{cells}{if cells.has(',') { "" } else { "," }}")
-  }
-
-  sync("2026-07-{day.zero_pad(2)}_north.csv", rows.join("\n"))
-}
-
 test "there's a summary even with no list" with scenarios {
   with_empty_folder(() => {
-    sync_visit(1, ["100", "100", "100"])
-    sync_visit(2, ["100.5", "98.5", "150"])
+    sync("2026-07-01_north.csv", lettered_sheet(["100", "100", "100"]))
+    sync("2026-07-02_north.csv", lettered_sheet(["100.5", "98.5", "150"]))
     result = run_command("--once sheets out")
     expect result.exit_code == 0 and result.stdout == "" and result.stderr.contains("implausible")
     expect flags() == ["C 2026-07-02 melt_too_fast"]
@@ -290,9 +280,9 @@ test "there's a summary even with no list" with scenarios {
 test "the summary follows the list, and is written again if it's changed or removed"
     with scenarios {
   with_first_visit(() => {
-    sync("2026-07-05_north.csv", "A,12:00,120,")
+    sync("2026-07-05_north.csv", plain_sheet("A,12:00,120,"))
     watcher = start_watching()
-    put("stakes.csv", "stake,density\nB,\nA,500\n1,\n")
+    sync("stakes.csv", "stake,density\nB,\nA,500\n1,\n")
     wait(1s)
     expected: List<Text> = ["1,,,,,,", "A,,20.0,100,0,0,1", "B,,,,,,"]
     expect summary_rows() == expected
@@ -320,9 +310,9 @@ fn warnings_of_run(options: Str = "") -> List<Text> {
 
 test "a section that nobody noted is unlike its zone, and still counts" with scenarios {
   with_empty_folder(() => {
-    put("stakes.csv", low_zone)
-    sync_visit(1, ["100", "100", "100", "100"])
-    sync_visit(8, ["140", "144", "148", "240"])
+    sync("stakes.csv", low_zone)
+    sync("2026-07-01_north.csv", lettered_sheet(["100", "100", "100", "100"]))
+    sync("2026-07-08_north.csv", lettered_sheet(["140", "144", "148", "240"]))
     expect warnings_of_run() == [
       `melt unlike its neighbors' stake="D" from="2026-07-01_north.csv:5" to="2026-07-08_north.csv:5" flag="unlike_zone" melt_cm=140.0 median_cm=44.00`,
     ]
@@ -344,10 +334,10 @@ test "a section that nobody noted is unlike its zone, and still counts" with sce
 
 test "with four neighbors, a melt is just under the limit and then just over" with scenarios {
   with_empty_folder(() => {
-    put("stakes.csv", "{low_zone}E,low\nF,\n")
-    sync_visit(1, ["100", "100", "100", "100", "100", "100"])
-    sync_visit(8, ["140", "142", "145", "148", "184.3", "230"])
-    sync_visit(15, ["180", "184", "190", "196", "268.7", "240"])
+    sync("stakes.csv", "{low_zone}E,low\nF,\n")
+    sync("2026-07-01_north.csv", lettered_sheet(["100", "100", "100", "100", "100", "100"]))
+    sync("2026-07-08_north.csv", lettered_sheet(["140", "142", "145", "148", "184.3", "230"]))
+    sync("2026-07-15_north.csv", lettered_sheet(["180", "184", "190", "196", "268.7", "240"]))
     expect warnings_of_run() is [warning]
       and warning.ends_with(`flag="unlike_zone" melt_cm=84.4 median_cm=43.50`)
     expect flags() == ["E 2026-07-15 unlike_zone"]
@@ -357,11 +347,11 @@ test "with four neighbors, a melt is just under the limit and then just over" wi
 
 test "a neighbor is left out for a missed visit or a gap" with scenarios {
   with_empty_folder(() => {
-    put("stakes.csv", low_zone)
-    sync_visit(1, ["100", "100", "100", "100"])
-    sync_visit(8, ["140,20", "140", "140"])
-    sync_visit(15, ["60", "180,?", "180", "280"])
-    sync_visit(22, ["100", "60", "220", "420"])
+    sync("stakes.csv", low_zone)
+    sync("2026-07-01_north.csv", lettered_sheet(["100", "100", "100", "100"]))
+    sync("2026-07-08_north.csv", lettered_sheet(["140,20", "140", "140"]))
+    sync("2026-07-15_north.csv", lettered_sheet(["60", "180,?", "180", "280"]))
+    sync("2026-07-22_north.csv", lettered_sheet(["100", "60", "220", "420"]))
     expect warnings_of_run() is [warning] and warning.contains("unlike_zone")
     expect flags() == ["B 2026-07-22 not_measured", "D 2026-07-15 unlike_zone"]
     expect summary_rows() == [
@@ -373,17 +363,13 @@ test "a neighbor is left out for a missed visit or a gap" with scenarios {
   })
 }
 
-fn sync_marked(name: Str, rows: Str) {
-  put(name, "stake,time,exposed_cm,extended_to_cm,struck\n{rows}\n")
-}
-
 const all_three_visits: List<Text> = ["S1,07-01", "S1,07-05", "S1,07-15"]
 
 test "a misread length is struck out, then marked wrongly, and then struck again" with scenarios {
   with_empty_folder(() => {
-    sync("2026-07-01_north.csv", "S1,09:30,100,")
-    sync_marked("2026-07-05_north.csv", "S1,09:30,212.5,,x")
-    sync_marked("2026-07-09_north.csv", "S1,09:30,144,,")
+    sync("2026-07-01_north.csv", plain_sheet("S1,09:30,100,"))
+    sync("2026-07-05_north.csv", marked_sheet("S1,09:30,212.5,,x"))
+    sync("2026-07-09_north.csv", marked_sheet("S1,09:30,144,,"))
     expect warnings_of_run() == []
     struck = melt_table()
     expect melt_rows() == [
@@ -392,12 +378,12 @@ test "a misread length is struck out, then marked wrongly, and then struck again
     ]
     expect summary_rows() == ["S1,,44.0,396,0,0,1"]
 
-    sync_marked("2026-07-05_north_r2.csv", "S1,09:30,212.5,,no")
+    sync("2026-07-05_north_r2.csv", marked_sheet("S1,09:30,212.5,,no"))
     expect expect_run(3, "0.0,1,unreadable").contains(`stake="S1" reason="struck isn't x or empty"`)
     expect stops_shown() == ["S1,07-01", "S1,07-09"] and flags() == ["S1 2026-07-09 unreadable"]
     expect summary_rows() == ["S1,,0.0,0,1,0,0"]
 
-    put("2026-07-05_north_r3.csv", "Struck,{header} X ,S1,noon,12O,\n")
+    sync("2026-07-05_north_r3.csv", "Struck,{header} X ,S1,noon,12O,\n")
     expect warnings_of_run() == [] and melt_table() == struck
     expect summary_rows() == ["S1,,44.0,396,0,0,1"]
   })
@@ -405,14 +391,14 @@ test "a misread length is struck out, then marked wrongly, and then struck again
 
 test "a struck reading conflicts with no other, and its stake needn't be listed" with scenarios {
   with_empty_folder(() => {
-    put("stakes.csv", "stake\nS1\n")
-    sync("2026-07-01_north.csv", "S1,09:30,100,")
-    sync("2026-07-05_north.csv", "S1,09:30,120,")
-    sync_marked("2026-07-05_south.csv", "S1,09:30,170,,x\nS99,10:00,55,,x")
+    sync("stakes.csv", "stake\nS1\n")
+    sync("2026-07-01_north.csv", plain_sheet("S1,09:30,100,"))
+    sync("2026-07-05_north.csv", plain_sheet("S1,09:30,120,"))
+    sync("2026-07-05_south.csv", marked_sheet("S1,09:30,170,,x\nS99,10:00,55,,x"))
     expect warnings_of_run() == [] and flags() == []
     expect stops_shown() == ["S1,07-01", "S1,07-05"] and summary_rows() == ["S1,,20.0,180,0,0,1"]
 
-    sync_marked("2026-07-05_south.csv", "S99,10:00,55,,yes")
+    sync("2026-07-05_south.csv", marked_sheet("S99,10:00,55,,yes"))
     expect expect_run(3, "0.0,1,unreadable")
       .contains("stake S99 is not listed, and struck isn't x or empty")
   })
@@ -420,10 +406,10 @@ test "a struck reading conflicts with no other, and its stake needn't be listed"
 
 test "a first, a last and an only reading are struck out" with scenarios {
   with_empty_folder(() => {
-    sync_marked("2026-07-01_north.csv", "A,09:00,900,,x\nB,09:30,50,,x\nC,10:00,,,maybe")
-    sync("2026-07-05_north.csv", "A,09:00,100,")
-    sync("2026-07-09_north.csv", "A,09:00,130,")
-    sync_marked("2026-07-13_north.csv", "A,09:00,16,,x")
+    sync("2026-07-01_north.csv", marked_sheet("A,09:00,900,,x\nB,09:30,50,,x\nC,10:00,,,maybe"))
+    sync("2026-07-05_north.csv", plain_sheet("A,09:00,100,"))
+    sync("2026-07-09_north.csv", plain_sheet("A,09:00,130,"))
+    sync("2026-07-13_north.csv", marked_sheet("A,09:00,16,,x"))
     expect warnings_of_run() == [] and flags() == [] and stops_shown() == ["A,07-05", "A,07-09"]
     expect rows_of(summary()) == ["A,,2026-07-05 09:00:00,2026-07-09 09:00:00,30.0,270,0,0,1"]
   })
@@ -431,13 +417,13 @@ test "a first, a last and an only reading are struck out" with scenarios {
 
 test "the neighbors go by the rows that remain" with scenarios {
   with_empty_folder(() => {
-    put("stakes.csv", "stake,zone\nA,low\nB,low\nC,low\nD,low\n")
-    sync_visit(1, ["100", "100", "100", "100"])
-    sync_marked(
+    sync("stakes.csv", "stake,zone\nA,low\nB,low\nC,low\nD,low\n")
+    sync("2026-07-01_north.csv", lettered_sheet(["100", "100", "100", "100"]))
+    sync(
       "2026-07-08_north.csv",
-      "A,09:30,140,,\nB,09:30,140,,\nC,09:30,140,,\nD,09:30,410,,x",
+      marked_sheet("A,09:30,140,,\nB,09:30,140,,\nC,09:30,140,,\nD,09:30,410,,x"),
     )
-    sync_visit(15, ["180", "180", "180", "240"])
+    sync("2026-07-15_north.csv", lettered_sheet(["180", "180", "180", "240"]))
     expect warnings_of_run() is [warning]
       and warning.ends_with(`flag="unlike_zone" melt_cm=140.0 median_cm=80.00`)
     expect stops_shown().size == 11 and not stops_shown().has("D,07-08")
@@ -453,39 +439,45 @@ test "the neighbors go by the rows that remain" with scenarios {
 
 test "striking out a row doesn't make its extension pass for melt" with scenarios {
   with_visits_around(() => {
-    put("stakes.csv", "stake,also\nS1,S01\n")
-    sync_marked("2026-07-05_north.csv", "{each("S1", "S01")},09:30,912.5,220,x")
+    sync("stakes.csv", "stake,also\nS1,S01\n")
+    sync("2026-07-05_north.csv", marked_sheet("{each("S1", "S01")},09:30,912.5,220,x"))
     expect expect_run(0, "70.0,1,") == "info: wrote the melt table stakes=1\n"
     expect flags() == ["S1 2026-07-05 not_measured"] and not melt_table().contains("912.5")
 
-    sync_marked("2026-07-05_north.csv", "{each("S1,noon", "S99,09:30", ",09:30")},912.5,220,x")
+    sync(
+      "2026-07-05_north.csv",
+      marked_sheet("{each("S1,noon", "S99,09:30", ",09:30")},912.5,220,x"),
+    )
     expect expect_run(3, "0.0,1,unreadable").contains("warn: unreadable")
   })
 }
 
 test "a struck extension is left out if another row notes it for the same time" with scenarios {
   with_visits_around(() => {
-    sync("2026-07-05_north.csv", "S1,09:30,120,220")
-    sync_marked("2026-07-05_{each("east", "south")}.csv", "S1,09:30,912.5,{each("220", "22")},x")
+    sync("2026-07-05_north.csv", plain_sheet("S1,09:30,120,220"))
+    sync(
+      "2026-07-05_{each("east", "south")}.csv",
+      marked_sheet("S1,09:30,912.5,{each("220", "22")},x"),
+    )
     expect expect_run(0, "90.0,0,") == "info: wrote the melt table stakes=1\n"
     expect melt_rows().size == 3 and flags() == []
 
     // With no extension of its own, this may have been read right after the struck one.
-    sync("2026-07-05_north.csv", "S1,09:30,220,")
+    sync("2026-07-05_north.csv", plain_sheet("S1,09:30,220,"))
     expect expect_run(0, "0.0,3,conflict").contains("conflicting rows")
   })
 }
 
 test "a struck extension is left out if no interval touches it" with scenarios {
   with_visits_around(() => {
-    sync_marked("2026-06-30_north.csv", "S1,09:30,900,95,x")
-    sync_marked("2026-07-05_north.csv", "S2,09:30,50,150,x")
-    sync_marked("2026-07-15_south.csv", "S1,09:31,16,40,x")
+    sync("2026-06-30_north.csv", marked_sheet("S1,09:30,900,95,x"))
+    sync("2026-07-05_north.csv", marked_sheet("S2,09:30,50,150,x"))
+    sync("2026-07-15_south.csv", marked_sheet("S1,09:31,16,40,x"))
     expect warnings_of_run() == [] and stops_shown() == ["S1,07-01", "S1,07-15"]
     expect summary_rows() == ["S1,,190.0,1710,0,0,1"]
 
     // It's back as soon as there's a reading after it.
-    sync("2026-07-20_north.csv", "S1,09:30,65,")
+    sync("2026-07-20_north.csv", plain_sheet("S1,09:30,65,"))
     expect warnings_of_run() == [] and flags() == ["S1 2026-07-15 not_measured"]
     expect summary_rows() == ["S1,,215.0,1935,1,0,2"]
   })
@@ -494,14 +486,14 @@ test "a struck extension is left out if no interval touches it" with scenarios {
 test "a struck extension that's written again at another time holds back its day" with scenarios {
   rows = each("S1,09:30,820,220,x\nS1,09:35,120,220,", "S1,19:30,120,200,x\nS1,09:35,120,220,")
   with_visits_around(() => {
-    sync_marked("2026-07-05_north.csv", rows)
+    sync("2026-07-05_north.csv", marked_sheet(rows))
     expect expect_run(3, "0.0,2,unreadable").contains("same time")
     expect stops_shown() == all_three_visits and melt_rows()[1].starts_with("S1,2026-07-05 09:35")
     expect flags() == ["S1 2026-07-05 unreadable", "S1 2026-07-15 unreadable"]
     expect summary_rows() == ["S1,,0.0,0,2,0,0"]
 
     // Giving both rows the same time clears it.
-    sync_marked("2026-07-05_north_r2.csv", "S1,09:35,820,220,x\nS1,09:35,120,220,")
+    sync("2026-07-05_north_r2.csv", marked_sheet("S1,09:35,820,220,x\nS1,09:35,120,220,"))
     expect warnings_of_run() == [] and flags() == [] and summary_rows() == ["S1,,90.0,810,0,0,2"]
     expect stops_shown() == all_three_visits and melt_rows()[1].starts_with("S1,2026-07-05 09:35")
   })
@@ -509,11 +501,11 @@ test "a struck extension that's written again at another time holds back its day
 
 test "a struck extension in another sheet and spelling holds back just its stake" with scenarios {
   with_empty_folder(() => {
-    put("stakes.csv", "stake,also\nS1,S01\nS2,\n")
-    sync("2026-07-01_north.csv", "S1,09:30,100,\nS2,10:00,160,")
-    sync_marked("2026-07-05_north.csv", "S1,09:30,120,220,\nS2,10:00,880,40,x")
-    sync_marked("2026-07-05_south.csv", "S01,19:30,120,200,x")
-    sync("2026-07-15_north.csv", "S1,09:30,290,\nS2,10:00,110,")
+    sync("stakes.csv", "stake,also\nS1,S01\nS2,\n")
+    sync("2026-07-01_north.csv", plain_sheet("S1,09:30,100,\nS2,10:00,160,"))
+    sync("2026-07-05_north.csv", marked_sheet("S1,09:30,120,220,\nS2,10:00,880,40,x"))
+    sync("2026-07-05_south.csv", marked_sheet("S01,19:30,120,200,x"))
+    sync("2026-07-15_north.csv", plain_sheet("S1,09:30,290,\nS2,10:00,110,"))
     log = expect_run(3, "0.0,2,unreadable")
     expect warnings_in(log) == [`unreadable row sheet="2026-07-05_south.csv" line=2 stake="S1"`]
     expect log.contains("same time") and melt_rows()[1].starts_with("S1,2026-07-05 09:30")
@@ -527,20 +519,20 @@ test "a struck extension in another sheet and spelling holds back just its stake
 test "a second, struck extension after the last reading is refused until it's written again"
     with scenarios {
   with_visits_around(() => {
-    sync("2026-07-05_north.csv", "S1,09:30,120,220")
-    sync_marked("2026-07-15_south.csv", "S1,10:00,290,50,\nS1,11:00,950,150,x")
+    sync("2026-07-05_north.csv", plain_sheet("S1,09:30,120,220"))
+    sync("2026-07-15_south.csv", marked_sheet("S1,10:00,290,50,\nS1,11:00,950,150,x"))
     expect expect_run(3, "20.0,2,unreadable").contains("same time")
 
-    sync_marked("2026-07-15_west.csv", "S1,11:00,,150,")
+    sync("2026-07-15_west.csv", marked_sheet("S1,11:00,,150,"))
     expect expect_run(0, "90.0,1,not_measured") == "info: wrote the melt table stakes=1\n"
   })
 }
 
 test "a zero for no extension is a bad length" with scenarios {
   with_empty_folder(() => {
-    sync("2026-07-01_north.csv", "S1,09:30,100,")
-    sync("2026-07-05_north.csv", "S1,09:30,120,0")
-    sync("2026-07-15_north.csv", "S1,09:30,190,")
+    sync("2026-07-01_north.csv", plain_sheet("S1,09:30,100,"))
+    sync("2026-07-05_north.csv", plain_sheet("S1,09:30,120,0"))
+    sync("2026-07-15_north.csv", plain_sheet("S1,09:30,190,"))
     expect expect_run(3, "0.0,1,unreadable").contains("extended_to_cm")
     expect stops_shown() == ["S1,07-01", "S1,07-15"] and flags() == ["S1 2026-07-15 unreadable"]
     expect summary_rows() == ["S1,,0.0,0,1,0,0"]
@@ -549,9 +541,9 @@ test "a zero for no extension is a bad length" with scenarios {
 
 test "a stake may be found at 0, and drilled to 0.1" with scenarios {
   with_empty_folder(() => {
-    sync("2026-07-01_north.csv", "S1,09:30,0,")
-    sync("2026-07-05_north.csv", "S1,09:30,20,0.1")
-    sync("2026-07-15_north.csv", "S1,09:30,70.1,")
+    sync("2026-07-01_north.csv", plain_sheet("S1,09:30,0,"))
+    sync("2026-07-05_north.csv", plain_sheet("S1,09:30,20,0.1"))
+    sync("2026-07-15_north.csv", plain_sheet("S1,09:30,70.1,"))
     expect warnings_of_run() == [] and flags() == [] and stops_shown() == all_three_visits
     expect summary_rows() == ["S1,,90.0,810,0,0,2"]
   })
@@ -559,13 +551,13 @@ test "a stake may be found at 0, and drilled to 0.1" with scenarios {
 
 test "a correction that's named in Turkish capitals replaces its sheet" with scenarios {
   with_empty_folder(() => {
-    sync("2026-07-01_Işık.csv", "S1,09:30,100,")
-    sync("2026-07-15_Işık.csv", "S1,16:00,160,")
-    sync("2026-07-15_IŞIK_r2.csv", "S1,09:30,158,")
+    sync("2026-07-01_Işık.csv", plain_sheet("S1,09:30,100,"))
+    sync("2026-07-15_Işık.csv", plain_sheet("S1,16:00,160,"))
+    sync("2026-07-15_IŞIK_r2.csv", plain_sheet("S1,09:30,158,"))
     expect warnings_of_run() == [] and flags() == [] and summary_rows() == ["S1,,58.0,522,0,0,1"]
     expect melt_rows() is [_, last] and last.starts_with("S1,2026-07-15 09:30")
 
-    sync("2026-07-15_Işık_r2.csv", "S1,09:30,158,")
+    sync("2026-07-15_Işık_r2.csv", plain_sheet("S1,09:30,158,"))
     expect expect_run(3, "58.0,0,").contains("same revision")
     expect melt_rows() is [_, last] and last.starts_with("S1,2026-07-15 09:30")
     expect summary_rows() == ["S1,,58.0,522,0,0,1"]
@@ -574,9 +566,9 @@ test "a correction that's named in Turkish capitals replaces its sheet" with sce
 
 test "parties and stakes may be named in other alphabets" with scenarios {
   with_empty_folder(() => {
-    sync("2026-07-01_नेपाल.csv", "iz1,09:30,100,")
-    sync("2026-07-05_İzmir.csv", "İz1,09:30,120,220")
-    sync("2026-07-15_north.csv", "iz1,09:30,290,")
+    sync("2026-07-01_नेपाल.csv", plain_sheet("iz1,09:30,100,"))
+    sync("2026-07-05_İzmir.csv", plain_sheet("İz1,09:30,120,220"))
+    sync("2026-07-15_north.csv", plain_sheet("iz1,09:30,290,"))
     expect warnings_of_run() == [] and flags() == []
     expect stops_shown() == ["IZ1,07-01", "IZ1,07-05", "IZ1,07-15"]
     expect summary_rows() == ["IZ1,,90.0,810,0,0,2"]
@@ -595,7 +587,7 @@ test "folders that won't do are refused" with scenarios {
 test "whatever fails, each table is the old one or the new one" with scenarios {
   with_first_visit(() => {
     expect run_command("--once sheets out").exit_code == 0
-    sync("2026-07-05_north.csv", "A,12:00,120,")
+    sync("2026-07-05_north.csv", plain_sheet("A,12:00,120,"))
     check_all_or_nothing("--once sheets out", ignored_files: [
       each("out/summary.csv", "out/melt.csv"),
     ])
@@ -608,16 +600,16 @@ fn Mishap.befall(self, name: Str) {
   if self != :emptied { remove_file("sheets/{name}") }
   match self {
     :removed => {}
-    :emptied => main_host().write_file("sheets/{name}", "")
-    :made_a_folder => sync("{name}/inside.csv", "")
+    :emptied => sync(name, "")
+    :made_a_folder => sync("{name}/inside.csv", plain_sheet(""))
   }
 }
 
 test "whatever becomes of a sheet, at any point in a run, the table is written" with scenarios {
   mishap = each(Mishap.all)
   with_first_visit(() => {
-    sync("2026-07-05_north.csv", "A,12:00,120,220")
-    sync("2026-07-09_north.csv", "A,12:00,240,")
+    sync("2026-07-05_north.csv", plain_sheet("A,12:00,120,220"))
+    sync("2026-07-09_north.csv", plain_sheet("A,12:00,240,"))
     operation = each(1..=100)
     (result, change) = sim.pause_at_file_operation(
       operation,
@@ -636,14 +628,14 @@ test "whatever becomes of a sheet, at any point in a run, the table is written" 
 test "a sheet that's replaced at any point in a run is used, or its day is held back"
     with scenarios {
   with_visits_around(() => {
-    put("2026-07-05_north.csv", header + extension)
+    sync("2026-07-05_north.csv", extension_sheet)
     operation = each(1..=100)
     (result, change) = sim.pause_at_file_operation(
       operation,
       1m,
       () => run_command("--once sheets out"),
       _ => {
-        put("2026-07-05_north_r2.csv", header + extension)
+        sync("2026-07-05_north_r2.csv", extension_sheet)
         remove_file("sheets/2026-07-05_north.csv")
       },
     )
@@ -672,14 +664,14 @@ test "the table follows sheets as they arrive, are corrected and are removed" wi
   with_first_visit(() => {
     _ = start_watching()
     expect totals() == "0.0"
-    sync("2026-07-09_south.csv", "A,12:00,240,")
+    sync("2026-07-09_south.csv", plain_sheet("A,12:00,240,"))
     expect totals_soon() == "0.0 140.0"
-    sync("2026-07-05_north.csv", "A,12:00,120,220")
+    sync("2026-07-05_north.csv", plain_sheet("A,12:00,120,220"))
     expect totals_soon() == "0.0 20.0 40.0"
-    sync("2026-07-05_north.csv", "A,12:00,125,220")
+    sync("2026-07-05_north.csv", plain_sheet("A,12:00,125,220"))
     expect totals_soon() == "0.0 25.0 45.0"
-    sync("2026-07-05_north_r3.csv", "A,12:00,125,230")
-    sync("2026-07-05_north_r2.csv", "A,12:00,125,210")
+    sync("2026-07-05_north_r3.csv", plain_sheet("A,12:00,125,230"))
+    sync("2026-07-05_north_r2.csv", plain_sheet("A,12:00,125,210"))
     expect totals_soon() == "0.0 25.0 35.0"
     remove_file("sheets/2026-07-09_south.csv")
     expect totals_soon() == "0.0 25.0"
@@ -690,7 +682,7 @@ test "a problem is logged once while it lasts, and an unchanged table isn't save
   with_first_visit(() => {
     watcher = start_watching()
     for rows in ["A,noon,120,", "A,noon,120,", "A,12:00,120,", "A,noon,120,"] {
-      sync("2026-07-05_north.csv", rows)
+      sync("2026-07-05_north.csv", plain_sheet(rows))
       wait(3m)
     }
 
@@ -703,7 +695,7 @@ test "a burst of syncs makes one table, once it pauses" with scenarios {
   with_first_visit(() => {
     watcher = start_watching()
     for day in 2..=5 {
-      sync("2026-07-0{day}_north.csv", "A,12:00,10{day},")
+      sync("2026-07-0{day}_north.csv", plain_sheet("A,12:00,10{day},"))
       wait(200ms)
       expect totals() == "0.0"
     }
@@ -716,7 +708,7 @@ test "syncs that never pause don't hold up the table" with scenarios {
   with_first_visit(() => {
     _ = start_watching()
     for _ in 0..60 {
-      sync("2026-07-05_north.csv", "A,12:00,120,")
+      sync("2026-07-05_north.csv", plain_sheet("A,12:00,120,"))
       wait(100ms)
     }
 
@@ -728,7 +720,7 @@ test "a change with no event, or a table that was removed, is seen in a minute" 
   with_first_visit(() => {
     _ = start_watching()
     main_host().edit_disk(disk => {
-      disk.files["sheets/2026-07-05_north.csv"] = concat([header, "A,12:00,120,\n"])
+      disk.files["sheets/2026-07-05_north.csv"] = plain_sheet("A,12:00,120,").into_bytes()
     })
 
     expect totals_soon() == "0.0"
@@ -744,7 +736,7 @@ test "an old table that's put back over the new one doesn't stay" with scenarios
   with_first_visit(() => {
     _ = start_watching()
     earlier = melt_table()
-    sync("2026-07-05_north.csv", "A,12:00,120,")
+    sync("2026-07-05_north.csv", plain_sheet("A,12:00,120,"))
     expect totals_soon() == "0.0 20.0"
     main_host().write_file("out/melt.csv", earlier)
     wait(1m)
@@ -755,7 +747,7 @@ test "an old table that's put back over the new one doesn't stay" with scenarios
 test "the watcher outlasts a full disk, and catches up" with scenarios {
   with_first_visit(() => {
     watcher = start_watching()
-    sync("2026-07-05_north.csv", "A,12:00,120,")
+    sync("2026-07-05_north.csv", plain_sheet("A,12:00,120,"))
     set_disk_fault(:full)
     wait(30s)
     expect totals() == "0.0" and watcher.stderr().count("error: the melt table is out of date") == 1
@@ -764,7 +756,7 @@ test "the watcher outlasts a full disk, and catches up" with scenarios {
     expect totals() == "0.0 20.0" and watcher.stderr().contains("up to date again")
 
     // A second spell is news again.
-    sync("2026-07-05_north.csv", "A,12:00,125,")
+    sync("2026-07-05_north.csv", plain_sheet("A,12:00,125,"))
     set_disk_fault(:full)
     wait(30s)
     set_disk_fault(:ok)
@@ -777,7 +769,7 @@ test "the watcher outlasts a full disk, and catches up" with scenarios {
 test "a sheet that's taken back after a failed save leaves no trace" with scenarios {
   with_first_visit(() => {
     _ = start_watching()
-    sync("2026-07-05_north.csv", "A,12:00,120,")
+    sync("2026-07-05_north.csv", plain_sheet("A,12:00,120,"))
 
     // One of these fails the save after either new table is in place.
     main_host().edit_disk(disk => { disk.failing_changes = [each(0..16)] })
@@ -790,11 +782,11 @@ test "a sheet that's taken back after a failed save leaves no trace" with scenar
 
 fn correct_during(faults: fn()) {
   with_first_visit(() => {
-    sync("2026-07-09_north.csv", "A,12:00,240,")
-    sync("2026-07-05_north.csv", "A,12:00,120,220")
+    sync("2026-07-09_north.csv", plain_sheet("A,12:00,240,"))
+    sync("2026-07-05_north.csv", plain_sheet("A,12:00,120,220"))
     watcher = start_watching()
     (before, summary_before) = (melt_table(), summary())
-    sync("2026-07-05_north_r2.csv", "A,12:00,125,230")
+    sync("2026-07-05_north_r2.csv", plain_sheet("A,12:00,125,230"))
     faults()
     expect melt_table() == before or totals() == "0.0 25.0 35.0"
     expect summary() == summary_before
@@ -829,7 +821,7 @@ test "whichever step of starting the watch fails, the table keeps up" with scena
     watcher =
       simulate(replay: "error(Watch.{step}, {call}, failed({reason}))", () => start_watching())
     expect totals() == "0.0"
-    sync("2026-07-05_north.csv", "A,12:00,120,")
+    sync("2026-07-05_north.csv", plain_sheet("A,12:00,120,"))
     wait(6s)
     expect watcher.exit_code() is none and totals() == "0.0 20.0"
   })
@@ -840,7 +832,7 @@ test "a machine that has run out of watches still gets its table" with scenarios
     main_host().edit_disk(disk => { disk.max_watches = 0 })
     watcher = start_watching()
     expect watcher.exit_code() is none and totals() == "0.0"
-    sync("2026-07-05_north.csv", "A,12:00,120,")
+    sync("2026-07-05_north.csv", plain_sheet("A,12:00,120,"))
     wait(20s)
     expect totals() == "0.0 20.0" and watcher.stderr().count("can't watch") == 1
 
@@ -848,7 +840,7 @@ test "a machine that has run out of watches still gets its table" with scenarios
     main_host().edit_disk(disk => { disk.max_watches = none })
     wait(6s)
     for length in 121..=123 {
-      sync("2026-07-05_north.csv", "A,12:00,{length},")
+      sync("2026-07-05_north.csv", plain_sheet("A,12:00,{length},"))
       expect totals_soon() == "0.0 {length - 100}.0"
     }
   })
@@ -877,7 +869,7 @@ test "an output folder that's removed is made again, and locked again" with scen
   with_first_visit(() => {
     _ = start_watching()
     remove_output_folder()
-    sync("2026-07-05_north.csv", "A,12:00,120,")
+    sync("2026-07-05_north.csv", plain_sheet("A,12:00,120,"))
     expect totals_soon() == "0.0 20.0"
     expect run_command("--once sheets out").exit_code == 1
   })
@@ -885,7 +877,7 @@ test "an output folder that's removed is made again, and locked again" with scen
 
 test "if another run has taken the output folder over, the first waits for it" with scenarios {
   with_first_visit(() => {
-    sync("2026-07-05_north.csv", "A,12:00,120,")
+    sync("2026-07-05_north.csv", plain_sheet("A,12:00,120,"))
     first = start_watching()
     remove_output_folder()
     second = start_command("sheets out --max-melt 1")
@@ -903,9 +895,9 @@ fn on_the_machine(act: fn() fails io.Error) {
 }
 
 // Makes a folder of sheets in which A has melted this much.
-fn fill_folder(folder: Str, melt: Int) {
-  main_host().write_file("{folder}/2026-07-01_north.csv", "{header}A,12:00,100,\n")
-  main_host().write_file("{folder}/2026-07-05_north.csv", "{header}A,12:00,{100 + melt},\n")
+fn make_season_in(folder: Str, melt: Int) {
+  sync("2026-07-01_north.csv", plain_sheet("A,12:00,100,"), folder)
+  sync("2026-07-05_north.csv", plain_sheet("A,12:00,{100 + melt},"), folder)
 }
 
 fn point_sheets_at(folder: Str) {
@@ -917,17 +909,17 @@ fn point_sheets_at(folder: Str) {
 
 test "the watcher follows a link to a new folder, and outlasts the old one" with scenarios {
   scenarios.run(main, autostart: false, () => {
-    fill_folder("old", 20)
+    make_season_in("old", 20)
     point_sheets_at("old")
     watcher = start_watching()
-    fill_folder("new", 21)
+    make_season_in("new", 21)
     point_sheets_at("new")
     wait(1m)
     expect totals() == "0.0 21.0"
     if each(true, false) { on_the_machine(() => io.remove_tree("old")) }
     wait(1s)
     expect watcher.exit_code() is none
-    fill_folder("new", 22)
+    make_season_in("new", 22)
     expect totals_soon() == "0.0 22.0"
   })
 }
@@ -942,19 +934,19 @@ type Site { current: Text = "first", past: List<Text> = [] }
 fn Site.make(edit self, move: Move, fresh: Str, melt: Int) {
   match move {
     :repoint => {
-      fill_folder(fresh, melt)
+      make_season_in(fresh, melt)
       point_sheets_at(fresh)
       @past.push(replace(edit @current, fresh))
     }
     :swap => {
       on_the_machine(() => io.rename("./{@current}", "./{fresh}"))
       wait(100ms)
-      fill_folder(@current, melt)
+      make_season_in(@current, melt)
       @past.push(fresh)
     }
     :remove_and_restore => {
       on_the_machine(() => io.remove_tree("./{@current}"))
-      fill_folder(@current, melt)
+      make_season_in(@current, melt)
     }
     :remove_old => if @past.pop() is some(folder) {
       on_the_machine(() => io.remove_tree("./{folder}"))
@@ -972,7 +964,7 @@ test "wherever SHEETS comes to lead, the watcher follows it, and quits only once
   moves = [each(Move.all), each(Move.all), each(Move.all)]
   scenarios.run(main, autostart: false, () => {
     var site = Site {}, melt = 10
-    fill_folder(site.current, melt)
+    make_season_in(site.current, melt)
     point_sheets_at(site.current)
     watcher = start_watching()
     for i, move in moves {
@@ -984,15 +976,15 @@ test "wherever SHEETS comes to lead, the watcher follows it, and quits only once
       // Once the tables follow a folder, they keep up with it.
       if totals() == "0.0 {melt}.0" {
         melt += 1
-        fill_folder(site.current, melt)
+        make_season_in(site.current, melt)
         expect totals_soon() == "0.0 {melt}.0"
       }
     }
 
-    fill_folder(site.current, 30)
+    make_season_in(site.current, 30)
     wait(62s)
     expect totals() == "0.0 30.0"
-    fill_folder(site.current, 31)
+    make_season_in(site.current, 31)
     expect totals_soon() == "0.0 31.0"
 
     on_the_machine(() => io.remove_tree("./{site.current}"))
@@ -1007,7 +999,7 @@ fn with_empty_folder(scene: fn()) {
 
 fn upload_each(uploads: [Upload], delay: Duration) {
   for upload in uploads {
-    main_host().write_file("sheets/{upload.name()}", upload.contents())
+    sync(upload.name(), upload.contents())
     wait(delay)
   }
 }
@@ -1016,7 +1008,7 @@ fn expect_as_modeled(uploads: [Upload], list: StakeList?) {
   expected = model.expected(uploads, list)
   with_empty_folder(() => {
     upload_each(uploads, 0s)
-    if list is some(stakes) { put("stakes.csv", stakes.contents()) }
+    if list is some(stakes) { sync("stakes.csv", stakes.contents()) }
     result = run_command("--once sheets out")
     expect melt_rows() == expected.rows
     expect rows_of(summary()) == expected.summary

@@ -1,28 +1,22 @@
 // These tests run the real main on a simulated machine.
 import file_details
+import io
 import sim
 import tasks
 import server/scenarios {
-  CommandResult, HostProcess, check_all_or_nothing, check_concurrent, main_host, power_loss,
-  read_file, remove_file, run_command, set_disk_fault, start_command, wait,
+  CommandResult, check_all_or_nothing, check_concurrent, main_host, power_loss, remove_file,
+  run_command, set_disk_fault, start_command, wait,
 }
 import ./model { StakeList, Upload }
+import ./testing/machine {
+  expect_run, extension_sheet, start_watching, sync, totals_soon, warnings_of_run,
+  with_empty_folder, with_first_visit, with_no_folder, with_visits_around,
+}
 import ./testing/output {
-  ending_of, flags, melt_rows, melt_table, rows_of, stops_shown, summary, summary_rows, totals,
-  warnings_in,
+  all_three_visits, flags, melt_rows, melt_table, rows_of, stops_shown, summary, summary_rows,
+  totals, warnings_in,
 }
 import ./testing/samples { header, lettered_sheet, marked_sheet, plain_sheet }
-
-// Runs a scene on a machine that has the first visit's sheet.
-fn with_first_visit(scene: fn()) {
-  first = plain_sheet("A,12:00,100,")
-  scenarios.run(main, autostart: false, files: [("sheets/2026-07-01_north.csv", first)], scene)
-}
-
-// Writes a file into the folder of sheets, as a tablet would.
-fn sync(name: Str, contents: [u8], folder: Str = "sheets") {
-  main_host().write_file("{folder}/{name}", contents)
-}
 
 test "the table has each stop, and the interval that ends there" with scenarios {
   with_first_visit(() => {
@@ -102,25 +96,6 @@ test "subfolders are ignored, and a file that isn't CSV is only a warning" with 
     expect warnings_in(result.stderr)
       == [`ignoring a file that isn't named DAY_PARTY.csv file="stakes.txt"`]
   })
-}
-
-// S1 read 120 on 5 July and was extended to 220, so it melts 90 cm between these two visits.
-const extension_sheet = plain_sheet("S1,09:30,120,220")
-
-fn with_visits_around(scene: fn()) {
-  with_empty_folder(() => {
-    sync("2026-07-01_north.csv", plain_sheet("S1,09:30,100,"))
-    sync("2026-07-15_north.csv", plain_sheet("S1,09:30,290,"))
-    scene()
-  })
-}
-
-// Runs with --once, and checks the cumulative_cm, gaps and flag of S1's last row. Returns the log.
-fn expect_run(exit_code: Int, last_row: Str) -> Text {
-  result = run_command("--once sheets out")
-  expect ending_of("S1") == last_row
-  expect result.exit_code == exit_code and result.stdout == ""
-  result.stderr
 }
 
 test "a sheet that's cut before its extension is unreadable until it's whole" with scenarios {
@@ -301,13 +276,6 @@ test "the summary follows the list, and is written again if it's changed or remo
 
 const low_zone = "stake,zone\nA,low\nB,low\nC,Low\nD,low\n"
 
-// Runs with --once, which must succeed, and returns the warnings.
-fn warnings_of_run(options: Str = "") -> List<Text> {
-  result = run_command("--once sheets out {options}")
-  expect result.exit_code == 0 and result.stdout == ""
-  warnings_in(result.stderr)
-}
-
 test "a section that nobody noted is unlike its zone, and still counts" with scenarios {
   with_empty_folder(() => {
     sync("stakes.csv", low_zone)
@@ -362,8 +330,6 @@ test "a neighbor is left out for a missed visit or a gap" with scenarios {
     ]
   })
 }
-
-const all_three_visits: List<Text> = ["S1,07-01", "S1,07-05", "S1,07-15"]
 
 test "a misread length is struck out, then marked wrongly, and then struck again" with scenarios {
   with_empty_folder(() => {
@@ -649,17 +615,6 @@ test "a sheet that's replaced at any point in a run is used, or its day is held 
   })
 }
 
-fn start_watching() -> HostProcess {
-  watcher = start_command("sheets out")
-  wait(1s)
-  watcher
-}
-
-fn totals_soon() -> Text {
-  wait(1s)
-  totals()
-}
-
 test "the table follows sheets as they arrive, are corrected and are removed" with scenarios {
   with_first_visit(() => {
     _ = start_watching()
@@ -908,7 +863,7 @@ fn point_sheets_at(folder: Str) {
 }
 
 test "the watcher follows a link to a new folder, and outlasts the old one" with scenarios {
-  scenarios.run(main, autostart: false, () => {
+  with_no_folder(() => {
     make_season_in("old", 20)
     point_sheets_at("old")
     watcher = start_watching()
@@ -962,7 +917,7 @@ fn Site.make(edit self, move: Move, fresh: Str, melt: Int) {
 test "wherever SHEETS comes to lead, the watcher follows it, and quits only once it's gone"
     with scenarios {
   moves = [each(Move.all), each(Move.all), each(Move.all)]
-  scenarios.run(main, autostart: false, () => {
+  with_no_folder(() => {
     var site = Site {}, melt = 10
     make_season_in(site.current, melt)
     point_sheets_at(site.current)
@@ -991,10 +946,6 @@ test "wherever SHEETS comes to lead, the watcher follows it, and quits only once
     wait(2s)
     expect watcher.exit_code() == 1 and watcher.stderr().contains("no such file or folder")
   })
-}
-
-fn with_empty_folder(scene: fn()) {
-  scenarios.run(main, autostart: false, files: [("sheets/.keep", "")], scene)
 }
 
 fn upload_each(uploads: [Upload], delay: Duration) {

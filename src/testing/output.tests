@@ -60,6 +60,9 @@ pub fn stops_shown() -> List<Text> {
   records_of(melt_table()).map(record => "{record["stake"]},{day_of(record).trim_prefix("2026-")}")
 }
 
+// What `stops_shown` gives when S1 has a row for 5 July, between the visits around it.
+pub const all_three_visits: List<Text> = ["S1,07-01", "S1,07-05", "S1,07-15"]
+
 // The warnings of a log, sorted and without their `reason`, as the model gives them.
 pub fn warnings_in(log: Str) -> List<Text> {
   warnings = log.lines().filter_map(line => line.strip_prefix("warn: "))

@@ -1,9 +1,8 @@
-// These tests run the real main on a simulated machine.
-import tasks
-import server/scenarios { CommandResult, power_loss, remove_file, run_command, wait }
-import ./model { StakeList, Upload }
-import ./testing/machine { start_watching, sync, with_empty_folder, with_first_visit }
-import ./testing/output { melt_rows, melt_table, rows_of, summary, warnings_in }
+// The command itself: its table, its log and its options. These tests run the real main on a
+// simulated machine, and so do those in scenes/, which has a file for each other topic.
+import server/scenarios { CommandResult, run_command }
+import ./testing/machine { sync, with_first_visit }
+import ./testing/output { melt_table }
 import ./testing/samples { plain_sheet }
 
 test "the table has each stop, and the interval that ends there" with scenarios {
@@ -68,90 +67,5 @@ test "folders that won't do are refused" with scenarios {
       == CommandResult { exit_code: 1, stderr: "stakewatch: \"nowhere\": no such file or folder\n" }
     same = run_command("sheets sheets")
     expect same.exit_code == 2 and same.stderr.contains("SHEETS and OUT are the same folder")
-  })
-}
-
-fn upload_each(uploads: [Upload], delay: Duration) {
-  for upload in uploads {
-    sync(upload.name(), upload.contents())
-    wait(delay)
-  }
-}
-
-fn expect_as_modeled(uploads: [Upload], list: StakeList?) {
-  expected = model.expected(uploads, list)
-  with_empty_folder(() => {
-    upload_each(uploads, 0s)
-    if list is some(stakes) { sync("stakes.csv", stakes.contents()) }
-    result = run_command("--once sheets out")
-    expect melt_rows() == expected.rows
-    expect rows_of(summary()) == expected.summary
-    expect warnings_in(result.stderr) == expected.warnings
-    expect result.exit_code == expected.exit_code
-  })
-}
-
-test "the table and the log of a busy season match a model" (seed: u64) with scenarios {
-  expect_as_modeled(model.draw_uploads(seed), none)
-}
-
-test "with a list, the tables and the log match a model" (seed: u64, list_seed: u64)
-    with scenarios {
-  expect_as_modeled(
-    each(model.draw_rounds(seed), model.draw_uploads(seed)),
-    model.draw_list(list_seed),
-  )
-}
-
-test "with struck rows, the tables and the log match a model" (
-  seed: u64,
-  list_seed: u64,
-  strike_seed: u64,
-) with scenarios {
-  uploads = model.draw_strikes(strike_seed, each(model.draw_rounds(seed), model.draw_uploads(seed)))
-  expect_as_modeled(uploads, if each(false, true) { model.draw_list(list_seed) } else { none })
-}
-
-fn mended_unless(has_flaws: Bool, uploads: [Upload]) -> List<Upload> {
-  uploads.map(upload => (if has_flaws { upload } else { upload.mended() }).with_two_stakes())
-}
-
-test "the table matches a model, even after a power cut" (
-  early: List<Upload>,
-  late: List<Upload>,
-  delay_ms: u8,
-) with scenarios {
-  has_flaws = each(false, true)
-  (before, after) = (mended_unless(has_flaws, early), mended_unless(has_flaws, late))
-  with_empty_folder(() => {
-    _ = start_watching()
-    upload_each(before, Int(delay_ms) * 2ms)
-    power_loss()
-    _ = start_watching()
-    upload_each(after, Int(delay_ms) * 2ms)
-    wait(1s)
-    expect melt_rows() == model.expected(before + after).rows
-  })
-}
-
-test "the order of arrival changes nothing, even if tablets sync at once" (uploads: List<Upload>)
-    with scenarios {
-  files =
-    Map.of(mended_unless(each(false, true), uploads), upload => (upload.name(), upload)).values()
-  with_empty_folder(() => {
-    _ = start_watching()
-    upload_each(files, 300ms)
-    wait(1s)
-    one_at_a_time = melt_table()
-
-    for file in files { remove_file("sheets/{file.name()}") }
-    wait(1s)
-    expect melt_table().lines().size == 1
-    _ = tasks.all(
-      () => upload_each(files.reversed().filter(file => file.party == :north), 260ms),
-      () => upload_each(files.reversed().filter(file => file.party == :south), 520ms),
-    )
-    wait(1s)
-    expect melt_table() == one_at_a_time
   })
 }

@@ -1,15 +1,10 @@
-import ./sheet
 import ./stake_list
 
 // Stakes A to E are in one zone, and F is in another. Each visit is a day in July and its rows.
 fn medians_of_a(visits: [(Int, Text)]) -> List<Hundredths?> {
   list = stake_list.parse("stake,zone\nA,low\nB,low\nC,Low\nD,low\nE,low\nF,high\nG,\n")
-  rows = Map.of(visits, visit => (Text("2026-07-0{visit.0}_north.csv"), visit.1.replace(" ", "\n")))
-  derived = season.derive(rows.keys(), version => {
-    contents = "stake,time,exposed_cm,extended_to_cm\n{rows[version.name]}\n"
-    sheet.parse(version.name, version.visit.day, contents)
-  }, list)
-
+  files = visits.map(((day, rows)) => (Text("2026-07-0{day}_north.csv"), rows.replace(" ", "\n")))
+  derived = season.season_of_rows(files, list)
   found = medians(derived.stakes, derived.listings)
   List.filled_by(derived.stakes[0].history.entries.size - 1, i => found.get("A")?.get(i + 1))
 }

@@ -31,10 +31,13 @@ fn records_of_stake(stake: Str) -> List<Record> {
 
 fn day_of(record: Record) -> Text { record["time"].cut(' ').0 }
 
+pub fn summary_under(headings: [Str]) -> List<Text> {
+  records_of(summary()).map(record => cells_under(headings, record))
+}
+
 // The summary's rows, without `first` and `last`.
 pub fn summary_rows() -> List<Text> {
-  headings = ["stake", "zone", "melt_cm", "water_mm", "gaps", "suspect", "unchecked"]
-  records_of(summary()).map(record => cells_under(headings, record))
+  summary_under(["stake", "zone", "melt_cm", "water_mm", "gaps", "suspect", "unchecked"])
 }
 
 // Stake A's cumulative melt at each of its stops.

@@ -167,6 +167,10 @@ fn StakeList.bad_line(self) -> Int? {
   none
 }
 
+fn StakeList.readable_rows(self) -> List<ListRow>? {
+  if @bad_line() is none { @rows } else { none }
+}
+
 // The line under its listed name. One that isn't listed has no readable stake.
 fn Line.as_listed(self, rows: [ListRow]) -> Line {
   if @flaw is none and @is_blank() { return self }
@@ -201,8 +205,11 @@ fn Reading.is_at_odds(self, readings: [Reading]) -> Bool {
   @line.has_x and not hours.is_empty() and not hours.has(@line.hour)
 }
 
-// Something that can't be read. With no stake, it may be about any.
-data Doubt { day: Day, stake: StakeName? }
+// A day over which no melt is counted. With no stake, that goes for them all.
+data Hold { day: Day, stake: StakeName? }
+
+// What the files come to. Each warning is about something that was left out.
+data Findings { readings: List<Reading> = [], holds: List<Hold> = [], warnings: List<Text> = [] }
 
 // What a row of the melt table says of the season so far.
 data Total { day: Day, melt: Int, gaps: Int }
@@ -217,75 +224,87 @@ pub data Outcome {
 
 // What a run with --once should give after these uploads, in this order.
 pub fn expected(uploads: [Upload], list: StakeList? = none) -> Outcome {
-  files = Map.of(uploads, upload => (upload.name(), upload)).values()
-  var outcome = Outcome {}, readings = List<Reading>(), doubts = List<Doubt>()
-  var listed: List<ListRow>? = list?.rows
-  if list?.bad_line() is some(line) {
-    listed = none
-    for day in 1..=9 { doubts.push(Doubt { day, stake: none }) }
-    outcome.warnings.push(
-      "unreadable list of stakes, so no melt is counted file=\"stakes.csv\" line={line}"
-    )
-    outcome.exit_code = 3
+  findings = read_folder(uploads, list)
+  list_rows = list?.readable_rows() else []
+  var outcome = Outcome {
+    warnings: findings.warnings,
+    exit_code: if findings.warnings.is_empty() { 0 } else { 3 },
   }
 
-  for file in files {
-    sheet = "sheet=\"{file.name()}\""
-    used = version_used(files, file)
-    if used != file {
-      if used.revision == file.revision {
-        outcome.warnings.push(
-          "ignoring a sheet with the same revision as another {sheet} used=\"{used.name()}\""
-        )
-      }
-    } else if file.flaw is some(flaw) {
-      if flaw != :misnamed(:day_first) { doubts.push(Doubt { day: file.day, stake: none }) }
-      has_line = flaw is :cut_short | :short_row
-      place = if has_line { "{sheet} line={file.lines.size + 2}" } else { sheet }
-      outcome.warnings.push("unreadable sheet {place}")
-    } else {
-      for i, written in file.lines {
-        typed = written.refusing_zero().after_strike() else continue
-        line = if listed is some(rows) { typed.as_listed(rows) } else { typed }
-        if line.flaw == :stake {
-          doubts.push(Doubt { day: file.day, stake: none })
-          outcome.warnings.push("unreadable sheet {sheet} line={i + 2}")
-        } else if line.flaw is not none {
-          doubts.push(Doubt { day: file.day, stake: line.stake })
-          outcome.warnings.push(
-            "unreadable row {sheet} line={i + 2} stake=\"{line.stake.shown()}\""
-          )
-        } else if not line.is_blank() {
-          readings.push(Reading { line, day: file.day, sheet: file.name(), line_number: i + 2 })
-        }
-      }
-    }
-  }
-
-  for struck in readings.filter(reading => reading.is_at_odds(readings)) {
-    doubts.push(Doubt { day: struck.day, stake: struck.line.stake })
-    place = "sheet=\"{struck.sheet}\" line={struck.line_number}"
-    outcome.warnings.push("unreadable row {place} stake=\"{struck.line.stake.shown()}\"")
-  }
-
-  readings = readings.filter(reading => not reading.is_at_odds(readings))
-  readings = readings.filter(reading => not reading.line.has_x or reading.would_be_missed(readings))
-  readings.sort_by(reading => (reading.hours(), reading.sheet[..], reading.line_number))
-  list_rows = listed else []
   for stake in StakeName.all {
     row = list_rows.first_where(row => row.stake == stake)
     neighbors = list_rows
       .filter(other => other.stake != stake and other.zone is not none and other.zone == row?.zone)
-      .map(other => totals_of(other.stake, readings, doubts))
+      .map(other => totals_of(other.stake, findings.readings, findings.holds))
 
-    _ = outcome.add_stake(stake, row, readings, doubts, neighbors)
+    _ = outcome.add_stake(stake, row, findings.readings, findings.holds, neighbors)
   }
 
   outcome.warnings.sort()
-
-  // A warning names a sheet just if some or all of it was left out.
-  if outcome.warnings.any(warning => warning.contains("sheet=")) { outcome.exit_code = 3 }
   outcome
+}
+
+fn read_folder(uploads: [Upload], list: StakeList?) -> Findings {
+  var findings = Findings {}
+  if list?.bad_line() is some(line) { findings.refuse_list(line) }
+
+  files = Map.of(uploads, upload => (upload.name(), upload)).values()
+  for file in files {
+    used = version_used(files, file)
+    if used == file {
+      findings.read_file(file, list?.readable_rows())
+    } else if used.revision == file.revision {
+      names = "sheet=\"{file.name()}\" used=\"{used.name()}\""
+      findings.warnings.push("ignoring a sheet with the same revision as another {names}")
+    }
+  }
+
+  findings.settle_strikes()
+  findings
+}
+
+fn Findings.refuse_list(edit self, line: Int) {
+  for day in 1..=9 { @holds.push(Hold { day, stake: none }) }
+  @warnings.push("unreadable list of stakes, so no melt is counted file=\"stakes.csv\" line={line}")
+}
+
+fn Findings.read_file(edit self, file: Upload, listed: List<ListRow>?) {
+  if file.flaw is some(flaw) { return @refuse_file(file, flaw) }
+  for i, written in file.lines {
+    typed = written.refusing_zero().after_strike() else continue
+    line = if listed is some(rows) { typed.as_listed(rows) } else { typed }
+    reading = Reading { line, day: file.day, sheet: file.name(), line_number: i + 2 }
+    if line.flaw is not none {
+      @refuse_reading(reading)
+    } else if not line.is_blank() {
+      @readings.push(reading)
+    }
+  }
+}
+
+fn Findings.refuse_file(edit self, file: Upload, flaw: BadFile) {
+  if flaw != :misnamed(:day_first) { @holds.push(Hold { day: file.day, stake: none }) }
+  line = if flaw is :cut_short | :short_row { " line={file.lines.size + 2}" } else { "" }
+  @warnings.push("unreadable sheet sheet=\"{file.name()}\"{line}")
+}
+
+fn Findings.refuse_reading(edit self, reading: Reading) {
+  place = "sheet=\"{reading.sheet}\" line={reading.line_number}"
+  if reading.line.flaw == :stake {
+    @holds.push(Hold { day: reading.day, stake: none })
+    @warnings.push("unreadable sheet {place}")
+  } else {
+    @holds.push(Hold { day: reading.day, stake: reading.line.stake })
+    @warnings.push("unreadable row {place} stake=\"{reading.line.stake.shown()}\"")
+  }
+}
+
+fn Findings.settle_strikes(edit self) {
+  all = copy @readings
+  for struck in all.filter(reading => reading.is_at_odds(all)) { @refuse_reading(struck) }
+  @readings = all
+    .filter(reading => not reading.is_at_odds(all))
+    .filter(reading => not reading.line.has_x or reading.would_be_missed(all))
 }
 
 fn StakeName.shown(self) -> Text { @name.upper_ascii() }
@@ -301,9 +320,9 @@ fn version_used(files: [Upload], file: Upload) -> Upload {
 }
 
 // These are worked out with no list, so no zone can change them.
-fn totals_of(name: StakeName, readings: [Reading], doubts: [Doubt]) -> List<Total> {
+fn totals_of(name: StakeName, readings: [Reading], holds: [Hold]) -> List<Total> {
   var scratch = Outcome {}
-  scratch.add_stake(name, none, readings, doubts, [])
+  scratch.add_stake(name, none, readings, holds, [])
 }
 
 // In hundredths of a centimeter.
@@ -326,12 +345,14 @@ fn Outcome.add_stake(
   name: StakeName,
   listing: ListRow?,
   all_readings: [Reading],
-  all_doubts: [Doubt],
+  all_holds: [Hold],
   neighbors: [List<Total>],
 ) -> List<Total> {
   stake = name.shown()
-  readings = all_readings.filter(reading => reading.line.stake == name)
-  doubts = all_doubts.filter(doubt => doubt.stake is none or doubt.stake == name)
+  readings = all_readings
+    .filter(reading => reading.line.stake == name)
+    .sorted_by(reading => (reading.hours(), reading.sheet[..], reading.line_number))
+  holds = all_holds.filter(hold => hold.stake is none or hold.stake == name)
   var total = 0, gaps = 0, suspect = 0, unchecked = 0, totals = List<Total>()
   for i, to in readings {
     var interval = ",,,", flag = ""
@@ -345,7 +366,7 @@ fn Outcome.add_stake(
         if hours == 0 and from.line != to.line { @warnings.push("conflicting rows {ends}") }
       } else if hours == 0 {
         flag = "repeat"
-      } else if doubts.any(doubt => from.day <= doubt.day <= to.day) {
+      } else if holds.any(hold => from.day <= hold.day <= to.day) {
         (flag, gaps) = ("unreadable", gaps + 1)
       } else if from.line.length_left() is some(start) and to.line.exposed is some(end) {
         melt = end - start

@@ -211,37 +211,27 @@ data Hold { day: Day, stake: StakeName? }
 // What the files come to. Each warning is about something that was left out.
 data Findings { readings: List<Reading> = [], holds: List<Hold> = [], warnings: List<Text> = [] }
 
-// What a row of the melt table says of the season so far.
-data Total { day: Day, melt: Int, gaps: Int }
+type Gap = conflict | unreadable | not_measured
+type Step = first | repeat | uncounted(Gap) | melted(Int)
+
+// A row of the melt table, with the interval that ends there. A stake's first is from itself.
+// `median` is the neighbors' melt in hundredths of a centimeter, if it was compared with that.
+data Entry { from: Reading, to: Reading, step: Step, total: Int, gaps: Int, median: Int? = none }
 
 // The rows come without the tables' headers. The warnings are sorted, and give no `reason`.
-pub data Outcome {
-  rows: List<Text> = [],
-  summary: List<Text> = [],
-  warnings: List<Text> = [],
-  exit_code: Int = 0,
-}
+pub data Outcome { rows: List<Text>, summary: List<Text>, warnings: List<Text>, exit_code: Int }
 
 // What a run with --once should give after these uploads, in this order.
 pub fn expected(uploads: [Upload], list: StakeList? = none) -> Outcome {
   findings = read_folder(uploads, list)
-  list_rows = list?.readable_rows() else []
-  var outcome = Outcome {
-    warnings: findings.warnings,
+  listed = list?.readable_rows() else []
+  entries = StakeName.all.flat_map(stake => compared_history(stake, findings, listed))
+  Outcome {
+    rows: entries.map(entry => entry.row()),
+    summary: StakeName.all.filter_map(stake => summary_row(stake, entries, listed)),
+    warnings: (findings.warnings + entries.filter_map(entry => entry.warning())).sorted(),
     exit_code: if findings.warnings.is_empty() { 0 } else { 3 },
   }
-
-  for stake in StakeName.all {
-    row = list_rows.first_where(row => row.stake == stake)
-    neighbors = list_rows
-      .filter(other => other.stake != stake and other.zone is not none and other.zone == row?.zone)
-      .map(other => totals_of(other.stake, findings.readings, findings.holds))
-
-    _ = outcome.add_stake(stake, row, findings.readings, findings.holds, neighbors)
-  }
-
-  outcome.warnings.sort()
-  outcome
 }
 
 fn read_folder(uploads: [Upload], list: StakeList?) -> Findings {
@@ -319,19 +309,56 @@ fn version_used(files: [Upload], file: Upload) -> Upload {
   versions.max_by(version => (version.revision, version.name())) else panic("it has the file")
 }
 
-// These are worked out with no list, so no zone can change them.
-fn totals_of(name: StakeName, readings: [Reading], holds: [Hold]) -> List<Total> {
-  var scratch = Outcome {}
-  scratch.add_stake(name, none, readings, holds, [])
+// This is worked out with no list, so no zone can change it.
+fn history_of(stake: StakeName, findings: Findings) -> List<Entry> {
+  holds = findings.holds.filter(hold => hold.stake is none or hold.stake == stake)
+  readings = findings.readings
+    .filter(reading => reading.line.stake == stake)
+    .sorted_by(reading => (reading.hours(), reading.sheet[..], reading.line_number))
+
+  var history = List<Entry>(), total = 0, gaps = 0
+  for i, to in readings {
+    from = if i == 0 { to } else { readings[i - 1] }
+    step: Step = if i == 0 { :first } else { step_between(from, to, readings, holds) }
+    if step is :melted(melt) { total += melt }
+    if step is :uncounted(_) { gaps += 1 }
+    history.push(Entry { from, to, step, total, gaps })
+  }
+
+  history
 }
 
-// In hundredths of a centimeter.
-fn median_melt(neighbors: [List<Total>], first_day: Day, last_day: Day) -> Int? {
+fn step_between(from: Reading, to: Reading, readings: [Reading], holds: [Hold]) -> Step {
+  if is_disputed(readings, from) or is_disputed(readings, to) { return :uncounted(:conflict) }
+  if from.hours() == to.hours() { return :repeat }
+  if holds.any(hold => from.day <= hold.day <= to.day) { return :uncounted(:unreadable) }
+  start = from.line.length_left() else return :uncounted(:not_measured)
+  end = to.line.exposed else return :uncounted(:not_measured)
+  :melted(end - start)
+}
+
+fn is_disputed(readings: [Reading], reading: Reading) -> Bool {
+  readings.any(other => other.hours() == reading.hours() and other.line != reading.line)
+}
+
+fn compared_history(stake: StakeName, findings: Findings, listed: [ListRow]) -> List<Entry> {
+  zone = listed.first_where(row => row.stake == stake)?.zone
+  neighbors = listed
+    .filter(other => other.stake != stake and zone is not none and other.zone == zone)
+    .map(other => history_of(other.stake, findings))
+
+  history_of(stake, findings).map(entry => {
+    if entry.step is not :melted(_) { return entry }
+    Entry { ..entry, median: median_melt(neighbors, entry.from.day, entry.to.day) }
+  })
+}
+
+fn median_melt(neighbors: [List<Entry>], first_day: Day, last_day: Day) -> Int? {
   var melts = List<Int>()
-  for totals in neighbors {
-    start = totals.last_where(total => total.day == first_day) else continue
-    end = totals.last_where(total => total.day == last_day) else continue
-    if start.gaps == end.gaps { melts.push((end.melt - start.melt) * 10) }
+  for history in neighbors {
+    start = history.last_where(entry => entry.to.day == first_day) else continue
+    end = history.last_where(entry => entry.to.day == last_day) else continue
+    if start.gaps == end.gaps { melts.push((end.total - start.total) * 10) }
   }
 
   if first_day == last_day or melts.size < 3 { return none }
@@ -340,84 +367,59 @@ fn median_melt(neighbors: [List<Total>], first_day: Day, last_day: Day) -> Int? 
   melts.sum() / melts.size
 }
 
-fn Outcome.add_stake(
-  edit self,
-  name: StakeName,
-  listing: ListRow?,
-  all_readings: [Reading],
-  all_holds: [Hold],
-  neighbors: [List<Total>],
-) -> List<Total> {
-  stake = name.shown()
-  readings = all_readings
-    .filter(reading => reading.line.stake == name)
-    .sorted_by(reading => (reading.hours(), reading.sheet[..], reading.line_number))
-  holds = all_holds.filter(hold => hold.stake is none or hold.stake == name)
-  var total = 0, gaps = 0, suspect = 0, unchecked = 0, totals = List<Total>()
-  for i, to in readings {
-    var interval = ",,,", flag = ""
-    if i > 0 {
-      from = readings[i - 1]
-      hours = to.hours() - from.hours()
-      ends = "stake=\"{stake}\" from={from.place()} to={to.place()}"
-      var melt_cells = ","
-      if is_disputed(readings, from) or is_disputed(readings, to) {
-        (flag, gaps) = ("conflict", gaps + 1)
-        if hours == 0 and from.line != to.line { @warnings.push("conflicting rows {ends}") }
-      } else if hours == 0 {
-        flag = "repeat"
-      } else if holds.any(hold => from.day <= hold.day <= to.day) {
-        (flag, gaps) = ("unreadable", gaps + 1)
-      } else if from.line.length_left() is some(start) and to.line.exposed is some(end) {
-        melt = end - start
-        rate = hundredths(melt * 24, hours * 10)
-        total += melt
-        melt_cells = "{cm(melt)},{rate}"
-        if (melt - 20) * 24 > 200 * hours { flag = "melt_too_fast" }
-        if (-melt - 20) * 24 > 50 * hours { flag = "gain_too_fast" }
-        if flag != "" {
-          @warnings.push(
-            "implausible melt rate {ends} flag=\"{flag}\" melt_cm={cm(melt)} cm_per_day={rate}"
-          )
-        }
+fn Entry.stake(self) -> StakeName { @to.line.stake }
+fn Entry.hours(self) -> Int { @to.hours() - @from.hours() }
+fn Entry.rate(self, melt: Int) -> Text { hundredths(melt * 24, @hours() * 10) }
 
-        match median_melt(neighbors, from.day, to.day) {
-          none => unchecked += 1
-          some(median) => if flag == ""
-              and F64((melt * 10 - median).abs()) > 3000 + F64(median.abs()) / 4 {
-            flag = "unlike_zone"
-            melts = "melt_cm={cm(melt)} median_cm={hundredths(median, 100)}"
-            @warnings.push("melt unlike its neighbors' {ends} flag=\"{flag}\" {melts}")
-          }
-        }
+type Suspicion = melt_too_fast | gain_too_fast | unlike_zone
 
-        if flag != "" { suspect += 1 }
-      } else {
-        (flag, gaps) = ("not_measured", gaps + 1)
-      }
-
-      interval = "{from.time()},{hundredths(hours, 24)},{melt_cells}"
-    }
-
-    stop = "{stake},{to.time()},{to.line.lengths()}"
-    @rows.push("{stop},{interval},{cm(total)},{gaps},{flag},{to.sheet},{to.line_number}")
-    totals.push(Total { day: to.day, melt: total, gaps })
-  }
-
-  zone = (listing?.zone?.name else "").upper_ascii()
-  if readings.last() is some(last) {
-    times = "{readings[0].time()},{last.time()}"
-    water = rounded(total * (listing?.density else 900), 1000)
-    @summary.push("{stake},{zone},{times},{cm(total)},{water},{gaps},{suspect},{unchecked}")
-  } else if listing is not none {
-    @summary.push("{stake},{zone},,,,,,,")
-  }
-
-  totals
+fn Entry.suspicion(self) -> Suspicion? {
+  :melted(melt) = @step else return none
+  if (melt - 20) * 24 > 200 * @hours() { return :melt_too_fast }
+  if (-melt - 20) * 24 > 50 * @hours() { return :gain_too_fast }
+  median = try @median
+  if F64((melt * 10 - median).abs()) > 3000 + F64(median.abs()) / 4 { :unlike_zone } else { none }
 }
 
-fn is_disputed(readings: [Reading], reading: Reading) -> Bool {
-  readings.any(other => other.hours() == reading.hours() and other.line != reading.line)
+fn Entry.flag(self) -> Str {
+  match @step {
+    :first => ""
+    :repeat => "repeat"
+    :uncounted(gap) => gap.name
+    :melted(_) => @suspicion()?.name else ""
+  }
+}
+
+fn Entry.row(self) -> Text {
+  stop = "{@stake().shown()},{@to.time()},{@to.line.lengths()}"
+  interval = if @step == :first { "," } else { "{@from.time()},{hundredths(@hours(), 24)}" }
+  melted = if @step is :melted(melt) { "{cm(melt)},{@rate(melt)}" } else { "," }
+  "{stop},{interval},{melted},{cm(@total)},{@gaps},{@flag()},{@to.sheet},{@to.line_number}"
+}
+
+fn Entry.warning(self) -> Text? {
+  ends = "stake=\"{@stake().shown()}\" from={@from.place()} to={@to.place()}"
+  if @hours() == 0 and @from.line != @to.line { return "conflicting rows {ends}" }
+
+  :melted(melt) = @step else return none
+  fields = "{ends} flag=\"{@flag()}\" melt_cm={cm(melt)}"
+  match try @suspicion() {
+    :melt_too_fast | :gain_too_fast => "implausible melt rate {fields} cm_per_day={@rate(melt)}"
+    :unlike_zone => "melt unlike its neighbors' {fields} median_cm={hundredths(try @median, 100)}"
+  }
+}
+
+fn summary_row(stake: StakeName, entries: [Entry], listed: [ListRow]) -> Text? {
+  history = entries.filter(entry => entry.stake() == stake)
+  listing = listed.first_where(row => row.stake == stake)
+  names = "{stake.shown()},{(listing?.zone?.name else "").upper_ascii()}"
+  last = history.last() else return if listing is none { none } else { "{names},,,,,,," }
+
+  times = "{history[0].to.time()},{last.to.time()}"
+  water = rounded(last.total * (listing?.density else 900), 1000)
+  suspect = history.count(entry => entry.suspicion() is not none)
+  unchecked = history.count(entry => entry.step is :melted(_) and entry.median is none)
+  "{names},{times},{cm(last.total)},{water},{last.gaps},{suspect},{unchecked}"
 }
 
 fn cm(mm: Int) -> Text {

@@ -26,7 +26,7 @@ fn expect_as_modeled(uploads: [Upload], list: StakeList?) {
 }
 
 fn mended_unless(has_flaws: Bool, uploads: [Upload]) -> List<Upload> {
-  uploads.map(upload => (if has_flaws { upload } else { upload.mended() }).with_two_stakes())
+  uploads.map(upload => if has_flaws { upload } else { upload.mended() })
 }
 
 test "the table and the log of a busy season match a model" (seed: u64) with scenarios {
@@ -56,7 +56,8 @@ test "the table matches a model, even after a power cut" (
   delay_ms: u8,
 ) with scenarios {
   has_flaws = each(false, true)
-  (before, after) = (mended_unless(has_flaws, early), mended_unless(has_flaws, late))
+  before = mended_unless(has_flaws, early).map(upload => upload.with_two_stakes())
+  after = mended_unless(has_flaws, late).map(upload => upload.with_two_stakes())
   with_empty_folder(() => {
     _ = start_watching()
     upload_each(before, Int(delay_ms) * 2ms)
@@ -70,8 +71,8 @@ test "the table matches a model, even after a power cut" (
 
 test "the order of arrival changes nothing, even if tablets sync at once" (uploads: List<Upload>)
     with scenarios {
-  files =
-    Map.of(mended_unless(each(false, true), uploads), upload => (upload.name(), upload)).values()
+  synced = mended_unless(each(false, true), uploads).map(upload => upload.with_two_stakes())
+  files = Map.of(synced, upload => (upload.name(), upload)).values()
   with_empty_folder(() => {
     _ = start_watching()
     upload_each(files, 300ms)

@@ -1,7 +1,6 @@
 // The rules that hold for any CSV file that's synced into the folder.
 import csv
 import unicode
-import ./names
 
 // Why a file can't be read at all.
 pub data Unreadable { reason: Text, line: Int? = none }
@@ -53,18 +52,4 @@ fn refuse_hidden_rows(cells: [Text], line: Int) {
       fail Unreadable { reason: "it has zero bytes in place of text", line }
     }
   }
-}
-
-// One crew's s1 is another's S1, and nobody can see which kind of space is in a name, or how many.
-pub fn read_name(text: Str) -> Text? {
-  first = try text.chars.first()
-  if not (unicode.is_letter(first) or first.is_digit()) { return none }
-  if text.chars.any(c => spoils_name(c)) { return none }
-  unicode.upper(names.key(unicode.words(text).join(" ")))
-}
-
-// An invisible character would make a second stake that looks like the first, and takes its
-// extension away. U+FFFD stands for bytes that weren't UTF-8.
-fn spoils_name(c: Char) -> Bool {
-  c.is_unsafe_to_print() or unicode.is_default_ignorable(c) or c == '\u{fffd}'
 }

@@ -3,6 +3,7 @@ import csv
 import time { Date, TimeOfDay }
 import unicode
 import ./csv_file
+import ./names
 import ./stops { Cm, Length, NewLength, Stop, Work }
 
 pub data Row { stake: Text, stop: Stop }
@@ -67,7 +68,7 @@ fn Sheet.add_row(edit self, reader: csv.Reader, name: Str, day: Date) {
   mark = read_mark(reader)
   if mark == :struck and cell(reader, :extended_to_cm).is_empty() { return }
 
-  stake = csv_file.read_name(cell(reader, :stake)) else {
+  stake = names.read_stake(cell(reader, :stake)) else {
     @faults.push(
       Fault { reason: "stake isn't a name", line: reader.line }.noting_mark(mark == :bad)
     )

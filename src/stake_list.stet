@@ -2,6 +2,7 @@
 import csv
 import unicode
 import ./csv_file { Unreadable }
+import ./names
 import ./sheet { Fault, Row, Sheet }
 
 // In kg/m³.
@@ -130,7 +131,7 @@ fn Roster.add_spelling(edit self, spelling: Str, stake: Str, line: Int) {
 fn cell(reader: csv.Reader, column: Column) -> Str { unicode.trim(reader.get(column.name) else "") }
 
 fn read_name(text: Str, what: Str, line: Int) -> Text {
-  csv_file.read_name(text) else fail Unreadable { reason: "{what} isn't a name", line }
+  names.read_stake(text) else fail Unreadable { reason: "{what} isn't a name", line }
 }
 
 fn read_density(text: Str, line: Int) -> Density {

@@ -38,22 +38,9 @@ pub fn classify(name: Str) -> NameKind {
 fn version_named(name: Str, stem: Str) -> Version? {
   (date, some(rest)) = stem.cut('_') else return none
   (party, suffix) = rest.cut('_')
-  if not is_party(party) { return none }
-  visit = Visit { day: try Date.parse(date), party: names.key(party) }
+  visit = Visit { day: try Date.parse(date), party: try names.read_party(party) }
   marker = suffix else return Version { name, visit, revision: 1 }
   Version { name, visit, revision: try (try marker.strip_prefix("r")).parse_digits(10) }
-}
-
-// If a party could have punctuation, "north (1)" or "north-fixed" would pass for a second party,
-// and both versions would count.
-fn is_party(text: Str) -> Bool {
-  var is_in_letter = false
-  for c in text.chars {
-    is_in_letter = unicode.is_letter(c) or (is_in_letter and names.is_mark(c))
-    if not (is_in_letter or c.is_digit()) { return false }
-  }
-
-  not text.is_empty()
 }
 
 // A date in a sheet's own form comes before one that's written any other way.

@@ -9,6 +9,27 @@ fn newest_names(names: [Str]) -> List<Text> {
   newest(names.map(name => version_of(name))).values().map(version => version.name).sorted()
 }
 
+fn expect_party_as_read(name: Str) {
+  for spelling in names.spellings(name) + [Text(name)] {
+    kind = classify("2026-07-14_{spelling}.csv")
+    party: Text? = if kind is :sheet(version) { version.visit.party } else { none }
+    expect (spelling, party) == (spelling, names.party(spelling))
+  }
+}
+
+test "a file's party follows the rules for names, whatever its letters and marks" {
+  for c in names.cased_letters() {
+    for name in ["{c}", "a{c}", "{c}a"] { expect_party_as_read(name) }
+  }
+
+  for mark in names.marks() {
+    for letter in ["a", "न", "I", "ı", "İ", "i"] { expect_party_as_read("{letter}{mark}z") }
+    for name in ["north{mark}", "{mark}north", "north2{mark}"] { expect_party_as_read(name) }
+  }
+
+  expect_party_as_read("iżi")
+}
+
 test "a name gives the day, the party and the revision" {
   (name, party, revision) = each(
     ("2026-07-14_north.csv", "north", 1),

@@ -1,7 +1,7 @@
 // The folder that the tablets sync into, and the folder that gets the tables.
 import io
 import ./csv_file { Unreadable }
-import ./folder_names
+import ./folder_scan
 import ./season { Season }
 import ./sheet { Sheet }
 import ./stake_list { StakeList }
@@ -31,7 +31,7 @@ pub fn Folders.read_season(self) -> Season {
 
   // Others fill this folder, so it's opened in the way that follows no link.
   folder = io.Folder.open_to_read(@sheets)
-  names = folder_names.list(folder, @sheets).filter(name => not is_subfolder(folder, name))
+  names = folder_scan.list(folder, @sheets).filter(name => not is_subfolder(folder, name))
   list: StakeList = if names.has(visits.list_name) { read_list(folder) } else { :absent }
   season.derive(names, version => read_sheet(folder, version), list)
 }

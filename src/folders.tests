@@ -1,7 +1,7 @@
 // These tests change the folder while it's being listed, which the fake disk does in one step.
 import file_details
 import system { At, Disks, FakeDisk }
-import unix { FakeWatch, Watch, Watcher }
+import unix { FakeWatch, Watch }
 import ./history { Step }
 
 with Fs, Disk, FileInfo, FileControl, Disks = FakeDisk.new(), Watch = FakeWatch.new()
@@ -99,11 +99,11 @@ type Events = reported | refused | silent
 Events is Watch {
   forward open, add_tree, remove, read, close
 
-  fn add(self, w: Watcher, path: Path) -> Watch.add {
+  fn add(self, queue: unix.Watcher, path: Path) -> Watch.add {
     match self {
-      :reported => Watch.add(w, path)
+      :reported => Watch.add(queue, path)
       :refused => :failed(:full)
-      :silent => Watch.add(w, "elsewhere")
+      :silent => Watch.add(queue, "elsewhere")
     }
   }
 }

@@ -3,7 +3,7 @@
 import io
 import system
 import tasks
-import unix { Watch, Watcher }
+import unix { Watch }
 
 // Together, these outlast a short burst of changes on a network share.
 const max_tries = 20
@@ -24,7 +24,7 @@ pub fn list(folder: io.Folder, path: Path) -> List<Text> {
 }
 
 fn try_to_list(folder: io.Folder, path: Path) -> List<Text>? {
-  watch = NameWatch.start(path)
+  watch = ScanWatch.start(path)
   before = folder.stat()
 
   // One replacement can only spoil one of these, even if nothing else shows it.
@@ -41,21 +41,21 @@ fn try_to_list(folder: io.Folder, path: Path) -> List<Text>? {
 }
 
 // This isn't a `TreeWatch`, which can't tell having no more events from having no time to look.
-type NameWatch { watcher: Watcher, id: Int }
+type ScanWatch { queue: unix.Watcher, id: Int }
 
-fn NameWatch.start(path: Path) -> NameWatch? {
-  :ok(watcher) = Watch.open() else return none
-  :ok(id) = Watch.add(watcher, path) else return none
-  NameWatch { watcher, id }
+fn ScanWatch.start(path: Path) -> ScanWatch? {
+  :ok(queue) = Watch.open() else return none
+  :ok(id) = Watch.add(queue, path) else return none
+  ScanWatch { queue, id }
 }
 
 // Returns the names that have come or gone since the start, or none if any may have been missed.
-fn NameWatch.finish(self) -> List<Text>? {
+fn ScanWatch.finish(self) -> List<Text>? {
   // The watch ends first, so that its events do too, even if the folder never stops changing.
-  :done = Watch.remove(@watcher, @id) else return none
+  :done = Watch.remove(@queue, @id) else return none
   var names = List<Text>()
   loop {
-    changes = match tasks.limit_waits(wait_for_events, () => Watch.read(@watcher)) {
+    changes = match tasks.limit_waits(wait_for_events, () => Watch.read(@queue)) {
       :ok(more) => more
       :timed_out => return names
       else => return none

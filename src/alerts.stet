@@ -1,5 +1,6 @@
 // What the log says about a season.
 import logging
+import ./faults { Fault }
 import ./history { Entry }
 import ./rates { Hundredths, Limits }
 import ./season { Season, Stake, Warning }
@@ -51,21 +52,13 @@ fn stake_alerts(stake: Stake, season: Season, limits: Limits) -> List<Alert> {
 
 fn file_alert(warning: Warning) -> Alert {
   match warning {
-    :unreadable(file, fault) => {
-      var fields: Fields = [("sheet", "{file}")]
-      if fault.line is some(line) { fields.push(("line", "{line}")) }
-      if fault.stake is some(stake) { fields.push(("stake", "{stake}")) }
-      fields.push(("reason", "{fault.reason}"))
-      Alert {
-        message: if fault.stake is none { "unreadable sheet" } else { "unreadable row" },
-        fields,
-      }
+    :unreadable(file, fault) => Alert {
+      message: if fault.stake is none { "unreadable sheet" } else { "unreadable row" },
+      fields: fault_fields("sheet", file, fault),
     }
-    :unreadable_list(cause) => {
-      var fields: Fields = [("file", "{visits.list_name}")]
-      if cause.line is some(line) { fields.push(("line", "{line}")) }
-      fields.push(("reason", "{cause.reason}"))
-      Alert { message: "unreadable list of stakes, so no melt is counted", fields }
+    :unreadable_list(fault) => Alert {
+      message: "unreadable list of stakes, so no melt is counted",
+      fields: fault_fields("file", visits.list_name, fault),
     }
     :not_a_sheet(file) => Alert {
       message: "ignoring a file that isn't named DAY_PARTY.csv",
@@ -76,6 +69,14 @@ fn file_alert(warning: Warning) -> Alert {
       fields: [("sheet", "{file}"), ("used", "{used}")],
     }
   }
+}
+
+fn fault_fields(file_label: LogLine, file: Str, fault: Fault) -> Fields {
+  var fields: Fields = [(file_label, "{file}")]
+  if fault.line is some(line) { fields.push(("line", "{line}")) }
+  if fault.stake is some(stake) { fields.push(("stake", "{stake}")) }
+  fields.push(("reason", "{fault.reason}"))
+  fields
 }
 
 // Either end of the interval may be the wrong one, so this names both.

@@ -1,6 +1,6 @@
 // The folder that the tablets sync into, and the folder that gets the tables.
 import io
-import ./csv_file { Unreadable }
+import ./faults { Fault }
 import ./folder_scan
 import ./season { Season }
 import ./sheet { Sheet }
@@ -52,7 +52,7 @@ fn read_sheet(folder: io.Folder, version: Version) -> Sheet {
 
 fn read_list(folder: io.Folder) -> StakeList {
   contents = read_finished(folder, visits.list_name) catch e {
-    return :unreadable(Unreadable { reason: why_unreadable(e) else fail e })
+    return :unreadable(Fault { reason: why_unreadable(e) else fail e })
   }
 
   stake_list.parse(contents)

@@ -1,11 +1,11 @@
 // Derives every stake's history from the files that are in the folder now. Nothing is carried over
 // from an earlier look, so it can't matter how the folder came to be this way.
 import time { Date }
-import ./csv_file { Unreadable }
+import ./faults { Fault }
 import ./history { History, step_between, touches }
 import ./neighbors { Medians }
 import ./rates { Hundredths }
-import ./sheet { Fault, Row, Sheet }
+import ./sheet { Row, Sheet }
 import ./stake_list { Listing, Roster, StakeList }
 import ./stops { Stop }
 import ./strikes
@@ -15,7 +15,7 @@ part proofs/season
 
 pub type Warning =
   | unreadable(file: Text, Fault)
-  | unreadable_list(Unreadable)
+  | unreadable_list(Fault)
   | not_a_sheet(file: Text)
   | same_revision(file: Text, used: Text)
 
@@ -128,7 +128,7 @@ fn choose_sheets(files: [File]) -> List<Version> {
   visits.newest(versions_in(files)).values()
 }
 
-fn assemble(files: [File], take sources: List<Source>, list_fault: Unreadable?) -> Season {
+fn assemble(files: [File], take sources: List<Source>, list_fault: Fault?) -> Season {
   claim has_just(result.stakes, remaining_rows(sources))
 
   // An interval is held back just when something that's unreadable or ambiguous may be about its

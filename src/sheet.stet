@@ -3,23 +3,16 @@ import csv
 import time { Date, TimeOfDay }
 import unicode
 import ./csv_file
+import ./faults { Fault }
 import ./names
 import ./stops { Cm, Length, NewLength, Stop, Work }
 
 pub data Row { stake: Text, stop: Stop }
 
-// Something that couldn't be read. With no `stake`, it may have been about any of them.
-pub data Fault { reason: Text, line: Int? = none, stake: Text? = none }
-
 pub data Sheet { rows: List<Row> = [], faults: List<Fault> = [] }
 
 pub fn Sheet.unreadable(take reason: Text, line: Int? = none) -> Sheet {
   Sheet { faults: [Fault { reason, line }] }
-}
-
-// A bad stake hides a row's other faults, but not a bad mark, since a good one might clear it.
-pub fn Fault.noting_mark(take self, has_bad_mark: Bool) -> Fault {
-  if has_bad_mark { Fault { ..self, reason: "{@reason}, and {bad_mark}" } } else { self }
 }
 
 // A bad cell spoils only its own row. If the table itself is broken, no row can be trusted.
@@ -41,12 +34,8 @@ pub fn parse(name: Str, day: Date, contents: [u8]) -> Sheet {
 // All are required, or a misspelled heading would hide every extension on the sheet.
 type Column = stake | time | exposed_cm | extended_to_cm
 
-type BadCell { reason: Text }
-
 // What a row has under `struck`. That column is optional.
 type Mark = blank | struck | bad
-
-pub const bad_mark = "struck isn't x or empty"
 
 fn Sheet.add_row(edit self, reader: csv.Reader, name: Str, day: Date) {
   // A struck row gives no exposed length. With no extension it gives nothing at all, and with one
@@ -75,8 +64,8 @@ fn Sheet.add_row(edit self, reader: csv.Reader, name: Str, day: Date) {
     return
   }
 
-  stop = read_stop(reader, mark, name, day) catch bad {
-    @faults.push(Fault { reason: bad.reason, line: reader.line, stake })
+  stop = read_stop(reader, mark, name, day) catch fault {
+    @faults.push(Fault { ..fault, line: reader.line, stake })
     return
   }
 
@@ -96,7 +85,7 @@ fn read_mark(reader: csv.Reader) -> Mark {
 }
 
 fn read_stop(reader: csv.Reader, mark: Mark, sheet: Str, day: Date) -> Stop {
-  if mark == :bad { fail BadCell { reason: bad_mark } }
+  if mark == :bad { fail Fault { reason: faults.bad_mark } }
 
   moment = day.at(read_time(cell(reader, :time)))
   if mark == :struck {
@@ -122,7 +111,7 @@ fn read_struck_extension(reader: csv.Reader) -> NewLength? {
 
 fn read_new_length(reader: csv.Reader) -> NewLength? {
   length = try read_length(reader, :extended_to_cm)
-  NewLength.of(length) else fail BadCell {
+  NewLength.of(length) else fail Fault {
     reason: "extended_to_cm is zero: leave it empty for no extension, or write 0.1 for flush",
   }
 }
@@ -131,7 +120,7 @@ fn read_new_length(reader: csv.Reader) -> NewLength? {
 fn read_time(text: Str) -> TimeOfDay {
   TimeOfDay.parse(text)
     else TimeOfDay.parse("0{text}")
-    else fail BadCell { reason: "time isn't a time of day, such as 09:30" }
+    else fail Fault { reason: "time isn't a time of day, such as 09:30" }
 }
 
 // Returns none for a blank cell.
@@ -146,7 +135,7 @@ fn read_length(reader: csv.Reader, column: Column) -> Length? {
   }
 
   least = if column == :extended_to_cm { "0.1" } else { "0" }
-  fail BadCell {
+  fail Fault {
     reason: "{column.name} isn't a plain number from {least} to 100000, to one decimal place",
   }
 }

@@ -1,9 +1,10 @@
 // The list of stakes, which says what each one is called and where it stands.
 import csv
 import unicode
-import ./csv_file { Unreadable }
+import ./csv_file
+import ./faults { Fault }
 import ./names
-import ./sheet { Fault, Row, Sheet }
+import ./sheet { Row, Sheet }
 
 // In kg/m³.
 pub type Density = Int where 1 <= it <= 1000
@@ -14,9 +15,9 @@ pub data Listing { zone: Text? = none, density: Density = 900 }
 // `names` gives the listed name for each spelling, including that name itself.
 pub data Roster { listings: Map<Text, Listing> = Map(), names: Map<Text, Text> = Map() }
 
-pub type StakeList = absent | unreadable(Unreadable) | readable(Roster)
+pub type StakeList = absent | unreadable(Fault) | readable(Roster)
 
-pub fn StakeList.fault(self) -> Unreadable? {
+pub fn StakeList.fault(self) -> Fault? {
   claim (result is not none) == (self is :unreadable(_))
 
   if self is :unreadable(cause) { cause } else { none }
@@ -74,7 +75,7 @@ fn Roster.rename(self, typed: Sheet) -> Sheet {
 fn Roster.rename_fault(self, fault: Fault) -> Fault {
   spelling = fault.stake else return fault
   stake = @names.get(spelling)
-    else return not_listed(spelling, fault.line).noting_mark(fault.reason == sheet.bad_mark)
+    else return not_listed(spelling, fault.line).noting_mark(fault.reason == faults.bad_mark)
   Fault { ..fault, stake }
 }
 
@@ -120,9 +121,7 @@ fn Roster.add_row(edit self, reader: csv.Reader) {
 }
 
 fn Roster.add_spelling(edit self, spelling: Str, stake: Str, line: Int) {
-  if @names.has(spelling) {
-    fail Unreadable { reason: "{spelling} is in it twice", line }
-  }
+  if @names.has(spelling) { fail Fault { reason: "{spelling} is in it twice", line } }
 
   @names[spelling] = stake
 }
@@ -131,7 +130,7 @@ fn Roster.add_spelling(edit self, spelling: Str, stake: Str, line: Int) {
 fn cell(reader: csv.Reader, column: Column) -> Str { unicode.trim(reader.get(column.name) else "") }
 
 fn read_name(text: Str, what: Str, line: Int) -> Text {
-  names.read_stake(text) else fail Unreadable { reason: "{what} isn't a name", line }
+  names.read_stake(text) else fail Fault { reason: "{what} isn't a name", line }
 }
 
 fn read_density(text: Str, line: Int) -> Density {
@@ -139,5 +138,5 @@ fn read_density(text: Str, line: Int) -> Density {
     return density
   }
 
-  fail Unreadable { reason: "density isn't a whole number from 1 to 1000", line }
+  fail Fault { reason: "density isn't a whole number from 1 to 1000", line }
 }

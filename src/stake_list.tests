@@ -1,6 +1,6 @@
 const header = "stake,zone,also,density\n"
 
-fn unreadable(reason: Str, line: Int?) -> StakeList { :unreadable(Unreadable { reason, line }) }
+fn unreadable(reason: Str, line: Int?) -> StakeList { :unreadable(Fault { reason, line }) }
 
 test "a row gives a stake's zone, spellings and density" {
   expect parse("{header}S1,tongue,S01;S 1,870\ns2,,,\n") == :readable(Roster {

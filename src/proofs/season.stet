@@ -54,7 +54,7 @@ spec fn is_in_doubt(
   day: Date,
   files: [File],
   sources: [Source],
-  list_fault: Unreadable?,
+  list_fault: Fault?,
 ) -> Bool {
   is_unreadable(stake, day, files, sources, list_fault) or any row in rows_of(sources) {
     row.stake == stake
@@ -69,7 +69,7 @@ spec fn is_unreadable(
   day: Date,
   files: [File],
   sources: [Source],
-  list_fault: Unreadable?,
+  list_fault: Fault?,
 ) -> Bool {
   list_fault is not none
     or (any file in files { file.kind == :misnamed(day) })
@@ -197,7 +197,7 @@ spec fn interval_respects(stake: Stake, i: Int, stop: Stop) -> Bool {
 proof fn no_strike_hides_an_extension(
   files: [File],
   sources: [Source],
-  list_fault: Unreadable?,
+  list_fault: Fault?,
   row: Row,
 ) {
   require rows_of(sources).has(row)
@@ -268,7 +268,7 @@ proof fn one_interval_respects(stake: Stake, i: Int, sources: [Source], row: Row
 pub proof fn no_extension_is_used_twice(
   files: [File],
   sources: [Source],
-  list_fault: Unreadable?,
+  list_fault: Fault?,
   row: Row,
 ) {
   require rows_of(sources).has(row) and not row.stop.is_struck and row.stop.work is :extended(_)

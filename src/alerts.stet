@@ -75,7 +75,7 @@ fn fault_fields(file_label: LogLine, file: Str, fault: Fault) -> Fields {
   var fields: Fields = [(file_label, "{file}")]
   if fault.line is some(line) { fields.push(("line", "{line}")) }
   if fault.stake is some(stake) { fields.push(("stake", "{stake}")) }
-  fields.push(("reason", "{fault.reason}"))
+  fields.push(("reason", "{fault.explanation()}"))
   fields
 }
 

@@ -217,7 +217,7 @@ test "wherever a sheet is cut inside a line, no extension passes for melt" {
     } else if not arrived.ends_with("\n") {
       expect season.steps(stake) == [:first, unreadable]
       expect season.warnings is [:unreadable("2026-07-05_north.csv", fault)]
-        and fault.reason.contains("cut short")
+        and fault.explanation().contains("cut short")
     }
   }
 }

@@ -24,8 +24,8 @@ pub fn parse(name: Str, day: Date, contents: [u8]) -> Sheet {
 
   var sheet = Sheet {}
   required = Column.all.map(column => column.name)
-  csv_file.each_row(contents, required, reader => sheet.add_row(reader, name, day)) catch e {
-    return Sheet.unreadable(e.reason, e.line)
+  csv_file.each_row(contents, required, reader => sheet.add_row(reader, name, day)) catch fault {
+    return Sheet { faults: [fault] }
   }
 
   sheet
@@ -50,31 +50,26 @@ fn Sheet.add_row(edit self, reader: csv.Reader, name: Str, day: Date) {
     (self == old self) == cell(reader, :extended_to_cm).is_empty()
   }
 
-  // A prepared sheet lists stakes that the crew may never have reached.
-  if cell(reader, :exposed_cm).is_empty() and cell(reader, :extended_to_cm).is_empty() { return }
-
-  // A reading can be struck out, but an extension can't, or it would pass for melt.
-  mark = read_mark(reader)
-  if mark == :struck and cell(reader, :extended_to_cm).is_empty() { return }
-
-  stake = names.read_stake(cell(reader, :stake)) else {
-    @faults.push(
-      Fault { reason: "stake isn't a name", line: reader.line }.noting_mark(mark == :bad)
-    )
-    return
-  }
-
-  stop = read_stop(reader, mark, name, day) catch fault {
-    @faults.push(Fault { ..fault, line: reader.line, stake })
-    return
-  }
-
+  kept = read_stop(reader, name, day) catch fault { return @add_fault(fault, reader) }
+  stop = kept else return
+  stake = read_stake(reader) else return @add_fault(Fault { reason: not_a_name }, reader)
   @rows.push(Row { stake, stop })
+}
+
+const not_a_name = "stake isn't a name"
+
+// Files a fault under the line and the stake of the reader's row.
+fn Sheet.add_fault(edit self, take fault: Fault, reader: csv.Reader) {
+  fault.line = reader.line
+  fault.stake = read_stake(reader)
+  @faults.push(if fault.stake is none { fault.with_bad_stake(not_a_name) } else { fault })
 }
 
 fn cell(reader: csv.Reader, column: Column) -> Str {
   unicode.trim(reader.get(column.name) else panic("the header has every column"))
 }
+
+fn read_stake(reader: csv.Reader) -> Text? { names.read_stake(cell(reader, :stake)) }
 
 fn read_mark(reader: csv.Reader) -> Mark {
   match unicode.trim(reader.get("struck") else "") {
@@ -84,15 +79,23 @@ fn read_mark(reader: csv.Reader) -> Mark {
   }
 }
 
-fn read_stop(reader: csv.Reader, mark: Mark, sheet: Str, day: Date) -> Stop {
-  if mark == :bad { fail Fault { reason: faults.bad_mark } }
+// Returns none for a row that's left out with no warning.
+fn read_stop(reader: csv.Reader, sheet: Str, day: Date) -> Stop? {
+  // A prepared sheet lists stakes that the crew may never have reached.
+  has_extension = not cell(reader, :extended_to_cm).is_empty()
+  if not has_extension and cell(reader, :exposed_cm).is_empty() { return none }
 
-  moment = day.at(read_time(cell(reader, :time)))
-  if mark == :struck {
-    work = Work.extended(read_struck_extension(reader))
-    return Stop { time: moment, found: none, work, sheet, line: reader.line, is_struck: true }
+  // A reading can be struck out, but an extension can't, or it would pass for melt.
+  match read_mark(reader) {
+    :blank => read_unstruck_stop(reader, sheet, day)
+    :struck if has_extension => read_struck_extension(reader, sheet, day)
+    :struck => none
+    :bad => fail Fault { has_bad_mark: true }
   }
+}
 
+fn read_unstruck_stop(reader: csv.Reader, sheet: Str, day: Date) -> Stop {
+  moment = day.at(read_time(cell(reader, :time)))
   found = read_length(reader, :exposed_cm)
   work: Work = match cell(reader, :extended_to_cm) {
     "" => :untouched
@@ -103,8 +106,14 @@ fn read_stop(reader: csv.Reader, mark: Mark, sheet: Str, day: Date) -> Stop {
   Stop { time: moment, found, work, sheet, line: reader.line }
 }
 
-// A struck row's cells needn't be readable. If this is its only length, it's the one that's struck.
-fn read_struck_extension(reader: csv.Reader) -> NewLength? {
+fn read_struck_extension(reader: csv.Reader, sheet: Str, day: Date) -> Stop {
+  moment = day.at(read_time(cell(reader, :time)))
+  work = Work.extended(read_struck_length(reader))
+  Stop { time: moment, found: none, work, sheet, line: reader.line, is_struck: true }
+}
+
+// A struck row's lengths needn't be readable. If this is its only one, it's the one that's struck.
+fn read_struck_length(reader: csv.Reader) -> NewLength? {
   if cell(reader, :exposed_cm).is_empty() { return none }
   read_new_length(reader) catch _ { none }
 }

@@ -95,7 +95,7 @@ test "however zero is written, a stake may be found at it, but is never extended
   written = each(zero[..], ".0", "0.00", "-0", "+0", "0e0")
   sheet = parse_text("{header}A,09:30,{each("120", "")},{written}\n")
   expect sheet.rows == []
-  expect sheet.faults is [Fault { stake: some("A"), reason, .. }]
+  expect sheet.faults is [Fault { stake: some("A"), reason: some(reason), .. }]
     and reason.contains("extended_to_cm")
 
   // A struck row's bad length is taken as `?`.
@@ -112,9 +112,9 @@ test "any other mark is a bad cell, and is named whatever else is wrong with its
   mark = each("no", "xx", "x x", "0", "?", "\u{d7}")
   cells = each("09:30,120,", "09:30,,220", "noon,12O,")
   expect parse_text("{struck_header}a,{cells},{mark}\n")
-    == Sheet { faults: [Fault { reason: "struck isn't x or empty", line: 2, stake: "A" }] }
+    == Sheet { faults: [Fault { has_bad_mark: true, line: 2, stake: "A" }] }
   expect parse_text("{struck_header}?,{cells},{mark}\n")
-    == Sheet.unreadable("stake isn't a name, and struck isn't x or empty", 2)
+    == Sheet { faults: [Fault { reason: "stake isn't a name", has_bad_mark: true, line: 2 }] }
 }
 
 expect parse_text("{struck_header}A,09:30,,,{each("x", "maybe")}\n") == Sheet {}

@@ -67,22 +67,19 @@ fn Roster.rename(self, typed: Sheet) -> Sheet {
   rows = typed.rows.filter_map(row => Row { stake: try @names.get(row.stake), stop: row.stop })
   unlisted = typed.rows
     .filter(row => not @names.has(row.stake))
-    .map(row => not_listed(row.stake, row.stop.line))
+    .map(row => Fault { reason: not_listed(row.stake), line: row.stop.line })
 
   Sheet { rows, faults: typed.faults.map(fault => @rename_fault(fault)) + unlisted }
 }
 
 fn Roster.rename_fault(self, fault: Fault) -> Fault {
   spelling = fault.stake else return fault
-  stake = @names.get(spelling)
-    else return not_listed(spelling, fault.line).noting_mark(fault.reason == faults.bad_mark)
+  stake = @names.get(spelling) else return fault.with_bad_stake(not_listed(spelling))
   Fault { ..fault, stake }
 }
 
-// It may be a slip for any stake's name, so the fault is about them all.
-fn not_listed(spelling: Str, line: Int?) -> Fault {
-  Fault { reason: "stake {spelling} is not listed", line }
-}
+// It may be a slip for any stake's name, so a fault with this reason is about them all.
+fn not_listed(spelling: Str) -> Text { "stake {spelling} is not listed" }
 
 // One bad cell spoils the whole list, since any row of any sheet may depend on it.
 pub fn parse(contents: [u8]) -> StakeList {

@@ -52,11 +52,11 @@ fn stake_alerts(stake: Stake, season: Season, limits: Limits) -> List<Alert> {
 
 fn file_alert(warning: Warning) -> Alert {
   match warning {
-    :unreadable(file, fault) => Alert {
+    :sheet_fault(file, fault) => Alert {
       message: if fault.stake is none { "unreadable sheet" } else { "unreadable row" },
       fields: fault_fields("sheet", file, fault),
     }
-    :unreadable_list(fault) => Alert {
+    :list_fault(fault) => Alert {
       message: "unreadable list of stakes, so no melt is counted",
       fields: fault_fields("file", visits.list_name, fault),
     }

@@ -8,7 +8,20 @@ part proofs/history
 pub type Gap =
   | not_measured  // The length at one of its ends wasn't written down.
   | conflict      // Two rows disagree about one of its ends.
-  | unreadable    // Something that can't be read may note an extension during it.
+  | unreadable    // It touches a day that's held back.
+
+// A day is held back if nobody can tell just how the stake was extended on it. No melt is counted
+// over such a day.
+pub type Hold = day(Date) | every_day
+
+pub spec fn Hold.covers(self, day: Date) -> Bool { self == :every_day or self == :day(day) }
+
+fn Hold.covers_any(self, first_day: Date, last_day: Date) -> Bool {
+  match self {
+    :day(day) => first_day <= day <= last_day
+    :every_day => true
+  }
+}
 
 // What happened between a stop and the one before it. A `repeat` says the same of the same time.
 pub type Step = first | repeat | melted(Cm) | uncounted(Gap)
@@ -47,12 +60,12 @@ pub type History { pub readonly entries: List<Entry> }
   }
 
 // An interval is measured exactly when it takes some time and nothing casts doubt on it.
-pub spec fn step_between(earlier: Stop, later: Stop, stops: [Stop], is_unread: Bool) -> Step {
+pub spec fn step_between(earlier: Stop, later: Stop, stops: [Stop], is_held_back: Bool) -> Step {
   if is_disputed(earlier, stops) or is_disputed(later, stops) {
     :uncounted(:conflict)
   } else if earlier.time == later.time {
     :repeat
-  } else if is_unread {
+  } else if is_held_back {
     :uncounted(:unreadable)
   } else {
     measure(earlier, later)
@@ -63,27 +76,27 @@ pub spec fn touches(earlier: Stop, later: Stop, day: Date) -> Bool {
   time.date(earlier.time) <= day <= time.date(later.time)
 }
 
+spec fn touches_a_hold(earlier: Stop, later: Stop, holds: [Hold]) -> Bool {
+  any hold in holds {
+    hold is :every_day or (hold is :day(day) and touches(earlier, later, day))
+  }
+}
+
 spec fn is_disputed(stop: Stop, stops: [Stop]) -> Bool {
   any other in stops {
     other.time == stop.time and (other.found != stop.found or other.work != stop.work)
   }
 }
 
-// `unread_days` are the days for which something about this stake may be written, but can't be
-// read. With `is_all_unread`, that's every day.
-pub fn History.new(
-  stops: [Stop],
-  unread_days: [Date] = [],
-  is_all_unread: Bool = false,
-) -> History {
+pub fn History.new(stops: [Stop], holds: [Hold] = []) -> History {
   // Every stop is there once, and each interval runs from one stop to the next.
   claim is_permutation(result.entries.map(entry => entry.stop), stops)
   claim result.entries.map(entry => entry.stop) == in_order(stops)
   claim if result.entries.first() is some(first) { first.step == :first }
   claim every i in 1..result.entries.size {
     (earlier, later) = (result.entries[i - 1].stop, result.entries[i].stop)
-    is_unread = is_all_unread or any day in unread_days { touches(earlier, later, day) }
-    result.entries[i].step == step_between(earlier, later, stops, is_unread)
+    is_held_back = touches_a_hold(earlier, later, holds)
+    result.entries[i].step == step_between(earlier, later, stops, is_held_back)
   }
 
   ordered = in_order(stops)
@@ -93,12 +106,7 @@ pub fn History.new(
     invariant entries.map(entry => entry.stop) == ordered[..i]
     invariant gaps == entries.count(entry => entry.step is :uncounted(_))
 
-    step: Step = if i == 0 {
-      :first
-    } else {
-      step_to(stop, ordered[i - 1], conflicts, unread_days, is_all_unread)
-    }
-
+    step: Step = if i == 0 { :first } else { step_to(stop, ordered[i - 1], conflicts, holds) }
     elapsed = if i == 0 { 0s } else { stop.time - ordered[i - 1].time }
     cumulative += step.melt()
     if step is :uncounted(_) { gaps += 1 }
@@ -137,21 +145,12 @@ fn conflicts_in(stops: [Stop]) -> Set<Moment> {
   conflicts
 }
 
-fn step_to(
-  later: Stop,
-  earlier: Stop,
-  conflicts: Set<Moment>,
-  unread_days: [Date],
-  is_all_unread: Bool,
-) -> Step {
+fn step_to(later: Stop, earlier: Stop, conflicts: Set<Moment>, holds: [Hold]) -> Step {
   if conflicts.has(earlier.time) or conflicts.has(later.time) { return :uncounted(:conflict) }
   if earlier.time == later.time { return :repeat }
   first_day = time.date(earlier.time)
   last_day = time.date(later.time)
-  if is_all_unread or unread_days.any(day => first_day <= day <= last_day) {
-    return :uncounted(:unreadable)
-  }
-
+  if holds.any(hold => hold.covers_any(first_day, last_day)) { return :uncounted(:unreadable) }
   measure(earlier, later)
 }
 

@@ -4,7 +4,7 @@ fn stop_on(days: Int, found: Length?, work: Work = :untouched) -> Stop {
   Stop { time: Moment.epoch() + days * 24h, found, work, sheet: "sheet", line: days }
 }
 
-fn day(number: Int) -> Date { time.date(Moment.epoch() + number * 24h) }
+fn day(number: Int) -> Hold { :day(time.date(Moment.epoch() + number * 24h)) }
 
 fn History.steps(self) -> List<Step> { @entries.map(entry => entry.step) }
 fn History.totals(self) -> List<Cm> { @entries.map(entry => entry.cumulative) }
@@ -48,12 +48,13 @@ test "a reading at the same time as an extension on another row is never melt" {
   expect history.steps() == [:first, conflict, conflict, conflict, :melted(5)]
 }
 
-test "no melt is counted across a day that can't be read" {
+test "no melt is counted across a day that's held back" {
   stops = [stop_on(1, 100), stop_on(5, 220), stop_on(9, 235)]
   unreadable = Step.uncounted(:unreadable)
   expect History(stops, [day(3)]).steps() == [:first, unreadable, :melted(15)]
   expect History(stops, [day(5)]).steps() == [:first, unreadable, unreadable]
   expect History(stops, [day(0), day(10)]).steps() == [:first, :melted(120), :melted(15)]
+  expect History(stops, [:every_day]).steps() == [:first, unreadable, unreadable]
 }
 
 expect History([]).entries.is_empty()

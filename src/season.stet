@@ -2,7 +2,7 @@
 // from an earlier look, so it can't matter how the folder came to be this way.
 import time { Date }
 import ./faults { Fault }
-import ./history { History, step_between, touches }
+import ./history { History, Hold, step_between, touches }
 import ./neighbors { Medians }
 import ./rates { Hundredths }
 import ./sheet { Row, Sheet }
@@ -14,8 +14,8 @@ import ./visits { NameKind, Version }
 part proofs/season
 
 pub type Warning =
-  | unreadable(file: Text, Fault)
-  | unreadable_list(Fault)
+  | sheet_fault(file: Text, Fault)
+  | list_fault(Fault)
   | not_a_sheet(file: Text)
   | same_revision(file: Text, used: Text)
 
@@ -36,7 +36,7 @@ pub fn Season.median(self, stake: Str, position: Size) -> Hundredths? {
   @medians.get(stake)?.get(position)
 }
 
-// Whether all that was meant to count was read.
+// Whether all that was meant to count could be used.
 pub fn Season.is_complete(self) -> Bool { @warnings.all(warning => warning is :not_a_sheet(_)) }
 
 data File { name: Text, kind: NameKind }
@@ -47,10 +47,8 @@ data Source { version: Version, sheet: Sheet }
 // What the sheets say, before it's sorted into histories.
 type Gathered {
   rows: List<Row> = [],
-  // The days with something unreadable about one stake, or under none, about any stake.
-  unread_days: Map<Text?, Set<Date>> = Map(),
-  // Without its list, any row may belong to another stake.
-  is_list_unread: Bool = false,
+  // The days that are held back for one stake, or under none, for every stake.
+  holds: Map<Text?, Set<Hold>> = Map(),
   warnings: List<Warning> = [],
 }
 
@@ -137,17 +135,17 @@ fn assemble(files: [File], take sources: List<Source>, list_fault: Fault?) -> Se
     has_right_steps(
       stake,
       remaining_rows(sources),
-      day => is_in_doubt(stake.name, day, files, sources, list_fault),
+      day => must_hold_back(stake.name, day, files, sources, list_fault),
     )
   }
 
-  // So no melt is counted over a day on which an extension may have gone unread.
+  // So no melt is counted over a day on which an extension is in doubt.
   claim every stake in result.stakes {
     entries = stake.history.entries
     every i in 1..entries.size {
       every day: Date {
         if entries[i].step is :melted(_)
-            and is_in_doubt(stake.name, day, files, sources, list_fault) {
+            and must_hold_back(stake.name, day, files, sources, list_fault) {
           day < time.date(entries[i - 1].stop.time) or time.date(entries[i].stop.time) < day
         }
       }
@@ -169,23 +167,23 @@ fn assemble(files: [File], take sources: List<Source>, list_fault: Fault?) -> Se
     }
   }
 
-  // All that can't be read is reported.
-  claim if list_fault is some(cause) { result.warnings.has(:unreadable_list(cause)) }
+  // All that's unreadable or ambiguous is reported.
+  claim if list_fault is some(fault) { result.warnings.has(:list_fault(fault)) }
   claim every file in files {
     if file.kind is :misnamed(_) {
-      result.warnings.has(:unreadable(file.name, Fault { reason: misnamed }))
+      result.warnings.has(:sheet_fault(file.name, Fault { reason: misnamed }))
     }
   }
 
   claim every source in sources {
     every fault in source.sheet.faults {
-      result.warnings.has(:unreadable(source.version.name, fault))
+      result.warnings.has(:sheet_fault(source.version.name, fault))
     }
   }
 
   claim every row in rows_of(sources) {
     if strikes.is_ambiguous(row, rows_of(sources)) {
-      not result.is_complete() and result.warnings.has(:unreadable(row.stop.sheet, ambiguity(row)))
+      not result.is_complete() and result.warnings.has(:sheet_fault(row.stop.sheet, ambiguity(row)))
     }
   }
 
@@ -196,16 +194,13 @@ fn assemble(files: [File], take sources: List<Source>, list_fault: Fault?) -> Se
 
   var gathered = Gathered {}
   gathered.add_names(files)
-  if list_fault is some(cause) {
-    gathered.is_list_unread = true
-    gathered.warnings.push(:unreadable_list(cause))
-  }
+  if list_fault is some(fault) { gathered.add_list_fault(fault) }
 
   for i, source in take sources {
     invariant gathered.rows == rows_of((old sources)[..i])
     invariant every stake: Text {
       every day: Date {
-        gathered.is_unread(stake, day)
+        gathered.holds_back(stake, day)
           == is_unreadable(stake, day, files, (old sources)[..i], list_fault)
       }
     }
@@ -223,14 +218,14 @@ fn Gathered.add_names(edit self, files: [File]) {
   claim @rows == old @rows
   claim every stake: Text {
     every day: Date {
-      @is_unread(stake, day)
-        == ((old self).is_unread(stake, day) or any file in files { file.kind == :misnamed(day) })
+      @holds_back(stake, day)
+        == ((old self).holds_back(stake, day) or any file in files { file.kind == :misnamed(day) })
     }
   }
 
   claim every file in files {
     if file.kind is :misnamed(_) {
-      @warnings.has(:unreadable(file.name, Fault { reason: misnamed }))
+      @warnings.has(:sheet_fault(file.name, Fault { reason: misnamed }))
     }
   }
 
@@ -266,25 +261,32 @@ fn ties_in(files: [File]) -> List<Warning> {
   })
 }
 
+// Without its list, any row may belong to another stake.
+fn Gathered.add_list_fault(edit self, fault: Fault) {
+  @hold_back(none, :every_day)
+  @warnings.push(:list_fault(fault))
+}
+
 fn Gathered.add_sheet(edit self, take source: Source) {
   claim @rows == old @rows + source.sheet.rows
   claim every stake: Text {
     every day: Date {
-      @is_unread(stake, day) == ((old self).is_unread(stake, day) or source.casts_doubt(stake, day))
+      @holds_back(stake, day)
+        == ((old self).holds_back(stake, day) or source.has_fault_about(stake, day))
     }
   }
 
   claim @warnings
     == old @warnings
-      + source.sheet.faults.map(fault => Warning.unreadable(source.version.name, fault))
+      + source.sheet.faults.map(fault => Warning.sheet_fault(source.version.name, fault))
 
   Source { version, sheet: Sheet { rows, faults } } = take source
   @rows.append(rows)
   for i, fault in faults {
     invariant every stake: Text {
       every day: Date {
-        @is_unread(stake, day)
-          == ((old self).is_unread(stake, day)
+        @holds_back(stake, day)
+          == ((old self).holds_back(stake, day)
             or (day == version.visit.day
               and faults[..i].any(done => done.stake is none or done.stake == stake)))
       }
@@ -294,19 +296,19 @@ fn Gathered.add_sheet(edit self, take source: Source) {
   }
 }
 
-// Each of these struck rows counts like one with a bad length.
+// These struck rows were read, but each holds back its day like one with a bad length.
 fn Gathered.add_ambiguous(edit self, struck: [Row]) {
   claim @rows == old @rows
   claim every stake: Text {
     every day: Date {
-      @is_unread(stake, day)
-        == ((old self).is_unread(stake, day)
+      @holds_back(stake, day)
+        == ((old self).holds_back(stake, day)
           or any row in struck { row.stake == stake and time.date(row.stop.time) == day })
     }
   }
 
   claim @warnings
-    == old @warnings + struck.map(row => Warning.unreadable(row.stop.sheet, ambiguity(row)))
+    == old @warnings + struck.map(row => Warning.sheet_fault(row.stop.sheet, ambiguity(row)))
 
   for row in struck {
     @add_fault(row.stop.sheet, time.date(row.stop.time), ambiguity(row))
@@ -325,14 +327,18 @@ const misnamed = "its name isn't DAY_PARTY.csv or DAY_PARTY_rN.csv"
 
 // With no day, it holds back nothing.
 fn Gathered.add_fault(edit self, file: Str, day: Date?, fault: Fault) {
-  if day is some(known) { @unread_days.get_or_insert(fault.stake, Set()).add(known) }
-  @warnings.push(:unreadable(file, fault))
+  if day is some(known) { @hold_back(fault.stake, :day(known)) }
+  @warnings.push(:sheet_fault(file, fault))
+}
+
+fn Gathered.hold_back(edit self, stake: Text?, hold: Hold) {
+  @holds.get_or_insert(stake, Set()).add(hold)
 }
 
 fn Gathered.stakes(self) -> List<Stake> {
   claim has_just(result, @rows)
   claim every stake in result {
-    has_right_steps(stake, @rows, day => @is_unread(stake.name, day))
+    has_right_steps(stake, @rows, day => @holds_back(stake.name, day))
   }
 
   by_stake = @rows.group_by(row => row.stake[..])
@@ -345,16 +351,14 @@ fn Gathered.stake(self, name: Str, rows: [Row]) -> Stake {
 
   claim result.name == name
   claim is_permutation(result.history.entries.map(entry => entry.stop), stops_at(name, @rows))
-  claim has_right_steps(result, @rows, day => @is_unread(result.name, day))
+  claim has_right_steps(result, @rows, day => @holds_back(result.name, day))
 
-  unread_days = @days_unread(name) + @days_unread(none)
+  holds = @holds_under(none) + @holds_under(name)
   prove every day: Date {
-    (@is_list_unread or unread_days.has(day)) == @is_unread(name, day)
+    (any hold in holds { hold.covers(day) }) == @holds_back(name, day)
   }
 
-  Stake { name, history: History(rows.map(row => row.stop), unread_days, @is_list_unread) }
+  Stake { name, history: History(rows.map(row => row.stop), holds) }
 }
 
-fn Gathered.days_unread(self, stake: Text?) -> List<Date> {
-  @unread_days.get(stake)?.keys() else []
-}
+fn Gathered.holds_under(self, stake: Text?) -> List<Hold> { @holds.get(stake)?.keys() else [] }

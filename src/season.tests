@@ -51,7 +51,7 @@ test "an unreadable row holds back its own stake's interval" {
   season = season_with([("2026-07-05_north.csv", "A,10:00,12O,220\nB,11:00,70,")])
   expect season.steps("A") == [:first, unreadable]
   expect season.steps("B") == [:first, :melted(20), :melted(20)]
-  expect season.warnings is [:unreadable("2026-07-05_north.csv", Fault { line: some(2), .. })]
+  expect season.warnings is [:sheet_fault("2026-07-05_north.csv", Fault { line: some(2), .. })]
 }
 
 test "a section that's written as +100 isn't taken for the new length" {
@@ -79,7 +79,7 @@ test "an unreadable correction doesn't bring back the readings that it replaced"
 test "a misnamed sheet is unreadable, since it may note an extension" {
   season = season_with([("2026-07-05_north (1).csv", "A,10:00,120,220")])
   expect season.steps("A") == [:first, unreadable]
-  expect season.warnings == [:unreadable("2026-07-05_north (1).csv", Fault { reason: misnamed })]
+  expect season.warnings == [:sheet_fault("2026-07-05_north (1).csv", Fault { reason: misnamed })]
 }
 
 test "a sheet that's named party first doesn't let its extension pass for melt" {
@@ -109,7 +109,7 @@ test "a row under another spelling is the listed stake's in every way" {
 
   spoiled = listed_season_with("a1,noon,120,220")
   expect spoiled.steps("A") == [:first, unreadable] and spoiled.steps("B") == [:first, :melted(40)]
-  expect spoiled.warnings is [:unreadable(_, Fault { stake: some("A"), .. })]
+  expect spoiled.warnings is [:sheet_fault(_, Fault { stake: some("A"), .. })]
 }
 
 test "a row that isn't listed holds back every stake, whatever else is wrong with it" {
@@ -117,7 +117,7 @@ test "a row that isn't listed holds back every stake, whatever else is wrong wit
   expect season.stakes.map(stake => stake.name) == ["A", "B"]
   expect season.steps("A") == [:first, unreadable] and season.steps("B") == [:first, unreadable]
   expect season.warnings
-    == [:unreadable("2026-07-05_north.csv", Fault { reason: "stake A2 is not listed", line: 2 })]
+    == [:sheet_fault("2026-07-05_north.csv", Fault { reason: "stake A2 is not listed", line: 2 })]
 }
 
 expect listed_season_with("a2,10:00,,").warnings == []
@@ -216,7 +216,7 @@ test "wherever a sheet is cut inside a line, no extension passes for melt" {
       expect season.steps(stake) == [:first, :melted(20), :melted(20)]
     } else if not arrived.ends_with("\n") {
       expect season.steps(stake) == [:first, unreadable]
-      expect season.warnings is [:unreadable("2026-07-05_north.csv", fault)]
+      expect season.warnings is [:sheet_fault("2026-07-05_north.csv", fault)]
         and fault.explanation().contains("cut short")
     }
   }

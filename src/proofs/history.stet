@@ -15,13 +15,11 @@ pub proof fn only_ice_counts(earlier: Stop, later: Stop, top: Cm, ice_then: Cm, 
 // the ice's height at a time, and `top` is that of the stake's top once a crew has left, in mm.
 pub proof fn total_without_gaps_is_complete(
   stops: [Stop],
-  unread_days: [Date],
-  is_all_unread: Bool,
+  holds: [Hold],
   ice: fn(Moment) -> Int,
   top: fn(Moment) -> Int,
 ) {
-  claim if History(stops, unread_days, is_all_unread) returns history
-      and is_truthful(history.entries, ice, top) {
+  claim if History(stops, holds) returns history and is_truthful(history.entries, ice, top) {
     every entry in history.entries {
       if entry.gaps == 0 {
         entry.cumulative.units == ice(history.entries[0].stop.time) - ice(entry.stop.time)
@@ -29,8 +27,7 @@ pub proof fn total_without_gaps_is_complete(
     }
   }
 
-  if History(stops, unread_days, is_all_unread) returns history
-      and is_truthful(history.entries, ice, top) {
+  if History(stops, holds) returns history and is_truthful(history.entries, ice, top) {
     spec entries = history.entries
 
     // Each counted interval is what the ice lost, so with no gaps they add up to the whole.
@@ -65,18 +62,12 @@ spec fn comes_before(a: Stop, b: Stop) -> Bool {
   (a.time, a.sheet[..], a.line) < (b.time, b.sheet[..], b.line)
 }
 
-// The order, the melts and the totals are the same however the stops and the unread days are given,
-// if each stop is a different row of a sheet.
-pub proof fn arrival_order_is_ignored(
-  a: [Stop],
-  b: [Stop],
-  a_days: [Date],
-  b_days: [Date],
-  is_all_unread: Bool,
-) {
+// The order, the melts and the totals are the same however the stops and the holds are given, if
+// each stop is a different row of a sheet.
+pub proof fn arrival_order_is_ignored(a: [Stop], b: [Stop], a_holds: [Hold], b_holds: [Hold]) {
   require is_permutation(a, b)
-  require every day in a_days { b_days.has(day) }
-  require every day in b_days { a_days.has(day) }
+  require every hold in a_holds { b_holds.has(hold) }
+  require every hold in b_holds { a_holds.has(hold) }
   require every x in a {
     every y in a {
       if x.sheet == y.sheet and x.line == y.line { x == y }
@@ -84,28 +75,18 @@ pub proof fn arrival_order_is_ignored(
   }
 
   claim in_order(a) == in_order(b)
-  claim if History(a, a_days, is_all_unread) returns from_a
-      and History(b, b_days, is_all_unread) returns from_b {
+  claim if History(a, a_holds) returns from_a and History(b, b_holds) returns from_b {
     from_a.entries == from_b.entries
   }
 
   permutation_sorted(in_order(a), in_order(b), (x, y) => comes_before(x, y))
-  if History(a, a_days, is_all_unread) returns from_a
-      and History(b, b_days, is_all_unread) returns from_b {
+  if History(a, a_holds) returns from_a and History(b, b_holds) returns from_b {
     prove from_a.entries.size == from_b.entries.size
     prove every i, entry in from_a.entries { entry.stop == from_b.entries[i].stop }
     prove every i in 1..from_a.entries.size {
       from_a.entries[i].step == from_b.entries[i].step
     } by {
-      step_ignores_order(
-        from_a.entries[i - 1].stop,
-        from_a.entries[i].stop,
-        a,
-        b,
-        a_days,
-        b_days,
-        is_all_unread,
-      )
+      step_ignores_order(from_a.entries[i - 1].stop, from_a.entries[i].stop, a, b, a_holds, b_holds)
     }
 
     steps_decide_the_rest(from_a, from_b)
@@ -117,26 +98,15 @@ proof fn step_ignores_order(
   later: Stop,
   a: [Stop],
   b: [Stop],
-  a_days: [Date],
-  b_days: [Date],
-  is_all_unread: Bool,
+  a_holds: [Hold],
+  b_holds: [Hold],
 ) {
   require is_permutation(a, b)
-  require every day in a_days { b_days.has(day) }
-  require every day in b_days { a_days.has(day) }
+  require every hold in a_holds { b_holds.has(hold) }
+  require every hold in b_holds { a_holds.has(hold) }
 
-  claim step_between(
-    earlier,
-    later,
-    a,
-    is_all_unread or any day in a_days { touches(earlier, later, day) },
-  )
-    == step_between(
-      earlier,
-      later,
-      b,
-      is_all_unread or any day in b_days { touches(earlier, later, day) },
-    )
+  claim step_between(earlier, later, a, touches_a_hold(earlier, later, a_holds))
+    == step_between(earlier, later, b, touches_a_hold(earlier, later, b_holds))
 }
 
 proof fn steps_decide_the_rest(a: History, b: History) {

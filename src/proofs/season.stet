@@ -48,8 +48,9 @@ spec fn has_just(stakes: [Stake], rows: [Row]) -> Bool {
     }
 }
 
-// Whether nobody can tell just how this stake was extended on this day.
-spec fn is_in_doubt(
+// The rule for holding back a stake's day. It has two causes: something is unreadable, or a struck
+// row was read but is ambiguous.
+spec fn must_hold_back(
   stake: Text,
   day: Date,
   files: [File],
@@ -73,32 +74,35 @@ spec fn is_unreadable(
 ) -> Bool {
   list_fault is not none
     or (any file in files { file.kind == :misnamed(day) })
-    or any source in sources { source.casts_doubt(stake, day) }
+    or any source in sources { source.has_fault_about(stake, day) }
 }
 
-spec fn Source.casts_doubt(self, stake: Text, day: Date) -> Bool {
+spec fn Source.has_fault_about(self, stake: Text, day: Date) -> Bool {
   @version.visit.day == day
     and any fault in @sheet.faults { fault.stake is none or fault.stake == stake }
 }
 
-// Each interval is what its stake's rows make it, given the days that can't be read.
-spec fn has_right_steps(stake: Stake, rows: [Row], is_unread: fn(Date) -> Bool) -> Bool {
+// Each interval is what its stake's rows make it, given the days that are held back.
+spec fn has_right_steps(stake: Stake, rows: [Row], holds_back: fn(Date) -> Bool) -> Bool {
   entries = stake.history.entries
   every i, entry in entries {
     if i == 0 {
       entry.step == :first
     } else {
       earlier = entries[i - 1].stop
-      is_held_back = any day: Date { touches(earlier, entry.stop, day) and is_unread(day) }
+      is_held_back = any day: Date { touches(earlier, entry.stop, day) and holds_back(day) }
       entry.step == step_between(earlier, entry.stop, stops_at(stake.name, rows), is_held_back)
     }
   }
 }
 
-spec fn Gathered.is_unread(self, stake: Text, day: Date) -> Bool {
-  @is_list_unread
-    or (@unread_days.get(stake) is some(days) and days.has(day))
-    or (@unread_days.get(none) is some(days) and days.has(day))
+// What has been noted so far. `assemble` claims that it ends up as `must_hold_back`.
+spec fn Gathered.holds_back(self, stake: Text, day: Date) -> Bool {
+  @has_hold(stake, day) or @has_hold(none, day)
+}
+
+spec fn Gathered.has_hold(self, stake: Text?, day: Date) -> Bool {
+  @holds.get(stake) is some(holds) and (holds.has(:every_day) or holds.has(:day(day)))
 }
 
 // The whole season is the same, with its melts, totals and warnings.
@@ -169,7 +173,10 @@ pub proof fn no_name_hides_a_row(
         }
       }
       none => {
-        prove every name: Text { is_in_doubt(name, version.visit.day, files, sources, none) }
+        prove every name: Text {
+          must_hold_back(name, version.visit.day, files, sources, none)
+        }
+
         prove not season.is_complete()
       }
     }

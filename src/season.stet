@@ -3,13 +3,14 @@
 import time { Date }
 import ./faults { Fault }
 import ./history { History, Hold, step_between, touches }
+import ./inventory { File, Inventory, is_left_out }
 import ./neighbors { Medians }
 import ./rates { Hundredths }
 import ./sheet { Row, Sheet }
 import ./stake_list { Listing, Roster, StakeList }
 import ./stops { Stop }
 import ./strikes
-import ./visits { NameKind, Version }
+import ./visits { Version }
 
 part proofs/season
 
@@ -39,8 +40,6 @@ pub fn Season.median(self, stake: Str, position: Size) -> Hundredths? {
 // Whether all that was meant to count could be used.
 pub fn Season.is_complete(self) -> Bool { @warnings.all(warning => warning is :not_a_sheet(_)) }
 
-data File { name: Text, kind: NameKind }
-
 // A version of a visit that's in use, and what it says, in the list's names.
 data Source { version: Version, sheet: Sheet }
 
@@ -59,9 +58,9 @@ pub fn derive<E>(
   list: StakeList = :absent,
 ) -> Season {
   // The season is assembled from all the files, and from a sheet for each version that's chosen.
-  claim before assemble(files, sources, list_fault) {
-    files == classify_all(file_names)
-      and sources.map(source => source.version) == choose_sheets(files)
+  claim before assemble(found, sources, list_fault) {
+    identical(found, Inventory(file_names))
+      and sources.map(source => source.version) == found.chosen
       and list_fault == list.fault()
   }
 
@@ -72,23 +71,24 @@ pub fn derive<E>(
   // Each sheet is what `load` gives for its version. This one can't cover a `load` that reads
   // files.
   claim if succeeds {
-    files = classify_all(file_names)
-    season = assemble(files, load_sources(files, load, list), list.fault())
+    found = Inventory(file_names)
+    season = assemble(found, load_sources(found.chosen, load, list), list.fault())
     identical(result, season.with_listings(list.listings()))
   }
 
-  files = classify_all(file_names)
-  assemble(files, load_sources(files, load, list), list.fault()).with_listings(list.listings())
+  found = Inventory(file_names)
+  season = assemble(found, load_sources(found.chosen, load, list), list.fault())
+  season.with_listings(list.listings())
 }
 
 fn load_sources<E>(
-  files: [File],
+  versions: [Version],
   load: fn(Version) -> Sheet fails E,
   list: StakeList,
 ) -> List<Source> {
-  claim if succeeds { result.map(source => source.version) == choose_sheets(files) }
+  claim if succeeds { result.map(source => source.version) == versions }
 
-  choose_sheets(files).map(version => Source { version, sheet: list.apply(load(version)) })
+  versions.map(version => Source { version, sheet: list.apply(load(version)) })
 }
 
 // The histories are finished before any zone is looked at.
@@ -99,34 +99,8 @@ fn Season.with_listings(take self, take listings: Map<Text, Listing>) -> Season 
   Season { stakes: @stakes, listings, medians, warnings: @warnings }
 }
 
-fn classify_all(file_names: [Text]) -> List<File> {
-  claim is_permutation(result.map(file => file.name), file_names)
-  claim every file in result { file.kind == visits.classify(file.name) }
-
-  file_names.sorted().map(name => File { name, kind: visits.classify(name) })
-}
-
-fn versions_in(files: [File]) -> List<Version> {
-  files.filter_map(file => if file.kind is :sheet(version) { version } else { none })
-}
-
-fn choose_sheets(files: [File]) -> List<Version> {
-  // These are just the versions that no other replaces, and there's never a second for one visit.
-  claim every version in result { is_current(version, files) }
-  claim every file in files {
-    if file.kind is :sheet(version) {
-      any used in result { used.visit == version.visit }
-    }
-  }
-
-  claim every j in 0..result.size {
-    every i in 0..j { result[i].visit != result[j].visit }
-  }
-
-  visits.newest(versions_in(files)).values()
-}
-
-fn assemble(files: [File], take sources: List<Source>, list_fault: Fault?) -> Season {
+fn assemble(found: Inventory, take sources: List<Source>, list_fault: Fault?) -> Season {
+  spec files = found.files
   claim has_just(result.stakes, remaining_rows(sources))
 
   // An interval is held back just when something that's unreadable or ambiguous may be about its
@@ -193,7 +167,7 @@ fn assemble(files: [File], take sources: List<Source>, list_fault: Fault?) -> Se
   }
 
   var gathered = Gathered {}
-  gathered.add_names(files)
+  gathered.add_names(found)
   if list_fault is some(fault) { gathered.add_list_fault(fault) }
 
   for i, source in take sources {
@@ -214,7 +188,8 @@ fn assemble(files: [File], take sources: List<Source>, list_fault: Fault?) -> Se
 }
 
 // Warns of files that may have been meant to count.
-fn Gathered.add_names(edit self, files: [File]) {
+fn Gathered.add_names(edit self, found: Inventory) {
+  spec files = found.files
   claim @rows == old @rows
   claim every stake: Text {
     every day: Date {
@@ -233,7 +208,7 @@ fn Gathered.add_names(edit self, files: [File]) {
     every file in files { not is_left_out(file, files) }
   }
 
-  for file in files {
+  for file in found.files {
     match file.kind {
       :misnamed(day) => @add_fault(file.name, day, Fault { reason: misnamed })
       :other => @warnings.push(:not_a_sheet(file.name))
@@ -241,24 +216,7 @@ fn Gathered.add_names(edit self, files: [File]) {
     }
   }
 
-  @warnings.append(ties_in(files))
-}
-
-fn ties_in(files: [File]) -> List<Warning> {
-  claim every warning in result { warning is :same_revision(_, _) }
-  claim if result.is_empty() {
-    every file in files {
-      if file.kind is :sheet(version) { is_current(version, files) or is_replaced(version, files) }
-    }
-  }
-
-  versions = versions_in(files)
-  newest = visits.newest(versions)
-  versions.filter_map(version => {
-    used = newest[version.visit]
-    is_tie = version.revision == used.revision and version.name != used.name
-    if is_tie { Warning.same_revision(version.name, used.name) } else { none }
-  })
+  @warnings.append(found.ties.map(tie => Warning.same_revision(tie.left_out, tie.used)))
 }
 
 // Without its list, any row may belong to another stake.

@@ -1,32 +1,6 @@
 // The terms that the claims in season.stet use, and a claim about two calls of `derive`.
 part of season
 
-// No other version of its visit has a higher revision, or the same one and a later name.
-spec fn is_current(version: Version, files: [File]) -> Bool {
-  (any file in files { file.kind == :sheet(version) }) and every file in files {
-    if file.kind is :sheet(other) and other.visit == version.visit {
-      (other.revision, other.name[..]) <= (version.revision, version.name[..])
-    }
-  }
-}
-
-// It may have been meant to count, but its name keeps it from being read.
-spec fn is_left_out(file: File, files: [File]) -> Bool {
-  match file.kind {
-    :sheet(version) => not is_current(version, files) and not is_replaced(version, files)
-    :misnamed(_) => true
-    :stake_list | :other | :temporary => false
-  }
-}
-
-spec fn is_replaced(version: Version, files: [File]) -> Bool {
-  any file in files {
-    file.kind is :sheet(other)
-      and other.visit == version.visit
-      and other.revision > version.revision
-  }
-}
-
 spec fn rows_of(sources: [Source]) -> [Row] { sources.flat_map(source => source.sheet.rows) }
 
 spec fn remaining_rows(sources: [Source]) -> [Row] {
@@ -131,7 +105,7 @@ pub proof fn no_name_hides_a_row(
   version: Version,
   row: Row,
 ) {
-  require choose_sheets(classify_all(file_names)).has(version)
+  require Inventory(file_names).chosen.has(version)
   require load(version).rows.has(row)
 
   claim if derive(file_names, load, :readable(roster)) returns season {
@@ -156,16 +130,16 @@ pub proof fn no_name_hides_a_row(
     }
   }
 
-  spec files = classify_all(file_names)
-  if load_sources(files, load, :readable(roster)) returns sources
+  spec found = Inventory(file_names)
+  if load_sources(found.chosen, load, :readable(roster)) returns sources
       and StakeList.readable(roster).apply(load(version)) returns sheet
-      and assemble(files, sources, none) returns season {
+      and assemble(found, sources, none) returns season {
     spec source = Source { version, sheet }
     prove sources.has(source)
     match roster.names.get(row.stake) {
       some(name) => {
         rows_of_has(sources, source, Row { stake: name, stop: row.stop })
-        no_strike_hides_an_extension(files, sources, none, Row { stake: name, stop: row.stop })
+        no_strike_hides_an_extension(found, sources, none, Row { stake: name, stop: row.stop })
         stop_remains(sources, name, row.stop)
         if not row.stop.is_struck {
           prove remaining_rows(sources).has(Row { stake: name, stop: row.stop })
@@ -174,7 +148,7 @@ pub proof fn no_name_hides_a_row(
       }
       none => {
         prove every name: Text {
-          must_hold_back(name, version.visit.day, files, sources, none)
+          must_hold_back(name, version.visit.day, found.files, sources, none)
         }
 
         prove not season.is_complete()
@@ -202,20 +176,20 @@ spec fn interval_respects(stake: Stake, i: Int, stop: Stop) -> Bool {
 
 // Whichever rows are struck, with a list or without, no extension passes for melt.
 proof fn no_strike_hides_an_extension(
-  files: [File],
+  found: Inventory,
   sources: [Source],
   list_fault: Fault?,
   row: Row,
 ) {
   require rows_of(sources).has(row)
 
-  claim if assemble(files, sources, list_fault) returns season {
+  claim if assemble(found, sources, list_fault) returns season {
     every stake in season.stakes {
       if stake.name == row.stake { respects(stake, row.stop) }
     }
   }
 
-  if assemble(files, sources, list_fault) returns season {
+  if assemble(found, sources, list_fault) returns season {
     prove every stake in season.stakes {
       if stake.name == row.stake { respects(stake, row.stop) }
     } by {
@@ -273,14 +247,14 @@ proof fn one_interval_respects(stake: Stake, i: Int, sources: [Source], row: Row
 // A struck extension and an unstruck one of the same day may be a slip and its correction, so they
 // are never both in a history.
 pub proof fn no_extension_is_used_twice(
-  files: [File],
+  found: Inventory,
   sources: [Source],
   list_fault: Fault?,
   row: Row,
 ) {
   require rows_of(sources).has(row) and not row.stop.is_struck and row.stop.work is :extended(_)
 
-  claim if assemble(files, sources, list_fault) returns season {
+  claim if assemble(found, sources, list_fault) returns season {
     every stake in season.stakes {
       every entry in stake.history.entries {
         if stake.name == row.stake and entry.stop.is_struck {
@@ -290,7 +264,7 @@ pub proof fn no_extension_is_used_twice(
     }
   }
 
-  if assemble(files, sources, list_fault) returns season {
+  if assemble(found, sources, list_fault) returns season {
     prove every stake in season.stakes {
       every entry in stake.history.entries {
         strikes.stays(Row { stake: stake.name, stop: entry.stop }, rows_of(sources))

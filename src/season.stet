@@ -65,7 +65,8 @@ pub fn derive<E>(
   }
 
   claim if succeeds {
-    last assemble returned season and identical(season.with_listings(list.listings()), result)
+    last assemble returned season
+      and identical(season.with_listings_and_medians(list.listings()), result)
   }
 
   // Each sheet is what `load` gives for its version. This one can't cover a `load` that reads
@@ -73,12 +74,12 @@ pub fn derive<E>(
   claim if succeeds {
     found = Inventory(file_names)
     season = assemble(found, load_sources(found.chosen, load, list), list.fault())
-    identical(result, season.with_listings(list.listings()))
+    identical(result, season.with_listings_and_medians(list.listings()))
   }
 
   found = Inventory(file_names)
   season = assemble(found, load_sources(found.chosen, load, list), list.fault())
-  season.with_listings(list.listings())
+  season.with_listings_and_medians(list.listings())
 }
 
 fn load_sources<E>(
@@ -92,7 +93,7 @@ fn load_sources<E>(
 }
 
 // The histories are finished before any zone is looked at.
-fn Season.with_listings(take self, take listings: Map<Text, Listing>) -> Season {
+fn Season.with_listings_and_medians(take self, take listings: Map<Text, Listing>) -> Season {
   claim result.stakes == old @stakes and result.warnings == old @warnings
 
   medians = neighbors.medians(@stakes, listings)

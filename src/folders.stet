@@ -90,10 +90,15 @@ fn read_finished(folder: io.Folder, name: Str) -> List<u8> {
   contents
 }
 
-// The device and inode of the folder that `sheets` leads to now, if that can be told.
-pub fn Folders.sheets_identity(self) -> (Int, Int)? {
+// Which folder it is, whatever name leads to it.
+pub type FolderId { device: Int, inode: Int }
+
+fn FolderId.of(stat: io.Stat) -> FolderId { FolderId { device: stat.device, inode: stat.inode } }
+
+// The folder that `sheets` leads to now, if that can be told.
+pub fn Folders.sheets_id(self) -> FolderId? {
   stat = try (io.stat(@sheets) catch _ { none })
-  if stat.kind == :folder { (stat.device, stat.inode) } else { none }
+  if stat.kind == :folder { FolderId.of(stat) } else { none }
 }
 
 // A disk that fails to answer may still have the folder.
@@ -103,16 +108,18 @@ pub fn Folders.are_sheets_gone(self) -> Bool {
 }
 
 // Keeps out a second run, which could save an older table over a newer one.
-pub type OutputLock { lock: io.Lock, folder: io.Stat }
+pub type OutputLock { lock: io.Lock, folder: FolderId }
 
 pub fn Folders.lock_output(self) -> OutputLock {
   folder = io.Folder.open_or_create(@output)
-  OutputLock { lock: folder.lock(0s), folder: folder.stat() else fail folder.error("", :missing) }
+  lock = folder.lock(0s)
+  stat = folder.stat() else fail folder.error("", :missing)
+  OutputLock { lock, folder: FolderId.of(stat) }
 }
 
 // A lock stays with its folder, so it's worth nothing once that has been removed or replaced.
 pub fn Folders.is_locked_by(self, lock: OutputLock) -> Bool {
-  io.stat(@output) is some(now) and now.is_same_file(lock.folder)
+  io.stat(@output) is some(now) and FolderId.of(now) == lock.folder
 }
 
 pub table Table | file_name: Str {

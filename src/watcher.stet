@@ -118,7 +118,7 @@ pub fn Watcher.run(edit self) {
 
 // A watch stays with its folder, so this fails if that goes, or if the name leads to another.
 fn Watcher.follow_one_folder(edit self) {
-  watched = @folders.sheets_identity()
+  watched = @folders.sheets_id()
 
   // The watch begins before the first look, so that no sheet can arrive unseen between the two.
   var watch = @poll_until_watched() else return
@@ -126,7 +126,7 @@ fn Watcher.follow_one_folder(edit self) {
     @try_to_rebuild()
 
     // This comes after the look, so that the tables never follow a folder that isn't watched.
-    if @folders.sheets_identity() is some(now) and now != watched {
+    if @folders.sheets_id() is some(now) and now != watched {
       fail io.error(@folders.sheets, :missing)
     }
 

@@ -14,8 +14,11 @@ import ./summary
 import ./visits
 
 // A tablet syncs in a burst, so we wait for a pause in it, but not without end.
-const pause = 250ms
+const quiet_after_burst = 250ms
 const longest_burst = 5s
+
+// It takes two steps to swap one folder for another, and SHEETS is missing between them.
+const time_to_swap_folders = 250ms
 
 // Linux reports nothing when another machine writes to a network share.
 const poll_interval = 1m
@@ -30,6 +33,13 @@ pub type Watcher {
   alerts: Set<Alert> = Set(),
   failure: Text? = none,
 }
+
+// Why the watcher stops following a folder. A watch stays with its own, so it's of no use once that
+// has gone, or SHEETS leads to another.
+type Ending = canceled | folder_gone | other_folder
+
+// What came of waiting for a change.
+type News = changed | nothing | folder_gone
 
 pub fn Watcher.new(take folders: Folders, take lock: OutputLock, limits: Limits) -> Watcher {
   Watcher { folders, lock, limits }
@@ -109,35 +119,37 @@ pub fn Watcher.run(edit self) {
   claim if fails { last Folders.are_sheets_gone returned true }
 
   while not tasks.is_canceled() {
-    @follow_one_folder() catch e {
-      _ = tasks.sleep(pause)  // It takes two steps to swap one folder for another.
-      if @folders.are_sheets_gone() { fail e }
+    match @follow_one_folder() {
+      :canceled => return
+      :folder_gone | :other_folder => {
+        _ = tasks.sleep(time_to_swap_folders)
+        if @folders.are_sheets_gone() { fail io.error(@folders.sheets, :missing) }
+      }
     }
   }
 }
 
-// A watch stays with its folder, so this fails if that goes, or if the name leads to another.
-fn Watcher.follow_one_folder(edit self) {
+fn Watcher.follow_one_folder(edit self) -> Ending {
   watched = @folders.sheets_id()
 
   // The watch begins before the first look, so that no sheet can arrive unseen between the two.
-  var watch = @poll_until_watched() else return
+  started = @poll_until_watched() catch _ { return :folder_gone }
+  var watch = started else return :canceled
   while not tasks.is_canceled() {
     @try_to_rebuild()
 
     // This comes after the look, so that the tables never follow a folder that isn't watched.
-    if @folders.sheets_id() is some(now) and now != watched {
-      fail io.error(@folders.sheets, :missing)
-    }
+    if @folders.sheets_id() is some(now) and now != watched { return :other_folder }
 
-    if @changes_within(edit watch, if @failure is none { poll_interval } else { retry_interval }) {
-      deadline = Clock.monotonic() + longest_burst
-      while Clock.monotonic() < deadline and @changes_within(edit watch, pause) {}
-    }
+    limit = if @failure is none { poll_interval } else { retry_interval }
+    if wait_for_burst(edit watch, limit) == :folder_gone { return :folder_gone }
   }
+
+  :canceled
 }
 
-// A sync tool may have used up the system's watches. Returns none if the task is canceled.
+// A sync tool may have used up the system's watches. Returns none if the task is canceled, and
+// fails only if the folder is missing.
 fn Watcher.poll_until_watched(edit self) -> TreeWatch? {
   var has_warned = false
   while not tasks.is_canceled() {
@@ -174,18 +186,34 @@ fn Watcher.try_to_rebuild(edit self) {
   if @failure.take() is not none { logging.info("the melt table is up to date again") }
 }
 
-fn Watcher.changes_within(self, edit watch: TreeWatch, limit: Duration) -> Bool {
+// Waits up to `limit` for a change, and then for the end of the burst that it begins.
+fn wait_for_burst(edit watch: TreeWatch, limit: Duration) -> News {
+  first = wait_for_change(edit watch, limit)
+  if first != :changed { return first }
+
+  deadline = Clock.monotonic() + longest_burst
+  while Clock.monotonic() < deadline {
+    match wait_for_change(edit watch, quiet_after_burst) {
+      :changed => {}
+      :nothing => break
+      :folder_gone => return :folder_gone
+    }
+  }
+
+  :changed
+}
+
+fn wait_for_change(edit watch: TreeWatch, limit: Duration) -> News {
   answer = tasks.limit_waits(limit, () => watch.next_skipping(is_irrelevant)) catch e {
-    if e.reason is :closed | :missing { fail e }
+    if e.reason is :closed | :missing { return :folder_gone }
 
     // The watch can be tried again. Until it mends, we read the folder after each such wait.
     _ = tasks.sleep(retry_interval)
-    return false
+    return :nothing
   }
 
-  changes = answer else return false
-  if changes.any(change => change.kind is :watch_ended) { fail io.error(@folders.sheets, :missing) }
-  true
+  changes = answer else return :nothing
+  if changes.any(change => change.kind is :watch_ended) { :folder_gone } else { :changed }
 }
 
 // Leaving out subfolders also keeps our own saves from waking us, if OUT is one of them.

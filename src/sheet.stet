@@ -50,18 +50,30 @@ fn Sheet.add_row(edit self, reader: csv.Reader, name: Str, day: Date) {
     (self == old self) == cell(reader, :extended_to_cm).is_empty()
   }
 
-  kept = read_stop(reader, name, day) catch fault { return @add_fault(fault, reader) }
-  stop = kept else return
-  stake = read_stake(reader) else return @add_fault(Fault { reason: not_a_name }, reader)
-  @rows.push(Row { stake, stop })
+  // A prepared sheet lists stakes that the crew may never have reached.
+  has_extension = not cell(reader, :extended_to_cm).is_empty()
+  if not has_extension and cell(reader, :exposed_cm).is_empty() { return }
+
+  // A reading can be struck out, but an extension can't, or it would pass for melt.
+  match read_mark(reader) {
+    :blank => @add_stop(reader, () => read_unstruck_stop(reader, name, day))
+    :struck if has_extension => @add_stop(reader, () => read_struck_extension(reader, name, day))
+    :struck => {}
+    :bad => @add_bad_mark(reader)
+  }
 }
 
 const not_a_name = "stake isn't a name"
 
-// Files a fault under the line and the stake of the reader's row.
-fn Sheet.add_fault(edit self, take fault: Fault, reader: csv.Reader) {
-  fault.line = reader.line
-  fault.stake = read_stake(reader)
+fn Sheet.add_stop(edit self, reader: csv.Reader, read_stop: fn() -> Stop fails Fault) {
+  line = reader.line
+  stake = read_stake(reader) else return @faults.push(Fault { reason: not_a_name, line })
+  stop = read_stop() catch fault { return @faults.push(Fault { ..fault, line, stake }) }
+  @rows.push(Row { stake, stop })
+}
+
+fn Sheet.add_bad_mark(edit self, reader: csv.Reader) {
+  fault = Fault { has_bad_mark: true, line: reader.line, stake: read_stake(reader) }
   @faults.push(if fault.stake is none { fault.with_bad_stake(not_a_name) } else { fault })
 }
 
@@ -76,21 +88,6 @@ fn read_mark(reader: csv.Reader) -> Mark {
     "" => :blank
     "x" | "X" => :struck
     else => :bad
-  }
-}
-
-// Returns none for a row that's left out with no warning.
-fn read_stop(reader: csv.Reader, sheet: Str, day: Date) -> Stop? {
-  // A prepared sheet lists stakes that the crew may never have reached.
-  has_extension = not cell(reader, :extended_to_cm).is_empty()
-  if not has_extension and cell(reader, :exposed_cm).is_empty() { return none }
-
-  // A reading can be struck out, but an extension can't, or it would pass for melt.
-  match read_mark(reader) {
-    :blank => read_unstruck_stop(reader, sheet, day)
-    :struck if has_extension => read_struck_extension(reader, sheet, day)
-    :struck => none
-    :bad => fail Fault { has_bad_mark: true }
   }
 }
 

@@ -38,8 +38,22 @@ pub fn Inventory.new(file_names: [Text]) -> Inventory {
   files = classify_all(file_names)
   versions = versions_in(files)
   newest = visits.newest(versions)
+  chosen = newest.values()
+  prove every file in files {
+    if file.kind is :sheet(version) {
+      versions.has(version) and newest.get(version.visit) is some(used) and chosen.has(used)
+    }
+  }
+
+  // The version that's used either ties with one that isn't, or has a higher revision.
+  prove every version in versions {
+    used = newest[version.visit]
+    is_current(used, files)
+      and if tie_between(version, used) is none { version == used or is_replaced(version, files) }
+  }
+
   ties = versions.filter_map(version => tie_between(version, newest[version.visit]))
-  Inventory { files, chosen: newest.values(), ties }
+  Inventory { files, chosen, ties }
 }
 
 fn classify_all(file_names: [Text]) -> List<File> {

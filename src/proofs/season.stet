@@ -152,6 +152,14 @@ pub proof fn no_name_hides_a_row(
         }
 
         prove not season.is_complete()
+        prove every stake in season.stakes {
+          entries = stake.history.entries
+          every i in 1..entries.size {
+            if touches(entries[i - 1].stop, entries[i].stop, version.visit.day) {
+              entries[i].step is not :melted(_)
+            }
+          }
+        }
       }
     }
   }

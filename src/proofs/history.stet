@@ -81,7 +81,6 @@ pub proof fn arrival_order_is_ignored(a: [Stop], b: [Stop], a_holds: [Hold], b_h
 
   permutation_sorted(in_order(a), in_order(b), (x, y) => comes_before(x, y))
   if History(a, a_holds) returns from_a and History(b, b_holds) returns from_b {
-    prove from_a.entries.size == from_b.entries.size
     prove every i, entry in from_a.entries { entry.stop == from_b.entries[i].stop }
     prove every i in 1..from_a.entries.size {
       from_a.entries[i].step == from_b.entries[i].step

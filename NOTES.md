@@ -37,8 +37,7 @@
 
 ## Other rules
 - A season is all that's in the folder, and everyone who syncs into it is trusted.
-- Which version of a visit is newer goes by its name alone, and never by the file's time.
-- A time is HH:MM or HH:MM:SS on the sheet's day, and may have a fraction that's kept to the
+- A time is HH:MM or HH:MM:SS, and may have a fraction that's kept to the
   millisecond. It has no zone, so all tablets must keep one clock.
 - A length is from 0 to 100,000 cm, with at most one decimal place, and no sign or exponent. So `+100`
   is a bad length. A shorter reading is negative melt.
@@ -47,12 +46,8 @@
   Any run of spaces in it is one space.
 - Accents tell names apart, except for a dot above an `i`. So a list with both `İZ1` and `IZ1` has a name
   twice. A party whose name has an invisible mark, or a mark that's on no letter, is misnamed.
-- A row with neither length is skipped, as a stake that wasn't reached, whatever its name or note.
-- A bad time or length holds back that stake's intervals that touch that day. The other rows are used.
-- A row with no readable stake holds back every stake's intervals that touch that day.
-- So does a sheet that doesn't end with a line break, is broken as CSV, lacks a column, is a link or a
-  pipe, is over 10 MB, may not be opened, or is still open for writing, and none of its rows are used.
-  An earlier revision doesn't stand in for it.
+- A sheet is unreadable as a whole if it's broken as CSV, lacks a column, is a link or a pipe, is over
+  10 MB, may not be opened, or is still open for writing. An earlier revision doesn't stand in for it.
 - An empty file counts as cut short. Headings alone, with their line break, are a sheet with no rows.
 - A sheet counts as broken if rows may be hidden in a cell: one that has a zero byte, or both a line
   break and as many commas as a row, which is what two stray quotes leave.
@@ -61,8 +56,6 @@
 - Year first means eight digits in a row, or a four-digit year, a month and a day with `-`, `_` or `.`
   between them. There the month and day have one or two digits, and a second digit is never left out,
   so `2026-07-35` is no date. Other digits may stand on either side, as in `202607050930`.
-- A sheet that was cut just after a row's line break is taken as it is, unless it's known to be open
-  for writing. Linux only tells that of a local file, and only to its owner or root.
 - Two names for one revision, such as `_north.csv` and `_north_r1.csv`, get a warning, and `--once` exits
   with 3 until one goes or a higher revision arrives.
 - Subfolders, and names that begin with `.` or `~` or end with `~`, are ignored. Any other file that

@@ -1,45 +1,92 @@
 # stakewatch
 
-Watches the folder that field tablets sync into, and keeps a table of each stake's melt as sheets
-arrive or are corrected. A reading just after a stake extension never counts as melt.
+stakewatch works out how much a glacier has melted, from the sheets that field crews fill in.
+
+A *stake* is a pole that's drilled into the ice. As the ice melts, more of the stake is exposed, so the
+melt over an *interval*, from one reading of a stake to the next, is how much the exposed length grew.
+When a stake has melted out too far, the crew drills it deeper or adds a section. That's an *extension*.
+It changes the exposed length with no melt at all, so the next interval is measured from the new length.
+
+Each crew, or *party*, writes a *sheet* for each day's visit, and its tablet syncs that into a shared
+folder. stakewatch watches the folder, and keeps two tables up to date as sheets arrive or are corrected.
+
+## A first run
+The folder `example` has three visits to stakes S1 and S2, and a list of the stakes. The sheet for 5 July
+was corrected, so its second revision, `2026-07-05_north_r2.csv`, replaces the first. It says that S2 was
+found at 188 cm, and drilled deeper to leave 40 cm exposed:
+
+    stake,time,exposed_cm,extended_to_cm,note
+    S1,09:30,121.5,,
+    S2,10:15,188,40,drilled deeper
+
+From the top of this project, build the program and run it once:
 
     stet build -o tmp/stakewatch
-    tmp/stakewatch --once example tmp/results    # writes melt.csv and summary.csv there, and exits
-    tmp/stakewatch example tmp/results           # keeps them up to date until Ctrl-C
+    tmp/stakewatch --once example tmp/results
 
-Warnings go to standard error. The exit code is 1 if a folder can't be used, or changes too fast for
-`--once` to list it, and 2 for a wrong command line. It's 3 if `--once` wrote the tables but couldn't
-read the list or all of a sheet, met a stake that isn't listed, or left out a CSV file because of its
-name. A temporary file, or one that a higher revision replaced, doesn't count.
+It writes each reading, with the interval that ends there, to `tmp/results/melt.csv`:
+
+    stake,time,exposed_cm,extended_to_cm,since,days,melt_cm,cm_per_day,cumulative_cm,gaps,flag,sheet,line
+    S1,2026-07-01 09:00:00,100.0,,,,,,0.0,0,,2026-07-01_north.csv,2
+    S1,2026-07-05 09:30:00,121.5,,2026-07-01 09:00:00,4.02,21.5,5.35,21.5,0,,2026-07-05_north_r2.csv,2
+    S1,2026-07-09 14:00:00,244.0,,2026-07-05 09:30:00,4.19,122.5,29.25,144.0,0,melt_too_fast,2026-07-09_south.csv,2
+    S2,2026-07-01 09:40:00,160.0,,,,,,0.0,0,,2026-07-01_north.csv,3
+    S2,2026-07-05 10:15:00,188.0,40.0,2026-07-01 09:40:00,4.02,28.0,6.96,28.0,0,,2026-07-05_north_r2.csv,3
+    S2,2026-07-09 14:30:00,66.5,,2026-07-05 10:15:00,4.18,26.5,6.34,54.5,0,,2026-07-09_south.csv,3
+
+S2's last interval runs from 40 cm to 66.5 cm, so it's 26.5 cm of melt, and the extension adds nothing.
+Each stake's total goes to `tmp/results/summary.csv`:
+
+    stake,zone,first,last,melt_cm,water_mm,gaps,suspect,unchecked
+    S1,TONGUE,2026-07-01 09:00:00,2026-07-09 14:00:00,144.0,1253,0,1,2
+    S2,TONGUE,2026-07-01 09:40:00,2026-07-09 14:30:00,54.5,490,0,0,2
+
+It also prints this to standard error, where all its warnings go:
+
+    warn: implausible melt rate stake="S1" from="2026-07-05_north_r2.csv:2" to="2026-07-09_south.csv:2" flag="melt_too_fast" melt_cm=122.5 cm_per_day=29.25
+    info: wrote the melt table stakes=2
+
+The example has that mistake on purpose. S1 went from 121.5 cm to 244 cm in four days, which is 29 cm a
+day, and the limit is 20. That's how it looks when a crew adds a 100 cm section and doesn't note it. The
+program can't know the cause, so it counts the interval and flags it for someone to check.
+
+To keep the tables up to date until you press Ctrl-C, leave out `--once`:
+
+    tmp/stakewatch example tmp/results
+
+The first folder is called SHEETS below, and the second OUT. `--help` lists the options.
 
 ## Sheets
 A sheet is a CSV file named for its day and party, such as `2026-07-05_north.csv`. A party's name
 has only digits and letters, of any alphabet, with their accents and vowel signs. Case doesn't matter
 in the name of a party, a stake or a zone, and `I`, `ı`, `İ` and `i` are one letter, shown as `I`.
 
-To correct a sheet, overwrite its highest revision, or add `2026-07-05_north_r2.csv`, then `_r3` and so
-on. The highest revision replaces the whole visit. It may arrive at any moment, so long as it's there
-before the old one is removed. A run that finds the sheet gone as it reads says so, and counts no melt
-over that day.
-
-Any other CSV file but the list is reported as unreadable, and none of its rows are used. If its name
-has a date that's written year first, such as `20260705` or `2026-7-5`, no melt is counted over that day.
-
-    stake,time,exposed_cm,extended_to_cm,note
-    S1,09:30,121.5,,
-    S2,10:15,188,40,drilled deeper
+A sheet needs the columns `stake`, `time`, `exposed_cm` and `extended_to_cm`, in any order, and any
+others but `struck` are ignored. No two may have the same heading. It must end with a line break (LF
+or CRLF), or it's taken to be cut short, and is unreadable.
 
 `exposed_cm` is the length as the crew found it. If they then drill the stake deeper or add a
 section, `extended_to_cm` is the length exposed right afterward, or `?` if nobody measured it. It's
 never the amount that was added. **Leave the cell empty for no extension, and write 0.1 for a stake
 that was drilled flush.** A zero could mean either, so there it's a bad length. An `exposed_cm` of 0
-is good.
-
-The first four columns are required, in any order, and any others but `struck` are ignored. No two may
-have the same heading. A sheet must end with a line break (LF or CRLF), or it's taken to be cut short,
-and is unreadable.
+is good. A row with neither length is skipped, as a stake that wasn't reached, whatever its name or note.
 
 Every time is on the sheet's own day, so a reading after midnight belongs on the next day's sheet.
+
+To correct a sheet, overwrite its highest revision, or add `2026-07-05_north_r2.csv`, then `_r3` and so
+on. The highest revision replaces the whole visit. It may arrive at any moment, so long as it's there
+before the old one is removed. A run that finds the sheet gone as it reads says so, and counts no melt
+over that day.
+
+## Days that are held back
+Whatever can't be read may note an extension. So it's reported, and its day is *held back*: no interval
+that touches that day is counted, and each leaves a *gap* in its stake's total until the file is mended.
+- A row with a bad time or length holds back the day for its own stake. The sheet's other rows are used.
+- A row with no readable stake holds back the day for every stake.
+- So does a sheet that's unreadable as a whole, and none of its rows are used.
+
+A CSV file that isn't named as a sheet or as the list is unreadable, and none of its rows are used. If
+its name has a date that's written year first, such as `20260705` or `2026-7-5`, that day is held back.
 
 ## Striking out a reading
 If a reading is plainly wrong, add a column headed `struck` to its sheet, anywhere, and put `x` in
@@ -73,9 +120,11 @@ The folder may have a list, in a file named exactly `stakes.csv`. It's watched l
     stake,zone,also,density
     S1,tongue,S01;S 1,870
 
-Only `stake` is required, and other columns and empty rows are ignored. `also` has other spellings,
-separated by `;`, and a row under one is the listed stake's. `density` is a whole number from 1 to
-1000 kg/m³, and is 900 if it's blank. Spellings and zones follow the rules for a stake's name.
+Only `stake` is required, and other columns and empty rows are ignored. A `zone` is a part of the
+glacier whose stakes should melt alike. `also` has other spellings, separated by `;`, and a row under
+one is the listed stake's. `density` is that of the ice, which turns melt into water. It's a whole
+number from 1 to 1000 kg/m³, and is 900 if it's blank. Spellings and zones follow the rules for a
+stake's name.
 
 A row for a stake that isn't listed is reported, and no stake's melt is counted over its day. If the
 list can't be read, or has a bad cell or a name twice, it's reported, names are taken as typed, and no
@@ -95,7 +144,7 @@ that weren't counted, so a total is complete only if that's 0.
 | `repeat` | The row says the same as the one before, for the same time | once |
 | `not_measured` | The length at one end of the interval is missing | no |
 | `conflict` | Two rows for the same stake and time disagree | no |
-| `unreadable` | The list, or a row or sheet of those days, can't be used, and may note an extension | no |
+| `unreadable` | The interval touches a day that's held back, or the list can't be read | no |
 
 A counted interval that starts and ends on different days is compared with its neighbors, if it has
 three or more. Those are the other stakes of its zone that have a row on both days, and no gap between
@@ -116,6 +165,15 @@ with no rows has only its `stake` and `zone`.
 
 Each table is replaced in one step, melt.csv first. So the summary is behind for a moment, or until
 the next try if a crash or a failing disk comes between the two.
+
+## Exit codes
+- It's 0 if `--once` wrote the tables, and none of the cases below applies. A flagged rate or a conflict
+  doesn't change that.
+- It's 1 if a folder can't be used, or changes too fast for `--once` to list it.
+- It's 2 for a wrong command line.
+- It's 3 if `--once` wrote the tables but couldn't use the list or all of a sheet, met a stake that isn't
+  listed, or left out a CSV file because of its name. A temporary file, or one that a higher revision
+  replaced, doesn't count.
 
 ## What can still go unnoticed
 Each of these can leave a wrong total with no gap, and it's flagged only if its rate is impossible or
@@ -149,11 +207,23 @@ A misspelled heading in the list is just another column. So `densty` leaves ever
 `zones` leaves every interval unchecked. Likewise, an `x` under a sheet's `struk` strikes nothing out.
 
 ## What's proved, and what's tested
+These promises are proved, which means that they hold for any readings, once the files have been read:
+- **An extension that was read for a stake never counts as that stake's melt,** even if its row is struck.
+- **A corrected sheet replaces the earlier one.** The readings of both are never used together.
+- **A stake's total is the sum of its intervals.** If it has no gaps, the readings are right and every
+  extension is noted, it's all that the ice lost between the stake's first and last rows.
+- **The order in which the files are found changes no melt or total.**
+- **A counted interval with an impossible rate is always flagged.**
+
+Finding and reading the files, telling their visits from their names, writing out the tables and
+watching the folder are for the most part only tested. The rest of this section says just where the
+line falls.
+
 The proofs start from what was read, and end at the values in a table's row. So a mistake in reading
 a file, such as a missed extension or a bad sheet that's taken for good, is caught only by the tests,
-apart from the first four rules below. The proofs are about runs that don't panic or run out of memory.
+apart from the four rules that follow. The proofs are about runs that don't panic or run out of memory.
 
-Proved, of reading a file:
+This is proved of reading a file:
 - A sheet that doesn't end with a line break gives no rows, and counts as unreadable for every stake.
 - A list that doesn't end with a line break is unreadable.
 - A row is taken for struck only if it's marked `x`, and then its exposed length isn't kept. If it has
@@ -161,7 +231,7 @@ Proved, of reading a file:
 - Only `stakes.csv` is taken for the list. Any other CSV file that isn't temporary is taken for a sheet
   or for a misnamed one, and no other file is.
 
-Proved, of putting the sheets together:
+This is proved of putting the sheets together:
 - One version of each visit is chosen. It has the highest revision, or in a tie, the name that sorts last.
 - Each unstruck row that was read from those sheets is in its own stake's history once. With a readable
   list, that's the stake that its name is listed for.
@@ -180,7 +250,7 @@ Proved, of putting the sheets together:
 - `--once` doesn't exit with 0 if it finds a misnamed CSV file, or a tie for a visit's highest revision.
 - The order in which the files are found changes no melt, total or warning.
 
-Proved, of each stake's history:
+This is proved of each stake's history, which is its rows in the order of time:
 - An interval's melt runs from the length after any extension at one row to the length before any
   at the next. So if the readings are right and every extension is noted, it's just what the ice lost.
 - An interval is counted unless it takes no time, lacks a length, has conflicting rows at one end,
@@ -199,7 +269,7 @@ Proved, of each stake's history:
 - The summary has each stake that has rows, with the total and gaps of its last row, and has no other
   total. Water is rounded to the nearest millimeter, with halves to even.
 
-Proved, of using the disk:
+This is proved of using the disk:
 - A sheet or the list is checked for a writer before and after it's read, and isn't used if one is
   seen. Linux only shows a writer for a local file, and only to the file's owner or root.
 - If `stakes.csv` is found in the folder, the sheets are never treated as if there were no list.
@@ -209,7 +279,7 @@ Proved, of using the disk:
 - Apart from making and locking the output folder, the program only changes a file by the library's
   `io.save`, which replaces it in a single step.
 
-Only tested:
+These things are only tested:
 - Finding the files, even as they're being replaced, and which day, party and revision a name gives.
 - Which names are the same, whatever their case.
 - The rest of reading a sheet or the list: splitting it into rows, its names, times and lengths,
@@ -229,5 +299,15 @@ seasons with many faults at once. They also run the watcher on a simulated machi
 cuts and a failing disk, and scripts run it on real files. A season of 336,000 readings takes about
 0.6 s and 160 MB to rebuild, even with its 1,000 stakes in one zone.
 
-Checked at run time: a length or a density is tested against its range as it's read. An overflow, or
-an index out of range, would stop the program and leave the last tables.
+A length or a density is checked against its range as it's read. An overflow, or an index out of range,
+would stop the program and leave the last tables.
+
+## Working on it
+`stet prove` checks the proofs, and `stet test --scripts` runs the tests. [NOTES.md](NOTES.md) has the
+rules that must always hold, and the finer ones that this page leaves out.
+
+In `src`, `watcher` and `folders` use the disk, `sheet` and `stake_list` read a file, `season` puts
+the files together, and `history` works out one stake's melt. Then `report`, `summary` and `alerts`
+give the tables and the warnings. A module's own tests are beside it. Those in `src/scenes` run the
+whole program on a simulated machine, with the helpers in `src/testing`, and the scripts in `test` run
+it on real files.

@@ -1,9 +1,24 @@
 // The command itself: its table, its log and its options. These tests run the real main on a
 // simulated machine, and so do those in scenes/, which has a file for each other topic.
 import server/scenarios { CommandResult, run_command }
-import ./testing/machine { sync, with_first_visit }
-import ./testing/output { melt_table }
+import ./testing/machine { sync, with_empty_folder, with_first_visit }
+import ./testing/output { melt_table, summary }
 import ./testing/samples { plain_sheet }
+
+const example = embed "../example/"
+const readme: [u8] = embed "../README.md"
+
+test "the example writes what README.md shows" with scenarios {
+  with_empty_folder(() => {
+    for (name, contents) in example { sync(name, contents, "example") }
+    result = run_command("--once example out")
+    expect result.exit_code == 0
+    for text in [melt_table(), summary(), result.stderr] {
+      block = text.lines().map(line => "    {line}\n").join("")
+      expect readme.contains("\n\n{block}\n")
+    }
+  })
+}
 
 test "the table has each stop, and the interval that ends there" with scenarios {
   with_first_visit(() => {
